@@ -1,0 +1,46 @@
+const team = Contract { plan: :team, price: 100_00, first: 10 }
+
+fn holding(contracts: List<Contract>) -> Customer {
+  Customer { name: "Acme", size: :small, contracts }
+}
+
+fn revenue_from_9_to_14(customer: Customer) -> List<Int> {
+  Period { first: 9, last: 14 }.months().map(month => customer.revenue(month, []))
+}
+
+test "a contract counts from its first month through its last" {
+  customer = holding([Contract { ..team, last: 12 }])
+  expect revenue_from_9_to_14(customer) == [0, 100_00, 100_00, 100_00, 0, 0]
+}
+
+test "an annual bill is spread over twelve months, to the nearest cent" {
+  expect Contract { ..team, billing: :annual, price: 1000_00 }.revenue(10) == 83_33
+  expect Contract { ..team, billing: :annual, price: 2000_00 }.revenue(10) == 166_67
+  expect Contract { ..team, billing: :annual, price: 6 }.revenue(10) == 1
+}
+
+test "a discount counts only while it lasts" {
+  discount = Discount { percent: 25, during: Period { first: 11, last: 12 } }
+  customer = holding([Contract { ..team, discount }])
+  expect revenue_from_9_to_14(customer) == [0, 100_00, 75_00, 75_00, 100_00, 100_00]
+}
+
+test "a paused customer pays nothing, but keeps their subscription" {
+  customer = holding([Contract { ..team, pauses: [Period { first: 12, last: 13 }] }])
+  expect revenue_from_9_to_14(customer) == [0, 100_00, 100_00, 0, 0, 100_00]
+  expect customer.subscription(12) == Subscription { plan: :team, cents: 0 }
+}
+
+test "a later contract replaces one that it overlaps" {
+  customer = holding([team, Contract { plan: :business, price: 250_00, first: 13 }])
+  expect revenue_from_9_to_14(customer) == [0, 100_00, 100_00, 100_00, 250_00, 250_00]
+  expect customer.revenue(13, [:team]) == 0
+  expect customer.revenue(13, [:team, :business]) == 250_00
+}
+
+test "a one-time fee isn't revenue" {
+  fees: List<Fee> = [Fee { month: 10, label: "Onboarding", cents: 900_00 }]
+  customer = Customer { ..holding([team]), fees }
+  expect customer.revenue(10, []) == 100_00
+  expect customer.fees_in(months.only(10)) == 900_00 and customer.fees_in(months.only(11)) == 0
+}
