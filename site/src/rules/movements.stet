@@ -1,0 +1,142 @@
+// How one customer's revenue moved from one month to the next.
+//
+// Every movement is booked to a single plan, as in double-entry bookkeeping. So filtering by plan
+// only picks out movements, and each plan's books balance by themselves.
+import ./contracts { Customer, Plan, Subscription, allows }
+import ./months { Month }
+
+pub table Kind    | label: Str        | is_gain: Bool | is_transfer: Bool {
+  new             | "New"             | true          | false
+  returned        | "Returned"        | true          | false
+  upgraded        | "Upgraded"        | true          | false
+  transferred_in  | "Transferred in"  | true          | true
+  transferred_out | "Transferred out" | false         | true
+  downgraded      | "Downgraded"      | false         | false
+  canceled        | "Canceled"        | false         | false
+}
+
+pub data Movement { month: Month, kind: Kind, plan: Plan, cents: Int }
+
+spec fn is_under_contract(customer: Customer, month: Month) -> Bool {
+  any contract in customer.contracts { contract.covers(month) }
+}
+
+// Classes the change since the month before. It's none if the customer pays what they did.
+pub fn change(customer: Customer, month: Month) -> Movement? {
+  claim (result?.cents else 0) == customer.revenue(month, []) - customer.revenue(month - 1, [])
+
+  spec had_contract = is_under_contract(customer, month - 1)
+  spec has_contract = is_under_contract(customer, month)
+  spec had_signed = any contract in customer.contracts { contract.first < month }
+  spec rise = customer.revenue(month, []) - customer.revenue(month - 1, [])
+  claim (result?.kind == :new) == (has_contract and not had_signed)
+  claim (result?.kind == :returned) == (has_contract and had_signed and not had_contract)
+  claim (result?.kind == :canceled) == (had_contract and not has_contract)
+  claim (result?.kind == :upgraded) == (had_contract and has_contract and rise > 0)
+  claim (result?.kind == :downgraded) == (had_contract and has_contract and rise < 0)
+
+  match (customer.subscription(month - 1), customer.subscription(month)) {
+    (none, none) => none
+    (none, some(after)) => {
+      is_back = customer.contracts.any(contract => contract.first < month)
+      kind = if is_back { Kind.returned } else { Kind.new }
+      Movement { month, kind, plan: after.plan, cents: after.cents }
+    }
+    (some(before), none) => Movement {
+      month,
+      kind: :canceled,
+      plan: before.plan,
+      cents: -before.cents,
+    }
+    (some(before), some(after)) => change_in_price(month, before, after)
+  }
+}
+
+// A rise is booked to the plan that earns it, and a fall to the plan that lost it.
+fn change_in_price(month: Month, before: Subscription, after: Subscription) -> Movement? {
+  cents = after.cents - before.cents
+  if cents > 0 {
+    return Movement { month, kind: :upgraded, plan: after.plan, cents }
+  }
+
+  if cents < 0 {
+    return Movement { month, kind: :downgraded, plan: before.plan, cents }
+  }
+
+  none
+}
+
+// At a change of plan, the revenue that carries over leaves the old plan and enters the new one.
+fn transfers(customer: Customer, month: Month) -> List<Movement> {
+  before = customer.subscription(month - 1) else return []
+  after = customer.subscription(month) else return []
+  if before.plan == after.plan { return [] }
+
+  carried = min(before.cents, after.cents)
+  [
+    Movement { month, kind: :transferred_out, plan: before.plan, cents: -carried },
+    Movement { month, kind: :transferred_in, plan: after.plan, cents: carried },
+  ]
+}
+
+// The customer's movements in a month, as seen from `plans`. With no plan chosen there are no
+// transfers, since each pair would cancel out.
+pub fn in_month(customer: Customer, month: Month, plans: [Plan]) -> List<Movement> {
+  claim customer.revenue(month - 1, plans) + total(result) == customer.revenue(month, plans)
+  claim every movement in result {
+    if movement.kind.is_gain { movement.cents >= 0 } else { movement.cents <= 0 }
+  }
+
+  // Whatever the filter, someone who has a contract on any plan hasn't canceled.
+  claim every movement in result {
+    if movement.kind == :canceled { not is_under_contract(customer, month) }
+  }
+
+  // Nor is anyone new who has had a contract on any plan, however long ago.
+  claim every movement in result {
+    every earlier: Month {
+      if movement.kind == :new and earlier < month { not is_under_contract(customer, earlier) }
+    }
+  }
+
+  var found = List<Movement>()
+  if not plans.is_empty() {
+    found = transfers(customer, month).filter(transfer => plans.has(transfer.plan))
+  }
+
+  if change(customer, month) is some(movement) and allows(plans, movement.plan) {
+    found.push(movement)
+  }
+
+  found
+}
+
+pub fn total(movements: [Movement]) -> Int { movements.sum(movement => movement.cents) }
+
+pub fn total_of(movements: [Movement], kind: Kind) -> Int {
+  movements.sum(movement => if movement.kind == kind { movement.cents } else { 0 })
+}
+
+// A change of plan is a transfer out of a chosen plan that's left, and into one that's joined.
+pub proof fn plan_changes_are_transfers(
+  customer: Customer,
+  month: Month,
+  plans: [Plan],
+  before: Subscription,
+  after: Subscription,
+) {
+  require month > Int.min_value()
+  require customer.subscription(month - 1) == before and customer.subscription(month) == after
+
+  spec found = in_month(customer, month, plans)
+  spec has_moved = before.plan != after.plan
+  claim found.any(it => it.kind == :transferred_out) == (has_moved and plans.has(before.plan))
+  claim found.any(it => it.kind == :transferred_in) == (has_moved and plans.has(after.plan))
+}
+
+// Two customers who differ only in their one-time fees have the same revenue and movements.
+pub proof fn fees_are_excluded(a: Customer, b: Customer, month: Month, plans: [Plan]) {
+  require identical(a.contracts, b.contracts)
+  claim a.revenue(month, plans) == b.revenue(month, plans)
+  claim in_month(a, month, plans) == in_month(b, month, plans)
+}

@@ -1,0 +1,62 @@
+import ./contracts { Contract, Discount }
+import ./months { Period }
+
+const team = Contract { plan: :team, price: 100, first: 1 }
+
+fn story(contracts: List<Contract>, plans: [Plan] = []) -> List<Text> {
+  customer = Customer { name: "Acme", size: :small, contracts }
+  Period { first: 0, last: 99 }.months()
+    .flat_map(month => in_month(customer, month, plans))
+    .map(movement => "{movement.month} {movement.kind.name} {movement.cents}")
+}
+
+fn moving_to(plan: Plan, price: Int) -> List<Contract> {
+  [Contract { ..team, last: 4 }, Contract { plan, price, first: 5 }]
+}
+
+test "someone who comes back has returned, even to a plan that they've never had" {
+  contracts: List<Contract> = [
+    Contract { ..team, last: 2 },
+    Contract { plan: :starter, price: 30, first: 90 },
+  ]
+  expect story(contracts) == ["1 new 100", "3 canceled -100", "90 returned 30"]
+  expect story(contracts, plans: [:starter]) == ["90 returned 30"]
+}
+
+test "a move to a dearer plan transfers the old price, and upgrades the new plan" {
+  contracts = moving_to(:business, 250)
+  expect story(contracts) == ["1 new 100", "5 upgraded 150"]
+  expect story(contracts, plans: [:team]) == ["1 new 100", "5 transferred_out -100"]
+  expect story(contracts, plans: [:business]) == ["5 transferred_in 100", "5 upgraded 150"]
+  expect story(contracts, plans: [:starter]) == []
+}
+
+test "a move to a cheaper plan downgrades the old plan, and transfers the new price" {
+  contracts = moving_to(:starter, 30)
+  expect story(contracts, plans: [:team])
+    == ["1 new 100", "5 transferred_out -30", "5 downgraded -70"]
+  expect story(contracts, plans: [:starter]) == ["5 transferred_in 30"]
+}
+
+test "a move at the same price is only a transfer, even between two chosen plans" {
+  contracts = moving_to(:business, 100)
+  expect story(contracts) == ["1 new 100"]
+  expect story(contracts, plans: [:team, :business])
+    == ["1 new 100", "5 transferred_out -100", "5 transferred_in 100"]
+}
+
+test "a renewal moves nothing" {
+  expect story(moving_to(:team, 100), plans: [:team]) == ["1 new 100"]
+}
+
+test "a pause or a free month isn't a cancellation" {
+  during = Period { first: 3, last: 4 }
+  expected: List<Text> = ["1 new 100", "3 downgraded -100", "5 upgraded 100"]
+  expect story([Contract { ..team, pauses: [during] }]) == expected
+  expect story([Contract { ..team, discount: Discount { percent: 100, during } }]) == expected
+}
+
+test "someone who leaves while paused has canceled, but their revenue isn't lost twice" {
+  contract = Contract { ..team, last: 4, pauses: [Period { first: 3, last: 4 }] }
+  expect story([contract]) == ["1 new 100", "3 downgraded -100", "5 canceled 0"]
+}
