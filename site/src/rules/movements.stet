@@ -83,6 +83,7 @@ fn transfers(customer: Customer, month: Month) -> List<Movement> {
 // transfers, since each pair would cancel out.
 pub fn in_month(customer: Customer, month: Month, plans: [Plan]) -> List<Movement> {
   claim customer.revenue(month - 1, plans) + total(result) == customer.revenue(month, plans)
+  claim if plans.is_empty() { has_no_transfers(result) }
   claim every movement in result {
     if movement.kind.is_gain { movement.cents >= 0 } else { movement.cents <= 0 }
   }
@@ -111,10 +112,10 @@ pub fn in_month(customer: Customer, month: Month, plans: [Plan]) -> List<Movemen
   found
 }
 
-pub fn total(movements: [Movement]) -> Int { movements.sum(movement => movement.cents) }
+pub spec fn total(movements: [Movement]) -> Int { movements.sum(movement => movement.cents) }
 
-pub fn total_of(movements: [Movement], kind: Kind) -> Int {
-  movements.sum(movement => if movement.kind == kind { movement.cents } else { 0 })
+pub spec fn has_no_transfers(movements: [Movement]) -> Bool {
+  every movement in movements { not movement.kind.is_transfer }
 }
 
 // A change of plan is a transfer out of a chosen plan that's left, and into one that's joined.

@@ -1,0 +1,23 @@
+import ../companies/example
+import ./months
+
+fn lines(period: Period, plans: [Plan]) -> List<Int> {
+  books = of(example.customers(), period, plans)
+  [books.opening] + books.kinds().map(kind => books.total(kind)) + [books.closing]
+}
+
+test "the example's year, worked by hand" {
+  expect lines(months.whole_year(2026), [])
+    == [2033_33, 1500_00, 240_00, 850_00, -380_00, -300_00, 3943_33]
+}
+
+test "a plan's books have transfers where the company's have none" {
+  year = months.whole_year(2026)
+  expect lines(year, [:starter]) == [100_00, 0, 0, 0, 0, -100_00, 0, 0, 0]
+  expect lines(year, [:team]) == [500_00, 0, 240_00, 350_00, 520_00, 0, -200_00, -300_00, 1110_00]
+  expect lines(year, [:business]) == [1433_33, 0, 0, 0, 0, -420_00, -180_00, 0, 833_33]
+}
+
+test "a period before the first contract is all zeros" {
+  expect lines(months.whole_year(2023), []) == [0, 0, 0, 0, 0, 0, 0]
+}
