@@ -1,0 +1,49 @@
+// What the reader has chosen to look at.
+import ./bridge
+import ./contracts { CompanySize, Customer, Plan, allows }
+import ./months { Period }
+import ./movements { Kind }
+
+pub data Filter {
+  period: Period,
+  kind: Kind? = none,
+  plans: List<Plan> = [],
+  sizes: List<CompanySize> = [],
+}
+
+// A kind picks the customers who had such a movement, and they bring all their other movements
+// with them. If it dropped those, opening and closing revenue would no longer meet.
+pub fn Filter.pick(self, customers: [Customer]) -> List<Customer> {
+  customers.filter(customer => allows(@sizes, customer.size) and @has_kind(customer))
+}
+
+fn Filter.has_kind(self, customer: Customer) -> Bool {
+  kind = @kind else return true
+  bridge.of_customer(customer, @period, @plans).has(kind)
+}
+
+pub fn Filter.is_narrowed(self) -> Bool { self != @cleared() }
+
+pub fn Filter.cleared(self) -> Filter { Filter { period: @period } }
+
+pub fn Filter.toggle_kind(self, kind: Kind) -> Filter {
+  Filter { ..self, kind: if @kind == kind { none } else { kind } }
+}
+
+pub fn Filter.toggle_plan(self, plan: Plan) -> Filter {
+  Filter { ..self, plans: toggled(Plan.all, @plans, plan) }.without_stray_transfer()
+}
+
+pub fn Filter.toggle_size(self, size: CompanySize) -> Filter {
+  Filter { ..self, sizes: toggled(CompanySize.all, @sizes, size) }
+}
+
+// Transfers only show while a plan is chosen, so otherwise there'd be no button to turn one off.
+pub fn Filter.without_stray_transfer(self) -> Filter {
+  is_stray = @plans.is_empty() and (@kind?.is_transfer else false)
+  Filter { ..self, kind: if is_stray { none } else { @kind } }
+}
+
+fn toggled<T: Equal + Copy + Owned>(all: [T], chosen: [T], item: T) -> List<T> {
+  all.filter(other => chosen.has(other) != (other == item))
+}
