@@ -1,5 +1,4 @@
 import ../rules/bridge
-import ../rules/movements { Kind }
 
 test "no two customers share a name, and each one's contracts follow in order" {
   invented = customers(each(1..=5))

@@ -14,6 +14,9 @@ pub fn number_of(month: Month) -> Int { month.floor_mod(12) + 1 }
 
 pub fn label(month: Month) -> Text { "{names[month.floor_mod(12)]} {year_of(month)}" }
 
+// As in "2026-03", for addresses and files.
+pub fn code(month: Month) -> Text { "{year_of(month)}-{number_of(month).zero_pad(2)}" }
+
 // A run of months, which includes both of its ends.
 pub data Period { first: Month, last: Month } where first <= last
 

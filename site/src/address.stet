@@ -1,0 +1,48 @@
+// The page keeps all that the reader has chosen in its address, so that Back undoes a click and a
+// link shows someone else the same figures.
+import time { YearMonth }
+import ./companies/company { Company, latest_year, reported }
+import ./rules/contracts { CompanySize, Plan }
+import ./rules/filter { Filter }
+import ./rules/months { Month, Period }
+import ./rules/movements { Kind }
+
+pub data Address { company: Company, filter: Filter }
+
+// Anyone can edit an address, so whatever can't be read gets its usual value.
+pub fn parse(query: fn(Str) -> Text) -> Address {
+  from = parse_month(query("from")) else latest_year.first
+  to = parse_month(query("to")) else latest_year.last
+  chosen = Filter {
+    period: Period { first: min(from, to), last: max(from, to) },
+    kind: Kind.from_name(query("kind")),
+    plans: Plan.all.filter(plan => lists(query("plans"), plan.name)),
+    sizes: CompanySize.all.filter(size => lists(query("sizes"), size.name)),
+  }
+
+  Address {
+    company: Company.from_name(query("books")) else :larkspur,
+    filter: chosen.without_stray_transfer(),
+  }
+}
+
+pub fn Address.href(self) -> Href {
+  parts: List<(Text, Text)> = [
+    ("books", if @company == :larkspur { "" } else { @company.name }),
+    ("from", months.code(@filter.period.first)),
+    ("to", months.code(@filter.period.last)),
+    ("kind", @filter.kind?.name else ""),
+    ("plans", @filter.plans.map(plan => plan.name).join("-")),
+    ("sizes", @filter.sizes.map(size => size.name).join("-")),
+  ]
+
+  query = parts.filter(((_, value)) => value != "").map(((name, value)) => "{name}={value}")
+  Href.on_this_site("/?{query.join("&")}") else panic("every part is a plain word")
+}
+
+fn parse_month(text: Str) -> Month? {
+  found = try YearMonth.parse(text)
+  months.of(found.year, found.month).clamp(reported.first, reported.last)
+}
+
+fn lists(text: Str, name: Str) -> Bool { text.split('-').list().has(name) }

@@ -1,0 +1,28 @@
+// Lays out a bridge as bars that step from the opening revenue to the closing.
+import ../rules/bridge { Bridge }
+import ../rules/movements { Kind }
+
+// `from` and `to` are percentages of the highest level that the steps reach.
+pub data Bar { from: F64, to: F64 }
+pub data Step { key kind: Kind, cents: Int, bar: Bar }
+pub data Waterfall { opening: Bar, steps: List<Step>, closing: Bar }
+
+pub fn of(books: Bridge) -> Waterfall {
+  peak = books.opening + books.kinds().sum(kind => max(books.total(kind), 0))
+  var steps = List<Step>(), level = books.opening
+  for kind in books.kinds() {
+    cents = books.total(kind)
+    steps.push(Step { kind, cents, bar: bar(level, level + cents, peak) })
+    level += cents
+  }
+
+  Waterfall { opening: bar(0, books.opening, peak), steps, closing: bar(0, books.closing, peak) }
+}
+
+fn bar(from: Int, to: Int, peak: Int) -> Bar {
+  Bar { from: percent(from, peak), to: percent(to, peak) }
+}
+
+pub fn percent(part: Int, whole: Int) -> F64 {
+  if whole == 0 { 0.0 } else { (F64(part) * 10_000.0 / F64(whole)).round() / 100.0 }
+}

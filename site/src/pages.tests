@@ -1,0 +1,9 @@
+// Helpers for the page tests. Most of those open the seven-customer example, whose figures can be
+// worked out by hand from companies/example.stet.
+import test_tabs { BrowserTab, css, open_tab }
+
+pub fn open_example(query: Str = "") -> BrowserTab { open_tab("/?books=example&{query}") }
+
+pub fn bridge_amounts(tab: BrowserTab) -> Text { tab.texts(css(".bridge .amount")).join(" ") }
+
+pub fn bar_for(kind: Str) -> Text { css(".bridge .kind-{kind}") }

@@ -1,0 +1,64 @@
+import icons { Icon }
+import ../display/figures
+import ../display/waterfall { Bar }
+import ../rules/months
+import ../state
+
+pub view BridgeChart() {
+  live layout = waterfall.of(state.books)
+  live moved = @layout.steps.sum(step => step.cents)
+
+  <section class="panel bridge" aria-label="How revenue moved">
+    <header>
+      <hgroup>
+        <h2>"How revenue moved"</h2>
+        <p>"Click a movement to follow the customers behind it."</p>
+      </hgroup>
+      <p class="balance">
+        <Icon name={icons.scale}/>
+        "{figures.exact(state.books.opening)} {if @moved < 0 { "−" } else { "+" }} "
+        "{figures.exact(@moved.abs())} = {figures.exact(state.books.closing)}"
+      </p>
+    </header>
+    <div class="steps" class.has-choice={state.chosen.kind is not none}>
+      <Level
+        label="Opening"
+        cents={state.books.opening}
+        month={state.chosen.period.first - 1}
+        bar={@layout.opening}
+      />
+      for step in @layout.steps {
+        count = state.books.movements.count(movement => movement.kind == step.kind)
+        <button
+          class="plain step kind-{step.kind.name}"
+          aria-pressed={state.chosen.kind == step.kind}
+          on.click={state.toggle_kind(step.kind)}
+        >
+          <Track bar={step.bar}/>
+          <span class="name">{step.kind.label}</span>
+          <b class="amount">{figures.signed(step.cents)}</b>
+          <small>{count.with_noun("movement", "movements")}</small>
+        </button>
+      }
+      <Level
+        label="Closing"
+        cents={state.books.closing}
+        month={state.chosen.period.last}
+        bar={@layout.closing}
+      />
+    </div>
+  </section>
+}
+
+view Level(label: Str, cents: Int, month: Int, bar: Bar) {
+  <div class="step level">
+    <Track bar={bar}/>
+    <span class="name">{label}</span>
+    <b class="amount">{figures.exact(cents)}</b>
+    <small>"End of {months.label(month)}"</small>
+  </div>
+}
+
+view Track(bar: Bar) {
+  <span class="track" style.--from="{bar.from}%" style.--to="{bar.to}%"></span>
+}
