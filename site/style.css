@@ -15,8 +15,22 @@
   :root { --glide: 0s }
 }
 
-body { background: var(--paper) }
-main { display: grid; gap: 1rem; align-content: start; width: 100%; max-width: 90rem; margin-inline: auto; padding: 1.5rem 1.75rem 3rem; grid-template-columns: minmax(0, 1fr) }
+.dashboard { min-height: 100dvh; background: var(--paper) }
+
+@media screen and (width >= 56rem) {
+  .dashboard { display: grid; grid-template-columns: 16rem minmax(0, 1fr) }
+}
+
+main {
+  display: grid;
+  grid-template-columns: minmax(0, 1fr);
+  align-content: start;
+  gap: 0.9rem;
+  width: 100%;
+  max-width: 90rem;
+  margin-inline: auto;
+  padding: 1.25rem 1.5rem 3rem;
+}
 
 /* Each kind of movement has one color, wherever it's drawn. Gains are cool, and losses warm. */
 .kind-new { --kind: light-dark(#13896f, #35c2a1) }

@@ -7,3 +7,5 @@ pub fn open_example(query: Str = "") -> BrowserTab { open_tab("/?books=example&{
 pub fn bridge_amounts(tab: BrowserTab) -> Text { tab.texts(css(".bridge .amount")).join(" ") }
 
 pub fn bar_for(kind: Str) -> Text { css(".bridge .kind-{kind}") }
+
+pub fn button_for(plan_or_size: Str) -> Text { css(".segment .name", text: plan_or_size) }

@@ -2,7 +2,10 @@
 import router
 import ./address { Address }
 import ./rules/bridge
+import ./companies/company { Company }
+import ./rules/contracts { CompanySize, Plan }
 import ./rules/filter { Filter }
+import ./rules/months { Period }
 import ./rules/movements { Kind }
 
 live place = address.parse(name => router.query(name) else "")
@@ -14,6 +17,16 @@ pub live everyone = @whose_books.customers()
 pub live picked = @chosen.pick(@everyone)
 pub live books = bridge.of(@picked, @chosen.period, @chosen.plans)
 
-pub fn choose(next: Filter) { router.step(Address { ..@place, filter: next }.href()) }
+fn choose(next: Filter) { router.step(Address { ..@place, filter: next }.href()) }
 
 pub fn toggle_kind(kind: Kind) { choose(@chosen.toggle_kind(kind)) }
+
+pub fn toggle_plan(plan: Plan) { choose(@chosen.toggle_plan(plan)) }
+
+pub fn toggle_size(size: CompanySize) { choose(@chosen.toggle_size(size)) }
+
+pub fn clear_filters() { choose(@chosen.cleared()) }
+
+pub fn set_period(period: Period) { choose(Filter { ..@chosen, period }) }
+
+pub fn open_books(whose: Company) { router.step(Address { ..@place, company: whose }.href()) }

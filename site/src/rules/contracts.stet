@@ -10,7 +10,7 @@ pub table Plan | label: Str {
 }
 
 pub table CompanySize | label: Str | people: Str {
-  small               | "Small"    | "under 50 people"
+  small               | "Small"    | "Under 50 people"
   medium              | "Mid-size" | "50 to 499 people"
   large               | "Large"    | "500 or more people"
 }

@@ -1,0 +1,38 @@
+// Sentences about the figures.
+import ../rules/bridge { Bridge }
+import ../rules/contracts { CompanySize, Plan }
+import ../rules/movements { Kind }
+import ./figures { exact, share }
+
+pub fn headline(books: Bridge) -> Text {
+  (opening, closing) = (books.opening, books.closing)
+  if opening == 0 and closing == 0 {
+    return if books.movements.is_empty() {
+      "No recurring revenue in this view"
+    } else {
+      "Recurring revenue came and went"
+    }
+  }
+
+  if opening == closing { return "Recurring revenue held at {exact(closing)} a month" }
+  if opening == 0 {
+    return "Recurring revenue grew from nothing to {exact(closing)} a month"
+  }
+
+  verb = if closing > opening { "grew" } else { "fell" }
+  "Recurring revenue {verb} {share(books.net().abs(), opening)} to {exact(closing)} a month"
+}
+
+pub table customers_with(kind: Kind) -> Str {
+  :new             => "New customers"
+  :returned        => "Customers who returned"
+  :upgraded        => "Customers who upgraded"
+  :transferred_in  => "Customers who transferred in"
+  :transferred_out => "Customers who transferred out"
+  :downgraded      => "Customers who downgraded"
+  :canceled        => "Customers who canceled"
+}
+
+pub fn on_plan(plan: Plan) -> Text { "{plan.label} plan" }
+
+pub fn of_size(size: CompanySize) -> Text { "{size.label} companies" }

@@ -1,0 +1,30 @@
+import icons { Icon }
+import ../display/wording
+import ../state
+
+pub view Headline() {
+  <header class="headline">
+    <h1 aria-live="polite">{wording.headline(state.books)}</h1>
+    <div class="scope" tabindex="-1">
+      <span>"{state.whose_books.label} · {state.chosen.period.label()}"</span>
+      if state.chosen.kind is some(kind) {
+        <Chip label={wording.customers_with(kind)} on.remove={state.toggle_kind(kind)}/>
+      }
+      for plan in state.chosen.plans {
+        <Chip label={wording.on_plan(plan)} on.remove={state.toggle_plan(plan)}/>
+      }
+      for size in state.chosen.sizes {
+        <Chip label={wording.of_size(size)} on.remove={state.toggle_size(size)}/>
+      }
+      if state.chosen.is_narrowed() {
+        <button class="link" on.click={state.clear_filters()}>"Clear filters"</button>
+      }
+    </div>
+  </header>
+}
+
+view Chip(label: Str, on.remove) {
+  <button class="plain choice" aria-label="Remove filter: {label}" on.click={on.remove()}>
+    {label} <Icon name={icons.x}/>
+  </button>
+}

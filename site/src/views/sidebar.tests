@@ -1,0 +1,65 @@
+import test_tabs { css }
+import ../pages { bar_for, bridge_amounts, button_for, open_example }
+
+with test_tabs
+
+test "choosing a plan shows its transfers, and a plan that's left has no cancellation" {
+  tab = open_example()
+  expect not tab.is_visible("Transferred out")
+  tab.click(button_for("Starter"))
+  expect tab.texts(css(".bridge .name")).join(", ")
+    == "Opening, New, Returned, Upgraded, Transferred in, Transferred out, Downgraded, Canceled, Closing"
+  expect bridge_amounts(tab) == "$100.00 $0.00 $0.00 $0.00 $0.00 −$100.00 $0.00 $0.00 $0.00"
+
+  tab.click(button_for("Team"))
+  expect bridge_amounts(tab)
+    == "$600.00 $0.00 +$240.00 +$350.00 +$520.00 −$100.00 −$200.00 −$300.00 $1,110.00"
+}
+
+test "each plan and size shows its closing revenue and what it kept, under the other filters" {
+  tab = open_example()
+  expect tab.texts(css(".plans b")) == ["$0.00", "$1,110.00", "$833.33", "$2,000.00"]
+  expect tab.texts(css(".plans button small"))
+    == ["250.0% kept, net", "40.0% kept, net", "87.4% kept, net", "None at opening"]
+  expect tab.texts(css(".sizes b")) == ["$450.00", "$1,493.33", "$2,000.00"]
+
+  tab.click(button_for("Mid-size"))
+  tab.click(button_for("Team"))
+  expect tab.texts(css(".plans b")) == ["$0.00", "$660.00", "$833.33", "$0.00"]
+  expect tab.texts(css(".sizes b")) == ["$450.00", "$660.00", "$0.00"]
+}
+
+test "filters are removed one at a time or all at once, and the period stays" {
+  tab = open_example(query: "from=2026-07&plans=team&sizes=small-medium")
+  tab.click(bar_for("transferred_in"))
+  expect tab.texts(css(".choice"))
+    == ["Customers who transferred in", "Team plan", "Small companies", "Mid-size companies"]
+  tab.click("Remove filter: Team plan")
+  expect tab.texts(css(".choice")) == ["Small companies", "Mid-size companies"]
+  tab.click("Clear filters")
+  expect tab.texts(css(".scope")) == ["Seven-customer example · Jul 2026 – Dec 2026"]
+}
+
+test "an end of the period that passes the other takes it along" {
+  tab = open_example()
+  tab.click("2025")
+  tab.type("First month", "Jul 2026")
+  expect tab.texts(css(".scope")) == ["Seven-customer example · Jul 2026"]
+  tab.type("Last month", "Feb 2024")
+  expect tab.texts(css(".scope")) == ["Seven-customer example · Feb 2024"]
+  tab.click("Q4")
+  tab.type("Invented books", "Larkspur Software")
+  expect tab.texts(css(".scope")) == ["Larkspur Software · Oct 2026 – Dec 2026"]
+}
+
+test "the headline says what happened" {
+  (query, expected) = each(
+    ("", "Recurring revenue grew 93.9% to $3,943.33 a month"),
+    ("sizes=small", "Recurring revenue fell 25.0% to $450.00 a month"),
+    ("kind=new", "Recurring revenue grew from nothing to $2,000.00 a month"),
+    ("from=2026-10&to=2026-11", "Recurring revenue held at $3,443.33 a month"),
+    ("from=2024-01&to=2024-12", "Recurring revenue came and went"),
+    ("kind=new&sizes=small", "No recurring revenue in this view"),
+  )
+  expect open_example(query: query).texts(css("h1")) == [expected]
+}
