@@ -7,6 +7,7 @@
   --paper: light-dark(#f6f4ef, #121110);
   --level: light-dark(#27413d, #9db8b2);
   --glide: 350ms ease;
+  --axis-width: 2.6rem;
   font-variant-numeric: tabular-nums;
   print-color-adjust: exact;
 }
@@ -41,6 +42,18 @@ main {
 .kind-downgraded { --kind: light-dark(#e09524, #eeb04f) }
 .kind-canceled { --kind: light-dark(#cf4440, #f0706b) }
 
+/* A label with a dot in its color. */
+.keyed { white-space: nowrap }
+.keyed::before {
+  content: "";
+  display: inline-block;
+  width: 0.5rem;
+  height: 0.5rem;
+  margin-right: 0.35rem;
+  border-radius: 50%;
+  background: var(--kind);
+}
+
 .panel {
   display: flex;
   flex-direction: column;
@@ -53,7 +66,7 @@ main {
   break-inside: avoid;
 }
 .panel > header { display: flex; flex-wrap: wrap; align-items: start; justify-content: space-between; gap: 0.5rem 1rem }
-.panel h2 { font-size: 1.2rem }
+.panel h2 { font-family: var(--font-heading); font-size: 1.25rem }
 .panel hgroup p, .note { color: var(--muted-foreground); font-size: 0.8rem }
 
 @media (width < 56rem) {

@@ -2,6 +2,7 @@ import widgets/tooltips
 import ./views/bridge_chart { BridgeChart }
 import ./views/headline { Headline }
 import ./views/sidebar { Sidebar }
+import ./views/trend_chart { TrendChart }
 
 view Page() {
   <div class="dashboard">
@@ -9,6 +10,7 @@ view Page() {
     <main>
       <Headline/>
       <BridgeChart/>
+      <TrendChart/>
     </main>
     <tooltips.Tooltips/>
   </div>

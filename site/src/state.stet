@@ -2,9 +2,10 @@
 import router
 import ./address { Address }
 import ./rules/bridge
-import ./companies/company { Company }
+import ./companies/company { Company, reported }
 import ./rules/contracts { CompanySize, Plan }
 import ./rules/filter { Filter }
+import ./rules/ledger
 import ./rules/months { Period }
 import ./rules/movements { Kind }
 
@@ -12,10 +13,12 @@ live place = address.parse(name => router.query(name) else "")
 
 pub live whose_books = @place.company
 pub live chosen = @place.filter
+pub live plans = @chosen.plans
 
 pub live everyone = @whose_books.customers()
 pub live picked = @chosen.pick(@everyone)
-pub live books = bridge.of(@picked, @chosen.period, @chosen.plans)
+pub live books = bridge.of(@picked, @chosen.period, @plans)
+pub live history = ledger.of(@picked, reported, @plans)
 
 fn choose(next: Filter) { router.step(Address { ..@place, filter: next }.href()) }
 
@@ -28,5 +31,10 @@ pub fn toggle_size(size: CompanySize) { choose(@chosen.toggle_size(size)) }
 pub fn clear_filters() { choose(@chosen.cleared()) }
 
 pub fn set_period(period: Period) { choose(Filter { ..@chosen, period }) }
+
+// A whole drag is one step for Back to undo.
+pub fn drag_period(period: Period) {
+  router.step(Address { ..@place, filter: Filter { ..@chosen, period } }.href(), name: "period")
+}
 
 pub fn open_books(whose: Company) { router.step(Address { ..@place, company: whose }.href()) }

@@ -1,0 +1,124 @@
+import widgets/range_slider { Range }
+import ../companies/company { reported }
+import ../display/axis
+import ../display/figures
+import ../display/stacks
+import ../rules/ledger { Entry }
+import ../rules/months { Month, Period }
+import ../state
+import ./plot { Plot }
+
+// The trend always has all the reported months, so that the period is seen in its setting.
+pub view TrendChart() {
+  var pointed_at: Month? = none
+  live read_out = @pointed_at else state.chosen.period.last
+
+  <section class="panel trend" aria-label="Trend">
+    <Readout entry={state.history[@read_out - reported.first]}/>
+    <div class="charts">
+      <RevenueLine/>
+      <MovementBars/>
+      // The keyboard has the slider for this, which saves it a stop at every month.
+      <div class="months" on.pointerleave={@pointed_at = none}>
+        for month in reported.months() {
+          <button
+            class="plain"
+            class.outside={not state.chosen.period.has(month)}
+            tabindex="-1"
+            aria-label="Show only {months.label(month)}"
+            on.pointerenter={@pointed_at = month}
+            on.click={state.set_period(months.only(month))}
+          >
+            if months.number_of(month) is 1 | 7 { <span>{months.label(month)}</span> }
+          </button>
+        }
+      </div>
+    </div>
+    <PeriodSlider/>
+  </section>
+}
+
+// The legend doubles as the figures for the month under the pointer.
+view Readout(entry: Entry) {
+  <header>
+    <h2>"Trend"</h2>
+    <p class="readout">
+      <b>{months.label(entry.month)}</b>
+      " {figures.exact(entry.books.opening)} → {figures.exact(entry.books.closing)}"
+    </p>
+  </header>
+  <div class="legend">
+    for kind in entry.books.kinds() {
+      <button
+        class="plain kind-{kind.name}"
+        aria-pressed={state.chosen.kind == kind}
+        on.click={state.toggle_kind(kind)}
+      >
+        <small class="keyed">{kind.label}</small>
+        <b>{figures.signed(entry.books.total(kind))}</b>
+      </button>
+    }
+  </div>
+}
+
+// Each month's stretch of the line runs from its opening revenue to its closing.
+view RevenueLine() {
+  live levels = [state.history[0].books.opening] + state.history.map(entry => entry.books.closing)
+  live scale = axis.covering(0, @levels.max() else 0, 100)
+  live line = @scale.points(@levels)
+
+  <Plot scale={@scale} class="revenue">
+    <svg
+      viewBox="0 0 {reported.length()} 100"
+      preserveAspectRatio="none"
+      role="img"
+      aria-label="Monthly recurring revenue, {reported.label()}"
+    >
+      <polygon points="0,100 {@line} {reported.length()},100"/>
+      <polyline points={@line}/>
+    </svg>
+  </Plot>
+}
+
+view MovementBars() {
+  live columns = state.history.map(entry => stacks.of(entry.books, state.chosen.kind))
+  live ends = @columns.flat_map(blocks => blocks.flat_map(block => [block.low, block.high]))
+  live scale = axis.covering(@ends.min() else 0, @ends.max() else 0, 100)
+
+  <Plot scale={@scale} class="bars">
+    for index, blocks in @columns key index {
+      <div class="column" data-month={months.code(reported.first + index)}>
+        for block in blocks {
+          <i
+            class="kind-{block.kind.name}"
+            class.faint={(state.chosen.kind else block.kind) != block.kind}
+            style.bottom="{@scale.height_of(block.low)}%"
+            style.height="{@scale.length_of(block.high - block.low)}%"
+          ></i>
+        }
+      </div>
+    }
+  </Plot>
+}
+
+view PeriodSlider() {
+  live chosen = Range { low: state.chosen.period.first, high: state.chosen.period.last }
+  var thumbs = @chosen
+
+  task follow_period {
+    restart on @chosen
+
+    @thumbs = @chosen
+  }
+
+  <range_slider.Slider
+    class="slider"
+    aria-label="Period"
+    low_label="Start of the period"
+    high_label="End of the period"
+    min={reported.first}
+    max={reported.last}
+    value={edit @thumbs}
+    on.input={state.drag_period(Period { first: @thumbs.low, last: @thumbs.high })}
+  />
+}

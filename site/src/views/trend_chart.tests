@@ -1,0 +1,50 @@
+import test_tabs { BrowserTab, css }
+import ../pages { bridge_amounts, open_example }
+
+with test_tabs
+
+fn last_13_points(tab: BrowserTab) -> Text {
+  points = tab.attribute(css(".revenue polyline"), "points") else ""
+  points.words().list()[24..].map(point => point.cut(',').1 else "").join(" ")
+}
+
+fn block(tab: BrowserTab, month: Str, kind: Str) -> Text? {
+  tab.attribute(css("[data-month='{month}'] .kind-{kind}"), "style")
+}
+
+test "the line and the bars are drawn from the filtered books" {
+  tab = open_example(query: "sizes=small")
+
+  // Small companies pay $600, $400 during the pause, $750 after the upgrade, and then $450.
+  expect tab.texts(css(".revenue .tick")) == ["$0", "$200", "$400", "$600", "$800"]
+  expect last_13_points(tab) == "25.0 25.0 50.0 50.0 6.3 6.3 6.3 43.8 43.8 43.8 43.8 43.8 43.8"
+  expect tab.texts(css(".bars .tick")) == ["−$400", "−$200", "$0", "$200", "$400"]
+  expect block(tab, "2026-04", "upgraded") == "bottom: 50%; height: 43.75%;"
+  expect block(tab, "2026-07", "canceled") == "bottom: 12.5%; height: 37.5%;"
+
+  tab.click(css(".legend .kind-canceled"))
+  expect last_13_points(tab) == "0.0 0.0 0.0 0.0 0.0 0.0 0.0 100.0 100.0 100.0 100.0 100.0 100.0"
+  expect tab.count(css(".column i")) == 2 and tab.count(css(".column .kind-new.faint")) == 1
+}
+
+test "pointing at a month reads it out, and clicking it makes it the period" {
+  tab = open_example()
+  tab.hover("Show only Apr 2026")
+  expect tab.texts(css(".readout")) == ["Apr 2026 $3,333.33 → $3,683.33"]
+  expect tab.texts(css(".legend b")) == ["$0.00", "$0.00", "+$350.00", "$0.00", "$0.00"]
+  tab.hover(css("h1"))
+  expect tab.texts(css(".readout")) == ["Dec 2026 $3,443.33 → $3,943.33"]
+
+  tab.click("Show only Jul 2026")
+  expect bridge_amounts(tab) == "$3,683.33 $0.00 $0.00 $0.00 $0.00 −$300.00 $3,383.33"
+  expect tab.count(css(".months .outside")) == 35
+}
+
+test "the slider sets the period, and follows it when it's set elsewhere" {
+  tab = open_example()
+  tab.press_in("Start of the period", "left")
+  expect tab.is_visible("Seven-customer example · Dec 2025 – Dec 2026")
+  tab.click("2025")
+  tab.press_in("End of the period", "right")
+  expect tab.is_visible("Seven-customer example · Jan 2025 – Jan 2026")
+}
