@@ -33,6 +33,12 @@ main {
   padding: 1.25rem 1.5rem 3rem;
 }
 
+.side-by-side { display: grid; gap: inherit }
+
+@media (width >= 76rem) {
+  .side-by-side { grid-template-columns: minmax(0, 7fr) minmax(0, 4fr) }
+}
+
 /* Each kind of movement has one color, wherever it's drawn. Gains are cool, and losses warm. */
 .kind-new { --kind: light-dark(#13896f, #35c2a1) }
 .kind-returned { --kind: light-dark(#86ad2c, #aed058) }

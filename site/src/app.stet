@@ -1,6 +1,7 @@
 import widgets/tooltips
 import ./views/bridge_chart { BridgeChart }
 import ./views/headline { Headline }
+import ./views/kept_panel { KeptPanel }
 import ./views/sidebar { Sidebar }
 import ./views/trend_chart { TrendChart }
 
@@ -10,7 +11,10 @@ view Page() {
     <main>
       <Headline/>
       <BridgeChart/>
-      <TrendChart/>
+      <div class="side-by-side">
+        <TrendChart/>
+        <KeptPanel/>
+      </div>
     </main>
     <tooltips.Tooltips/>
   </div>

@@ -28,9 +28,13 @@ pub fn Axis.height_of(self, value: Int) -> F64 { percent(value - @low, @high - @
 
 pub fn Axis.length_of(self, amount: Int) -> F64 { percent(amount, @high - @low) }
 
-// An SVG line through `values`, for a viewBox that's 100 high and has one unit between points.
+// A point of an SVG line, for a viewBox that's 100 high and has one unit between points.
+pub fn Axis.point(self, index: Int, value: Int) -> Text {
+  "{index},{(100.0 - @height_of(value)).to_fixed(1)}"
+}
+
 pub fn Axis.points(self, values: [Int]) -> Text {
-  List.filled_by(values.size, i => "{i},{(100.0 - @height_of(values[i])).to_fixed(1)}").join(" ")
+  List.filled_by(values.size, i => @point(i, values[i])).join(" ")
 }
 
 expect covering(0, 3943, 1).ticks() == [0, 1000, 2000, 3000, 4000]

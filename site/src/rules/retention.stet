@@ -1,6 +1,6 @@
 // The share of revenue that's kept from one month to a later one.
 import ./contracts { Customer, Plan, allows }
-import ./months { Month }
+import ./months { Month, Period }
 
 // What became of the customers who were subscribed in the earlier month.
 pub type Kept {
@@ -40,7 +40,7 @@ pub fn between(customers: [Customer], from: Month, to: Month, plans: [Plan]) -> 
   combined(customers.map(customer => of_customer(customer, from, to, plans)))
 }
 
-pub fn combined(parts: [Kept]) -> Kept {
+fn combined(parts: [Kept]) -> Kept {
   var whole = Kept {}
   for part in parts { whole.add(part) }
   whole
@@ -53,4 +53,26 @@ fn Kept.add(edit self, other: Kept) {
   @elsewhere += other.elsewhere
   @customers += other.customers
   @customers_kept += other.customers_kept
+}
+
+pub table Basis  | label: Str {
+  since_opening  | "Since opening"
+  month_to_month | "Monthly"
+}
+
+// `points` has one for each month of `span`.
+pub data Series { span: Period, points: List<Kept>, overall: Kept }
+
+pub fn series(customers: [Customer], period: Period, plans: [Plan], basis: Basis) -> Series {
+  match basis {
+    :since_opening => {
+      span = Period { ..period, first: period.first - 1 }
+      points = span.months().map(month => between(customers, span.first, month, plans))
+      Series { span, overall: points[points.size - 1], points }
+    }
+    :month_to_month => {
+      points = period.months().map(month => between(customers, month - 1, month, plans))
+      Series { span: period, overall: combined(points), points }
+    }
+  }
 }

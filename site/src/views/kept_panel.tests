@@ -1,0 +1,43 @@
+import test_tabs { BrowserTab, css }
+import ../pages { bar_for, button_for, open_example }
+
+with test_tabs
+
+fn shares(tab: BrowserTab) -> Text { tab.texts(css(".kept dd b")).join(" ") }
+
+test "a movement, a plan or a size changes the shares kept" {
+  tab = open_example()
+  expect shares(tab) == "83.8% 76.4% 80.0%"
+  tab.click(button_for("Small"))
+  expect shares(tab) == "75.0% 50.0% 66.7%"
+  tab.click(bar_for("upgraded"))
+  expect shares(tab) == "150.0% 100.0% 100.0%"
+
+  // Alder Bakery's upgrade is booked to Team. To Starter, it's a transfer out.
+  tab.click(button_for("Starter"))
+  expect shares(tab) == ""
+  tab.click(bar_for("transferred_out"))
+  expect shares(tab) == "250.0% 100.0% 100.0%"
+  expect tab.texts(css(".kept .note")) == [
+    "Those who paid $100.00 in Dec 2025 paid $250.00 in Dec 2026, with $250.00 of it on other plans.",
+  ]
+}
+
+test "the curves follow the opening customers, or else each month's" {
+  // These customers pay $600, $600, $400, $400 and $750.
+  tab = open_example(query: "sizes=small&to=2026-04")
+  expect tab.texts(css(".kept .tick")) == ["60%", "80%", "100%", "120%", "140%"]
+  expect tab.attribute(css("polyline.net"), "points") == "0,50.0 1,50.0 2,91.7 3,91.7 4,18.8"
+  expect tab.attribute(css("polyline.gross"), "points") == "0,50.0 1,50.0 2,91.7 3,91.7 4,50.0"
+
+  tab.click("Monthly")
+  expect shares(tab) == "107.5% 90.0% 100.0%"
+  expect tab.name_of(css(".point:last-child")) == "Apr 2026: 187.5% net, 100.0% gross"
+}
+
+test "with nothing at the opening, it goes by months, or says that there was nothing to keep" {
+  tab = open_example(query: "kind=new")
+  expect tab.is_disabled("Since opening") and shares(tab) == "103.0% 100.0% 100.0%"
+  tab.click("Show only Jan 2026")
+  expect shares(tab) == "" and tab.has_text(css(".kept"), "there was nothing to keep")
+}
