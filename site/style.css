@@ -72,7 +72,7 @@ main {
   break-inside: avoid;
 }
 .panel > header { display: flex; flex-wrap: wrap; align-items: start; justify-content: space-between; gap: 0.5rem 1rem }
-.panel h2 { font-family: var(--font-heading); font-size: 1.25rem }
+.panel h2 { margin: 0; font-family: var(--font-heading); font-size: 1.25rem }
 .panel hgroup p, .note { color: var(--muted-foreground); font-size: 0.8rem }
 
 @media (width < 56rem) {

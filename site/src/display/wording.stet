@@ -19,6 +19,10 @@ pub fn headline(books: Bridge) -> Text {
     return "Recurring revenue grew from nothing to {exact(closing)} a month"
   }
 
+  if closing == 0 {
+    return "Recurring revenue fell from {exact(opening)} a month to nothing"
+  }
+
   verb = if closing > opening { "grew" } else { "fell" }
   "Recurring revenue {verb} {share(books.net().abs(), opening)} to {exact(closing)} a month"
 }

@@ -1,6 +1,6 @@
 .headline { display: grid; grid-template-columns: 1fr auto; align-items: center; gap: 0.3rem 1rem }
 
-h1 { font-family: var(--font-heading); font-size: clamp(1.45rem, 2.3vw, 2.2rem); line-height: 1.15 }
+h1 { margin: 0; font-family: var(--font-heading); font-size: clamp(1.45rem, 2.3vw, 2.2rem); line-height: 1.15 }
 
 .scope {
   display: flex;

@@ -57,6 +57,7 @@ test "the headline says what happened" {
     ("", "Recurring revenue grew 93.9% to $3,943.33 a month"),
     ("sizes=small", "Recurring revenue fell 25.0% to $450.00 a month"),
     ("kind=new", "Recurring revenue grew from nothing to $2,000.00 a month"),
+    ("kind=canceled", "Recurring revenue fell from $300.00 a month to nothing"),
     ("from=2026-10&to=2026-11", "Recurring revenue held at $3,443.33 a month"),
     ("from=2024-01&to=2024-12", "Recurring revenue came and went"),
     ("kind=new&sizes=small", "No recurring revenue in this view"),

@@ -3,7 +3,7 @@
 .readout b { margin-right: 0.25rem; color: var(--foreground) }
 
 .legend { display: grid; grid-template-columns: repeat(auto-fit, minmax(6.6rem, 1fr)); gap: 0.1rem; margin-inline: -0.4rem }
-.legend button { display: grid; gap: 0; padding: 0.2rem 0 0.2rem 0.4rem; border-radius: 0.4rem; font-size: 0.8rem; text-align: start }
+.legend button { display: grid; justify-content: start; gap: 0; padding: 0.2rem 0 0.2rem 0.4rem; border-radius: 0.4rem; font-size: 0.8rem; text-align: start }
 .legend small { color: var(--muted-foreground); font-size: 0.72rem }
 .legend button:hover, .legend [aria-pressed="true"] { background: color-mix(in srgb, var(--kind) 14%, transparent) }
 
@@ -15,6 +15,8 @@
   gap: 1.25rem;
   margin-block: 0.6rem 1rem;
 }
+
+.caption { position: absolute; top: 0.2rem; left: 0.3rem; z-index: 1; font-size: 0.72rem; font-weight: 600; pointer-events: none }
 
 polyline { stroke: var(--level) }
 polygon { fill: var(--level); opacity: 0.12 }

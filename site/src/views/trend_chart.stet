@@ -68,6 +68,7 @@ view RevenueLine() {
   live line = @scale.points(@levels)
 
   <Plot scale={@scale} class="revenue">
+    <span class="caption">"Monthly recurring revenue (MRR)"</span>
     <svg
       viewBox="0 0 {reported.length()} 100"
       preserveAspectRatio="none"
@@ -86,6 +87,7 @@ view MovementBars() {
   live scale = axis.covering(@ends.min() else 0, @ends.max() else 0, 100)
 
   <Plot scale={@scale} class="bars">
+    <span class="caption">"Movements"</span>
     for index, blocks in @columns key index {
       <div class="column" data-month={months.code(reported.first + index)}>
         for block in blocks {
