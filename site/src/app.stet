@@ -1,5 +1,6 @@
 import widgets/tooltips
 import ./views/bridge_chart { BridgeChart }
+import ./views/customer_list { CustomerList }
 import ./views/headline { Headline }
 import ./views/kept_panel { KeptPanel }
 import ./views/sidebar { Sidebar }
@@ -15,6 +16,7 @@ view Page() {
         <TrendChart/>
         <KeptPanel/>
       </div>
+      <section class="panel"><CustomerList/></section>
     </main>
     <tooltips.Tooltips/>
   </div>

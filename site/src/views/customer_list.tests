@@ -1,0 +1,41 @@
+import test_tabs { BrowserTab, css, open_tab }
+import ../pages { bar_for, button_for, open_example }
+
+with test_tabs
+
+fn names(tab: BrowserTab) -> Text { tab.texts(css(".who > :first-child")).join(", ") }
+
+fn amounts_shown(tab: BrowserTab) -> Text { tab.texts(css(".customers .cents")).join(" ") }
+
+test "the list has the largest movers first, and follows the filters" {
+  tab = open_example()
+  expect names(tab)
+    == "Fjord Freight, Dune Studio, Elm Clinic, Grove Media, Alder Bakery, Birch Legal, Cedar Tours"
+
+  tab.click(button_for("Business"))
+  expect names(tab) == "Grove Media, Birch Legal"
+  expect tab.texts(css(".who small")) == ["Mid-size · Business → Team", "Mid-size · Business"]
+  expect tab.texts(css(".kinds span")) == ["Transferred out", "Downgraded", "Unchanged"]
+  expect amounts_shown(tab) == "$600.00 −$600.00 $0.00 $833.33 $0.00 $833.33"
+
+  tab.click(bar_for("transferred_out"))
+  expect amounts_shown(tab) == "$600.00 −$420.00 −$180.00 $0.00"
+  tab.click(bar_for("canceled"))
+  expect tab.has_text(css(".customers"), "No customer fits these filters.")
+}
+
+test "a search narrows the list, and a sorted column can go away" {
+  tab = open_example(query: "kind=upgraded")
+  tab.click(css("th button", text: "Upgraded"))
+  expect names(tab) == "Alder Bakery, Cedar Tours, Fjord Freight"
+  tab.click("Clear filters")
+  tab.type("Search customers", "starter")
+  expect names(tab) == "Alder Bakery"
+}
+
+test "a new filter starts the list from its first page" {
+  tab = open_tab("/")
+  tab.click("Next page")
+  tab.click(bar_for("new"))
+  expect names(tab) == names(open_tab("/?kind=new"))
+}
