@@ -1,6 +1,6 @@
 import widgets/tooltips
 import ./views/bridge_chart { BridgeChart }
-import ./views/customer_list { CustomerList }
+import ./views/details { Details }
 import ./views/headline { Headline }
 import ./views/kept_panel { KeptPanel }
 import ./views/sidebar { Sidebar }
@@ -16,7 +16,7 @@ view Page() {
         <TrendChart/>
         <KeptPanel/>
       </div>
-      <section class="panel"><CustomerList/></section>
+      <Details/>
     </main>
     <tooltips.Tooltips/>
   </div>

@@ -1,0 +1,30 @@
+import widgets/tabs
+import ./customer_list { CustomerList }
+import ./ledger_table { LedgerTable }
+
+table Detail | label: Str {
+  customers  | "Customers"
+  ledger     | "Month by month"
+}
+
+pub view Details() {
+  var shown = Detail.customers
+
+  <section class="panel" aria-label="Details">
+    <tabs.Tabs
+      id="details"
+      aria-label="Details"
+      items={Detail.all}
+      selected={@shown}
+      on.select={@shown = value}
+    >
+      view label(detail) { {detail.label} }
+    </tabs.Tabs>
+    <tabs.Panel id="details">
+      match @shown {
+        :customers => <CustomerList/>
+        :ledger => <LedgerTable/>
+      }
+    </tabs.Panel>
+  </section>
+}
