@@ -1,9 +1,11 @@
 import widgets/tabs
+import ./cause_lists { CauseLists }
 import ./customer_list { CustomerList }
 import ./ledger_table { LedgerTable }
 
 table Detail | label: Str {
   customers  | "Customers"
+  causes     | "Why it moved"
   ledger     | "Month by month"
 }
 
@@ -23,6 +25,7 @@ pub view Details() {
     <tabs.Panel id="details">
       match @shown {
         :customers => <CustomerList/>
+        :causes => <CauseLists/>
         :ledger => <LedgerTable/>
       }
     </tabs.Panel>

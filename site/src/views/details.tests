@@ -14,3 +14,23 @@ test "the ledger has a row for each month of the period" {
   tab.click("All")
   expect tab.count(css(".ledger tbody tr")) == 36
 }
+
+test "each kind of movement is broken down by its causes" {
+  tab = open_example(query: "plans=team")
+  tab.click("Why it moved")
+  expect tab.texts(css(".causes .kind-upgraded span")) == [
+    "Upgraded",
+    "+$350.00",
+    "Resumed after a pause ×1",
+    "+$200.00",
+    "Starter → Team ×1",
+    "+$150.00",
+  ]
+  expect tab.texts(css(".causes .kind-returned li span")) == ["Came back to Team ×1", "+$240.00"]
+  expect tab.texts(css(".causes .kind-canceled li span")) == ["Left Team ×1", "−$300.00"]
+
+  tab.click("2025")
+  expect tab.texts(css(".causes li span")) == ["Joined Team ×2", "+$500.00"]
+  tab.click("Show only Oct 2026")
+  expect tab.is_visible("Nothing moved in this view.")
+}

@@ -1,0 +1,28 @@
+import ../display/figures { signed }
+import ../display/waterfall { percent }
+import ../rules/causes
+import ../state
+
+pub view CauseLists() {
+  live tallies = causes.tally(state.picked, state.chosen.period, state.plans)
+  live largest = @tallies.first()?.cents.abs() else 0
+
+  if @tallies.is_empty() { <p class="empty">"Nothing moved in this view."</p> }
+  <div class="causes">
+    for kind in state.books.kinds() if state.books.has(kind) {
+      <section class="kind-{kind.name}">
+        <h3>
+          <span class="keyed">{kind.label}</span><span>{signed(state.books.total(kind))}</span>
+        </h3>
+        <ul>
+          for tally in @tallies.filter(it => it.kind == kind) key tally.cause.label() {
+            <li style.--filled="{percent(tally.cents.abs(), @largest)}%">
+              <span>"{tally.cause.label()} " <small>"×{tally.count}"</small></span>
+              <span class="cents">{signed(tally.cents)}</span>
+            </li>
+          }
+        </ul>
+      </section>
+    }
+  </div>
+}
