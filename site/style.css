@@ -75,6 +75,10 @@ main {
 .panel h2 { margin: 0; font-family: var(--font-heading); font-size: 1.25rem }
 .panel hgroup p, .note { color: var(--muted-foreground); font-size: 0.8rem }
 
+dialog header { display: flex; align-items: start; justify-content: space-between; gap: 1rem }
+dialog h2 { font-family: var(--font-heading); font-size: 1.6rem }
+dialog hgroup p { font-size: 0.85rem }
+
 @media (width < 56rem) {
   main { padding: 1rem 0.75rem 2rem }
   .panel { padding-inline: 0.9rem }

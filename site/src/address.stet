@@ -7,7 +7,10 @@ import ./rules/filter { Filter }
 import ./rules/months { Month, Period }
 import ./rules/movements { Kind }
 
-pub data Address { company: Company, filter: Filter }
+// `customer` is the slug of the one whose sheet is open, or else "".
+pub data Address { company: Company, filter: Filter, customer: Text = "" }
+
+pub fn slug(name: Str) -> Text { name.lower_ascii().replace(" ", "-") }
 
 // Anyone can edit an address, so whatever can't be read gets its usual value.
 pub fn parse(query: fn(Str) -> Text) -> Address {
@@ -23,6 +26,7 @@ pub fn parse(query: fn(Str) -> Text) -> Address {
   Address {
     company: Company.from_name(query("books")) else :larkspur,
     filter: chosen.without_stray_transfer(),
+    customer: query("customer"),
   }
 }
 
@@ -34,6 +38,7 @@ pub fn Address.href(self) -> Href {
     ("kind", @filter.kind?.name else ""),
     ("plans", @filter.plans.map(plan => plan.name).join("-")),
     ("sizes", @filter.sizes.map(size => size.name).join("-")),
+    ("customer", @customer),
   ]
 
   query = parts.filter(((_, value)) => value != "").map(((name, value)) => "{name}={value}")

@@ -1,5 +1,7 @@
 import widgets/tooltips
+import ./state
 import ./views/bridge_chart { BridgeChart }
+import ./views/customer_sheet { CustomerSheet }
 import ./views/details { Details }
 import ./views/headline { Headline }
 import ./views/kept_panel { KeptPanel }
@@ -18,6 +20,9 @@ view Page() {
       </div>
       <Details/>
     </main>
+    if state.opened is some(customer) {
+      <CustomerSheet customer={customer} on.close={state.close_customer()}/>
+    }
     <tooltips.Tooltips/>
   </div>
 }

@@ -19,8 +19,11 @@ pub live everyone = @whose_books.customers()
 pub live picked = @chosen.pick(@everyone)
 pub live books = bridge.of(@picked, @chosen.period, @plans)
 pub live history = ledger.of(@picked, reported, @plans)
+pub live opened = @everyone.first_where(it => address.slug(it.name) == @place.customer)
 
-fn choose(next: Filter) { router.step(Address { ..@place, filter: next }.href()) }
+fn choose(next: Filter) {
+  router.step(Address { company: @whose_books, filter: next }.href())
+}
 
 pub fn toggle_kind(kind: Kind) { choose(@chosen.toggle_kind(kind)) }
 
@@ -34,7 +37,16 @@ pub fn set_period(period: Period) { choose(Filter { ..@chosen, period }) }
 
 // A whole drag is one step for Back to undo.
 pub fn drag_period(period: Period) {
-  router.step(Address { ..@place, filter: Filter { ..@chosen, period } }.href(), name: "period")
+  next = Filter { ..@chosen, period }
+  router.step(Address { company: @whose_books, filter: next }.href(), name: "period")
 }
 
-pub fn open_books(whose: Company) { router.step(Address { ..@place, company: whose }.href()) }
+pub fn open_books(whose: Company) {
+  router.step(Address { company: whose, filter: @chosen }.href())
+}
+
+pub fn open_customer(name: Str) {
+  router.step(Address { ..@place, customer: address.slug(name) }.href())
+}
+
+pub fn close_customer() { router.return_to(Address { ..@place, customer: "" }.href()) }

@@ -15,9 +15,9 @@ pub table CompanySize | label: Str | people: Str {
   large               | "Large"    | "500 or more people"
 }
 
-pub table Billing | months: Int | unit: Str {
-  monthly         | 1           | "month"
-  annual          | 12          | "year"
+pub table Billing | months: Int {
+  monthly         | 1
+  annual          | 12
 }
 
 pub type Amount = Int where it >= 0

@@ -48,7 +48,12 @@ pub view CustomerList() {
 
 view Cell(row: Row, field: Str) {
   match field {
-    "name" => <div class="who"><b>{row.name}</b><small>"{row.size} · {row.plans}"</small></div>
+    "name" => {
+      <div class="who">
+        <button class="plain row-link" on.click={state.open_customer(row.name)}>{row.name}</button>
+        <small>"{row.size} · {row.plans}"</small>
+      </div>
+    }
     "kinds" => {
       <div class="kinds">
         for kind in row.kinds { <span class="keyed kind-{kind.name}">{kind.label}</span> }

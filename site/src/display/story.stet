@@ -1,0 +1,56 @@
+// One customer's whole history, in words.
+import ../rules/bridge
+import ../rules/causes
+import ../rules/contracts { Contract, Customer }
+import ../rules/months { Month, Period }
+import ../rules/movements { Kind }
+import ./figures { exact }
+
+// An event with no kind is a one-time fee.
+pub data Event { month: Month, kind: Kind?, detail: Text, cents: Int }
+
+// The newest comes first.
+pub fn events(customer: Customer, lifetime: Period) -> List<Event> {
+  moves = bridge.of_customer(customer, lifetime, []).movements.map(it => {
+    Event {
+      month: it.month,
+      kind: it.kind,
+      detail: causes.of(customer, it).label(),
+      cents: it.cents,
+    }
+  })
+
+  fees = customer.fees.map(it => Event {
+    month: it.month,
+    kind: none,
+    detail: it.label,
+    cents: it.cents,
+  })
+
+  (fees + moves).sorted_by(event => -event.month)
+}
+
+pub fn dates(contract: Contract) -> Text {
+  last = contract.last else return "Since {months.label(contract.first)}"
+  Period { first: contract.first, last }.label()
+}
+
+// Shows how a contract's bill becomes monthly revenue.
+pub fn working(contract: Contract) -> List<Text> {
+  usual = Contract { ..contract, discount: none, pauses: [] }
+  var lines: List<Text> = [
+    match contract.billing {
+      :monthly => "{exact(contract.price)} billed monthly"
+      :annual =>
+        "{exact(contract.price)} billed yearly, or {exact(usual.revenue(usual.first))} a month"
+    },
+  ]
+
+  if contract.discount is some(discount) {
+    cents = Contract { ..usual, discount }.revenue(discount.during.first)
+    lines.push("{discount.percent}% off in {discount.during.label()}, so {exact(cents)} a month")
+  }
+
+  for pause in contract.pauses { lines.push("Paused in {pause.label()}") }
+  lines
+}

@@ -1,0 +1,9 @@
+.customer { width: min(32rem, 100vw) }
+
+h3 { display: flex; justify-content: space-between; margin: 1.5rem 0 0.4rem; font-size: 0.95rem }
+.list { margin: 0 }
+.note { margin: 0.4rem 0 0 var(--axis-width); text-align: center }
+
+.life { display: flex; flex: none; align-items: end; justify-content: space-around; gap: 2px; height: 8rem; margin-top: 1.25rem }
+.life i { position: relative; flex: 1; max-width: 3rem; border-radius: 2px 2px 0 0; background: var(--kind) }
+.kind-none { --kind: color-mix(in srgb, var(--level) 25%, var(--card)) }

@@ -1,0 +1,88 @@
+import icons { Icon }
+import widgets/dialog
+import ../companies/company { reported }
+import ../display/axis
+import ../display/figures { exact, signed }
+import ../display/story { Event }
+import ../rules/contracts { Contract, Customer }
+import ../rules/months { Period }
+import ../rules/movements
+import ./plot { Plot }
+
+pub view CustomerSheet(customer: Customer, on.close) {
+  live lifetime = Period { first: customer.contracts[0].first, last: reported.last }
+
+  <dialog.Sheet side={:right} class="customer" aria-label={customer.name} on.close={on.close()}>
+    <header>
+      <hgroup>
+        <h2>{customer.name}</h2>
+        <p>"{customer.size.people}. This is their whole history, whatever the filters."</p>
+      </hgroup>
+      <button class="ghost icon" aria-label="Close" on.click={on.close()}>
+        <Icon name={icons.x}/>
+      </button>
+    </header>
+    <h3>
+      "Monthly recurring revenue"
+      <span class="latest">{exact(customer.revenue(reported.last, []))}</span>
+    </h3>
+    <RevenueBars customer={customer} lifetime={@lifetime}/>
+    <h3>"Movements"</h3>
+    <ul class="list events">
+      for index, entry in story.events(customer, @lifetime) key index { <EventRow entry={entry}/> }
+    </ul>
+    <h3>"Contracts"</h3>
+    <ul class="list contracts">
+      for contract in customer.contracts.reversed() key contract.first {
+        <ContractRow contract={contract}/>
+      }
+    </ul>
+  </dialog.Sheet>
+}
+
+// A month that has a movement takes its color.
+view RevenueBars(customer: Customer, lifetime: Period) {
+  live levels = lifetime.months().map(month => customer.revenue(month, []))
+  live scale = axis.covering(0, @levels.max() else 0, 100)
+
+  <Plot scale={@scale} class="life">
+    for index, cents in @levels key index {
+      month = lifetime.first + index
+      <i
+        class="kind-{movements.change(customer, month)?.kind.name else "none"}"
+        style.height="{@scale.height_of(cents)}%"
+        data-tip="{months.label(month)}: {exact(cents)}"
+      ></i>
+    }
+  </Plot>
+  <p class="note">{lifetime.label()}</p>
+}
+
+view EventRow(entry: Event) {
+  <li>
+    <div>
+      if entry.kind is some(kind) {
+        <span class="keyed kind-{kind.name}">{kind.label}</span>
+      } else {
+        <span class="muted">"One-time fee, not counted"</span>
+      }
+      <small>"{months.label(entry.month)} · {entry.detail}"</small>
+    </div>
+    if entry.kind is none {
+      <span class="muted">{exact(entry.cents)}</span>
+    } else {
+      <span>{signed(entry.cents)}</span>
+    }
+  </li>
+}
+
+view ContractRow(contract: Contract) {
+  <li>
+    <div>
+      <span>
+        "{contract.plan.label}, {contract.seats.with_noun("seat", "seats")} · {story.dates(contract)}"
+      </span>
+      for line in story.working(contract) { <small>{line}</small> }
+    </div>
+  </li>
+}
