@@ -1,3 +1,4 @@
+import widgets/toasts
 import widgets/tooltips
 import ./state
 import ./views/bridge_chart { BridgeChart }
@@ -23,6 +24,7 @@ view Page() {
     if state.opened is some(customer) {
       <CustomerSheet customer={customer} on.close={state.close_customer()}/>
     }
+    <toasts.ToastList/>
     <tooltips.Tooltips/>
   </div>
 }

@@ -97,6 +97,10 @@ pub fn Customer.revenue(self, month: Month, plans: [Plan]) -> Int {
   revenue_on(@subscription(month), plans)
 }
 
-pub fn Customer.fees_in(self, period: Period) -> Int {
-  @fees.sum(fee => if period.has(fee.month) { fee.cents } else { 0 })
+// A fee belongs to the plan that the customer was on when it was charged.
+pub fn Customer.fees_in(self, period: Period, plans: [Plan]) -> Int {
+  @fees.filter(fee => period.has(fee.month)).sum(fee => {
+    plan = @subscription(fee.month)?.plan
+    if plans.is_empty() or plans.any(chosen => chosen == plan) { fee.cents } else { 0 }
+  })
 }

@@ -42,5 +42,6 @@ test "a one-time fee isn't revenue" {
   fees: List<Fee> = [Fee { month: 10, label: "Onboarding", cents: 900_00 }]
   customer = Customer { ..holding([team]), fees }
   expect customer.revenue(10, []) == 100_00
-  expect customer.fees_in(months.only(10)) == 900_00 and customer.fees_in(months.only(11)) == 0
+  expect customer.fees_in(months.only(10), []) == 900_00
+  expect customer.fees_in(months.only(11), []) == 0
 }

@@ -22,6 +22,10 @@ fn Filter.has_kind(self, customer: Customer) -> Bool {
   bridge.of_customer(customer, @period, @plans).has(kind)
 }
 
+pub fn Filter.fees_of(self, picked: [Customer]) -> Int {
+  picked.sum(customer => customer.fees_in(@period, @plans))
+}
+
 pub fn Filter.is_narrowed(self) -> Bool { self != @cleared() }
 
 pub fn Filter.cleared(self) -> Filter { Filter { period: @period } }

@@ -7,12 +7,16 @@ import ../state
 pub view BridgeChart() {
   live layout = waterfall.of(state.books)
   live moved = @layout.steps.sum(step => step.cents)
+  live fees = state.chosen.fees_of(state.picked)
 
   <section class="panel bridge" aria-label="How revenue moved">
     <header>
       <hgroup>
         <h2>"How revenue moved"</h2>
-        <p>"Click a movement to follow the customers behind it."</p>
+        <p>
+          "Click a movement to follow its customers. "
+          <span class="fees">"{figures.exact(@fees)} of one-time fees is left out."</span>
+        </p>
       </hgroup>
       <p class="balance">
         <Icon name={icons.scale}/>

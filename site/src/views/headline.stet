@@ -1,10 +1,12 @@
 import icons { Icon }
 import ../display/wording
 import ../state
+import ./board_summary { BoardSummary }
 
 pub view Headline() {
   <header class="headline">
     <h1 aria-live="polite">{wording.headline(state.books)}</h1>
+    <BoardSummary/>
     <div class="scope" tabindex="-1">
       <span>"{state.whose_books.label} · {state.chosen.period.label()}"</span>
       if state.chosen.kind is some(kind) {

@@ -1,0 +1,96 @@
+// The current view as a short statement, for a board pack.
+import ../rules/bridge { Bridge }
+import ../rules/causes
+import ../rules/contracts { Customer }
+import ../rules/filter { Filter }
+import ../rules/retention
+import ./figures { exact, share, signed }
+import ./wording
+
+pub data Line { key label: Text, figure: Text }
+pub data Part { key title: Text, lines: List<Line> }
+pub data Summary { headline: Text, scope: Text, parts: List<Part> }
+
+pub fn of(company: Str, picked: [Customer], filter: Filter) -> Summary {
+  books = bridge.of(picked, filter.period, filter.plans)
+  movers = picked.map(customer => mover(customer, filter)).sorted_by(it => -it.cents.abs())
+  parts: List<Part> = [
+    Part { title: "Monthly recurring revenue", lines: bridge_lines(books) },
+    Part { title: "Revenue kept", lines: kept_lines(picked, filter) },
+    Part { title: "Largest gains", lines: top_three(movers.filter(it => it.cents > 0)) },
+    Part { title: "Largest losses", lines: top_three(movers.filter(it => it.cents < 0)) },
+    Part { title: "If they ask", lines: background_lines(books, picked, filter) },
+  ]
+
+  Summary {
+    headline: wording.headline(books),
+    scope: scope_text(company, filter),
+    parts: parts.filter(part => not part.lines.is_empty()),
+  }
+}
+
+pub fn Summary.plain_text(self) -> Text {
+  var text = "{@headline}\n{@scope}"
+  for part in @parts {
+    text.add("\n\n{part.title}")
+    for it in part.lines { text.add("\n- {it.label}: {it.figure}") }
+  }
+
+  text
+}
+
+fn line(label: Str, figure: Str) -> Line { Line { label, figure } }
+
+fn scope_text(company: Str, filter: Filter) -> Text {
+  var parts: List<Text> = [company, filter.period.label()]
+  if filter.kind is some(kind) { parts.push(wording.customers_with(kind)) }
+  (parts + filter.plans.map(wording.on_plan) + filter.sizes.map(wording.of_size)).join(" · ")
+}
+
+fn bridge_lines(books: Bridge) -> List<Line> {
+  [line("Opening", exact(books.opening))]
+    + books.kinds().map(kind => line(kind.label, signed(books.total(kind))))
+    + [line("Closing", exact(books.closing))]
+}
+
+fn kept_lines(picked: [Customer], filter: Filter) -> List<Line> {
+  kept = retention.between(picked, filter.period.first - 1, filter.period.last, filter.plans)
+  if kept.opening == 0 { return [] }
+
+  var lines: List<Line> = [
+    line("Net", share(kept.net, kept.opening)),
+    line("Gross", share(kept.gross, kept.opening)),
+    line("Customers", "{kept.customers_kept} of {kept.customers}"),
+  ]
+
+  if kept.elsewhere > 0 {
+    lines.push(line("Kept, but on other plans", exact(kept.elsewhere)))
+  }
+
+  lines
+}
+
+data Mover { name: Text, cents: Int }
+
+// A transfer is neither a gain nor a loss.
+fn mover(customer: Customer, filter: Filter) -> Mover {
+  moves = bridge.of_customer(customer, filter.period, filter.plans).movements
+  cents = moves.filter(it => not it.kind.is_transfer).sum(it => it.cents)
+  Mover { name: customer.name, cents }
+}
+
+fn top_three(movers: [Mover]) -> List<Line> {
+  movers[..min(3, movers.size)].map(it => line(it.name, signed(it.cents)))
+}
+
+fn background_lines(books: Bridge, picked: [Customer], filter: Filter) -> List<Line> {
+  tallies = causes.tally(picked, filter.period, filter.plans)
+  ended = tallies.filter(it => it.cause is :discount_ended | :resumed).sum(it => it.cents)
+  began = tallies.filter(it => it.cause is :discount_began | :paused).sum(it => it.cents)
+  [
+    line("Annual run rate at closing", exact(books.closing * 12)),
+    line("Discounts and pauses that ended", signed(ended)),
+    line("Discounts and pauses that began", signed(began)),
+    line("One-time fees, left out", exact(filter.fees_of(picked))),
+  ]
+}

@@ -1,0 +1,64 @@
+import browser
+import icons { Icon }
+import widgets/dialog
+import widgets/toasts
+import ../display/journal
+import ../display/summary
+import ../rules/months
+import ../state
+
+pub view BoardSummary() {
+  var is_open = false
+
+  <button class="primary opener" on.click={@is_open = true}>
+    <Icon name={icons.presentation}/>"Board summary"
+  </button>
+  if @is_open { <SummaryDialog on.close={@is_open = false}/> }
+}
+
+view SummaryDialog(on.close) {
+  live brief = summary.of(state.whose_books.label, state.picked, state.chosen)
+
+  <dialog.Dialog class="summary" aria-label="Board summary" on.close={on.close()}>
+    <header>
+      <hgroup><h2>{@brief.headline}</h2><p>{@brief.scope}</p></hgroup>
+      <button class="ghost icon" aria-label="Close" on.click={on.close()}>
+        <Icon name={icons.x}/>
+      </button>
+    </header>
+    <div class="parts">
+      for part in @brief.parts {
+        <section>
+          <h3>{part.title}</h3>
+          <dl>
+            for line in part.lines { <div><dt>{line.label}</dt><dd>{line.figure}</dd></div> }
+          </dl>
+        </section>
+      }
+    </div>
+    <footer>
+      <button on.click={download_journal()}>
+        <Icon name={icons.download}/>"Download movements (CSV)"
+      </button>
+      <button class="primary" on.click={copy_text(@brief.plain_text())}>
+        <Icon name={icons.clipboard}/>"Copy summary"
+      </button>
+    </footer>
+  </dialog.Dialog>
+}
+
+action copy_text(text: Text) {
+  skip if running
+
+  if await Clipboard.write(text) {
+    toasts.show("Summary copied", kind: :success)
+  } else {
+    toasts.show("This browser wouldn't copy it. Select the text instead.", kind: :error)
+  }
+}
+
+fn download_journal() {
+  period = state.chosen.period
+  name = "movements-{months.code(period.first)}-to-{months.code(period.last)}.csv"
+  Files.download(File([journal.of(state.picked, state.chosen)], name))
+}

@@ -1,0 +1,80 @@
+import csv
+import test_tabs { css }
+import ../pages { open_example }
+
+with test_tabs
+
+test "the summary that's copied has the view's figures" {
+  tab = open_example()
+  tab.click("Board summary")
+  tab.click("Copy summary")
+  expect tab.is_visible("Summary copied")
+  expect tab.copied() == """
+    Recurring revenue grew 93.9% to $3,943.33 a month
+    Seven-customer example · Jan 2026 – Dec 2026
+
+    Monthly recurring revenue
+    - Opening: $2,033.33
+    - New: +$1,500.00
+    - Returned: +$240.00
+    - Upgraded: +$850.00
+    - Downgraded: −$380.00
+    - Canceled: −$300.00
+    - Closing: $3,943.33
+
+    Revenue kept
+    - Net: 83.8%
+    - Gross: 76.4%
+    - Customers: 4 of 5
+
+    Largest gains
+    - Fjord Freight: +$2,000.00
+    - Elm Clinic: +$240.00
+    - Alder Bakery: +$150.00
+
+    Largest losses
+    - Dune Studio: −$300.00
+    - Grove Media: −$180.00
+
+    If they ask
+    - Annual run rate at closing: $47,319.96
+    - Discounts and pauses that ended: +$700.00
+    - Discounts and pauses that began: −$200.00
+    - One-time fees, left out: $3,500.00
+    """
+}
+
+test "a filtered summary names its filters, and doesn't call a transfer a loss" {
+  tab = open_example(query: "plans=starter&sizes=small&kind=transferred_out")
+  tab.click("Board summary")
+  expect tab.has_text(
+    css(".summary hgroup"),
+    "· Customers who transferred out · Starter plan · Small companies",
+  )
+  expect tab.texts(css(".summary h3"))
+    == ["Monthly recurring revenue", "Revenue kept", "If they ask"]
+  expect tab.texts(css(".summary section:nth-child(2) dd"))
+    == ["250.0%", "100.0%", "1 of 1", "$250.00"]
+}
+
+test "the fees that are left out follow the filters" {
+  (query, fees) =
+    each(("plans=business", "$500.00"), ("sizes=large", "$3,000.00"), ("from=2025-01", "$5,000.00"))
+  expect open_example(query: query).texts(css(".fees")) == ["{fees} of one-time fees is left out."]
+}
+
+test "the CSV has the view's opening revenue and each of its movements" {
+  tab = open_example(query: "plans=business")
+  tab.click("Board summary")
+  tab.click("Download movements (CSV)")
+  file = tab.downloads()[0]
+  expect file.name == "movements-2026-01-to-2026-12.csv"
+  expect file.body.starts_with("\u{feff}")
+  expect csv.rows(file.text(), ',').map(cells => cells.join(",")) == [
+    "Month,Customer,Size,Plan,Kind,Cause,MRR",
+    "2025-12,Birch Legal,Mid-size,Business,Opening,,833.33",
+    "2025-12,Grove Media,Mid-size,Business,Opening,,600.00",
+    "2026-08,Grove Media,Mid-size,Business,Transferred out,Business → Team,-420.00",
+    "2026-08,Grove Media,Mid-size,Business,Downgraded,Business → Team,-180.00",
+  ]
+}
