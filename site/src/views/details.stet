@@ -2,11 +2,13 @@ import widgets/tabs
 import ./cause_lists { CauseLists }
 import ./customer_list { CustomerList }
 import ./ledger_table { LedgerTable }
+import ./method { Method }
 
 table Detail | label: Str {
   customers  | "Customers"
   causes     | "Why it moved"
   ledger     | "Month by month"
+  method     | "Definitions"
 }
 
 pub view Details() {
@@ -27,6 +29,7 @@ pub view Details() {
         :customers => <CustomerList/>
         :causes => <CauseLists/>
         :ledger => <LedgerTable/>
+        :method => <Method/>
       }
     </tabs.Panel>
   </section>

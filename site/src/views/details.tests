@@ -34,3 +34,9 @@ test "each kind of movement is broken down by its causes" {
   tab.click("Show only Oct 2026")
   expect tab.is_visible("Nothing moved in this view.")
 }
+
+test "the page explains how it counts" {
+  tab = open_example()
+  tab.click("Definitions")
+  expect tab.is_visible("A contract ends, and the customer has no other.")
+}

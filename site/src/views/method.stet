@@ -1,0 +1,44 @@
+import ../rules/movements { Kind }
+
+table meaning(kind: Kind) -> Str {
+  :new             => "A customer's first contract ever."
+  :returned        => "A former customer signs again, on any plan, after a month or more away."
+  :upgraded        => "A customer pays more: for a higher plan or more seats, or as a discount or pause ends."
+  :transferred_in  => "Revenue that a customer brings into a chosen plan from another plan."
+  :transferred_out => "Revenue that a customer takes from a chosen plan to another plan."
+  :downgraded      => "A customer stays, but pays less. A pause is a downgrade to nothing."
+  :canceled        => "A contract ends, and the customer has no other."
+}
+
+pub view Method() {
+  <div class="method">
+    <dl>
+      for kind in Kind.all {
+        <dt class="keyed kind-{kind.name}">{kind.label}</dt>
+        <dd>{meaning(kind)}</dd>
+      }
+    </dl>
+    <dl>
+      <dt>"Monthly recurring revenue (MRR)"</dt>
+      <dd>
+        "A contract's bill, less its discount, spread over the months that it pays for and "
+        "rounded once to the cent. One-time fees are never part of it."
+      </dd>
+      <dt>"A change of plan"</dt>
+      <dd>
+        "The lower of the two prices is transferred. Any rise is an upgrade on the new plan, and "
+        "any fall is a downgrade on the old one. Choose a plan to see its transfers."
+      </dd>
+      <dt>"Choosing a movement"</dt>
+      <dd>
+        "This picks the customers who had one in the period. Their other movements stay in view, "
+        "so the books still balance."
+      </dd>
+      <dt>"Revenue kept"</dt>
+      <dd>
+        "What the opening customers pay at the close, on any plan, as a share of what they paid at "
+        "the opening. The gross share counts nobody for more than they paid then."
+      </dd>
+    </dl>
+  </div>
+}
