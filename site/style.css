@@ -5,12 +5,17 @@
 :root {
   --font-heading: "Iowan Old Style", Charter, Georgia, "Liberation Serif", serif;
   --paper: light-dark(#f6f4ef, #121110);
+  --rail: #142724;
   --level: light-dark(#27413d, #9db8b2);
   --glide: 350ms ease;
   --axis-width: 2.6rem;
   font-variant-numeric: tabular-nums;
   print-color-adjust: exact;
 }
+
+/* These are the ends of a waterfall's bar. Declaring their type lets them glide. */
+@property --from { syntax: "<percentage>"; inherits: true; initial-value: 0% }
+@property --to { syntax: "<percentage>"; inherits: true; initial-value: 0% }
 
 @media (prefers-reduced-motion: reduce) {
   :root { --glide: 0s }
@@ -19,7 +24,11 @@
 .dashboard { min-height: 100dvh; background: var(--paper) }
 
 @media screen and (width >= 56rem) {
-  .dashboard { display: grid; grid-template-columns: 16rem minmax(0, 1fr) }
+  .dashboard {
+    display: grid;
+    grid-template-columns: 16rem minmax(0, 1fr);
+    background: linear-gradient(90deg, var(--rail) 16rem, var(--paper) 0);
+  }
 }
 
 main {
@@ -61,6 +70,7 @@ main {
 }
 
 .panel {
+  --background: var(--card);
   display: flex;
   flex-direction: column;
   gap: 0.85rem;

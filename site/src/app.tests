@@ -1,5 +1,5 @@
-import test_tabs { css }
-import ./pages { bar_for, bridge_amounts, open_example }
+import test_tabs { css, open_tab, role }
+import ./pages { bar_for, bridge_amounts, button_for, open_example }
 
 with test_tabs
 
@@ -34,4 +34,17 @@ test "clicking a movement follows its customers, and a second click or Back undo
 test "an address that makes no sense shows the latest year" {
   query = each("from=soon&kind=lost&plans=gold", "kind=transferred_in", "from=2999-01&to=2026-01")
   expect bridge_amounts(open_example(query: query)) == whole_year
+}
+
+test "the page fits a phone, where the filters unfold" {
+  set_time_limit(120s)
+  tab = open_tab("/")
+  tab.resize(360, 740)
+  expect not tab.is_visible(button_for("Team"))
+  tab.click(css(".fold"))
+  tab.click(button_for("Team"))
+  for detail in ["Customers", "Why it moved", "Month by month", "Definitions"] {
+    tab.click(role(:tab, name: detail))
+    expect not tab.overflows_horizontally(css("html"))
+  }
 }

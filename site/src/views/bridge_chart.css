@@ -32,9 +32,10 @@ small { color: var(--muted-foreground); font-size: 0.72rem }
   --length: max(1px, var(--from) - var(--to), var(--to) - var(--from));
   position: relative;
   height: 8.5rem;
+  transition: --from var(--glide), --to var(--glide);
   border-bottom: 1px solid var(--border);
 }
-.track::before, .track::after { content: ""; position: absolute; transition: all var(--glide) }
+.track::before, .track::after { content: ""; position: absolute }
 .track::before { inset: auto 20% var(--low); height: var(--length); border-radius: 3px; background: var(--kind) }
 .track::after { inset: auto -20% var(--to) 80%; border-top: 1px dotted var(--input) }
 .step:last-child .track::after { display: none }

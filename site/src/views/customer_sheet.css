@@ -6,4 +6,5 @@ h3 { display: flex; justify-content: space-between; margin: 1.5rem 0 0.4rem; fon
 
 .life { display: flex; flex: none; align-items: end; justify-content: space-around; gap: 2px; height: 8rem; margin-top: 1.25rem }
 .life i { position: relative; flex: 1; max-width: 3rem; border-radius: 2px 2px 0 0; background: var(--kind) }
+.life i:not(.kind-none) { min-height: 4px }
 .kind-none { --kind: color-mix(in srgb, var(--level) 25%, var(--card)) }

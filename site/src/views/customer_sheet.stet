@@ -23,7 +23,7 @@ pub view CustomerSheet(customer: Customer, on.close) {
       </button>
     </header>
     <h3>
-      "Monthly recurring revenue"
+      "Recurring revenue in {months.label(reported.last)}"
       <span class="latest">{exact(customer.revenue(reported.last, []))}</span>
     </h3>
     <RevenueBars customer={customer} lifetime={@lifetime}/>

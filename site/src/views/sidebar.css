@@ -8,7 +8,7 @@ aside {
   height: 100dvh;
   padding: 1.4rem 1rem 1rem;
   overflow-y: auto;
-  background: #142724;
+  background: var(--rail);
   color: #eef5f2;
 }
 

@@ -12,7 +12,7 @@
   display: grid;
   flex: 1;
   grid-template-rows: minmax(5.5rem, 4fr) minmax(7.5rem, 5fr);
-  gap: 1.25rem;
+  gap: 1.6rem;
   margin-block: 0.6rem 1rem;
 }
 
