@@ -19,11 +19,11 @@ pub fn of(company: Str, picked: [Customer], filter: Filter) -> Summary {
     Part { title: "Revenue kept", lines: kept_lines(picked, filter) },
     Part { title: "Largest gains", lines: top_three(movers.filter(it => it.cents > 0)) },
     Part { title: "Largest losses", lines: top_three(movers.filter(it => it.cents < 0)) },
-    Part { title: "If they ask", lines: background_lines(books, picked, filter) },
+    Part { title: "Background", lines: background_lines(books, picked, filter) },
   ]
 
   Summary {
-    headline: wording.headline(books),
+    headline: wording.headline(books, filter),
     scope: scope_text(company, filter),
     parts: parts.filter(part => not part.lines.is_empty()),
   }

@@ -1,30 +1,27 @@
 // Sentences about the figures.
 import ../rules/bridge { Bridge }
 import ../rules/contracts { CompanySize, Plan }
+import ../rules/filter { Filter }
 import ../rules/movements { Kind }
 import ./figures { exact, share }
 
-pub fn headline(books: Bridge) -> Text {
+// A filtered headline mustn't read as if it were about the whole company.
+pub fn headline(books: Bridge, filter: Filter) -> Text {
+  subject = if filter.is_narrowed() { "Revenue in this view" } else { "Recurring revenue" }
+  "{subject} {outcome(books)}"
+}
+
+fn outcome(books: Bridge) -> Text {
   (opening, closing) = (books.opening, books.closing)
   if opening == 0 and closing == 0 {
-    return if books.movements.is_empty() {
-      "No recurring revenue in this view"
-    } else {
-      "Recurring revenue came and went"
-    }
+    return if books.movements.is_empty() { "was zero throughout" } else { "came and went" }
   }
 
-  if opening == closing { return "Recurring revenue held at {exact(closing)} a month" }
-  if opening == 0 {
-    return "Recurring revenue grew from nothing to {exact(closing)} a month"
-  }
-
-  if closing == 0 {
-    return "Recurring revenue fell from {exact(opening)} a month to nothing"
-  }
-
+  if opening == closing { return "held at {exact(closing)} a month" }
+  if opening == 0 { return "grew from nothing to {exact(closing)} a month" }
+  if closing == 0 { return "fell from {exact(opening)} a month to nothing" }
   verb = if closing > opening { "grew" } else { "fell" }
-  "Recurring revenue {verb} {share(books.net().abs(), opening)} to {exact(closing)} a month"
+  "{verb} {share(books.net().abs(), opening)} to {exact(closing)} a month"
 }
 
 pub table customers_with(kind: Kind) -> Str {

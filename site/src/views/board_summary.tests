@@ -36,7 +36,7 @@ test "the summary that's copied has the view's figures" {
     - Dune Studio: −$300.00
     - Grove Media: −$180.00
 
-    If they ask
+    Background
     - Annual run rate at closing: $47,319.96
     - Discounts and pauses that ended: +$700.00
     - Discounts and pauses that began: −$200.00
@@ -52,7 +52,7 @@ test "a filtered summary names its filters, and doesn't call a transfer a loss" 
     "· Customers who transferred out · Starter plan · Small companies",
   )
   expect tab.texts(css(".summary h3"))
-    == ["Monthly recurring revenue", "Revenue kept", "If they ask"]
+    == ["Monthly recurring revenue", "Revenue kept", "Background"]
   expect tab.texts(css(".summary section:nth-child(2) dd"))
     == ["250.0%", "100.0%", "1 of 1", "$250.00"]
 }

@@ -5,7 +5,7 @@ import ./board_summary { BoardSummary }
 
 pub view Headline() {
   <header class="headline">
-    <h1 aria-live="polite">{wording.headline(state.books)}</h1>
+    <h1 aria-live="polite">{wording.headline(state.books, state.chosen)}</h1>
     <BoardSummary/>
     <div class="scope" tabindex="-1">
       <span>"{state.whose_books.label} · {state.chosen.period.label()}"</span>

@@ -55,12 +55,12 @@ test "an end of the period that passes the other takes it along" {
 test "the headline says what happened" {
   (query, expected) = each(
     ("", "Recurring revenue grew 93.9% to $3,943.33 a month"),
-    ("sizes=small", "Recurring revenue fell 25.0% to $450.00 a month"),
-    ("kind=new", "Recurring revenue grew from nothing to $2,000.00 a month"),
-    ("kind=canceled", "Recurring revenue fell from $300.00 a month to nothing"),
+    ("sizes=small", "Revenue in this view fell 25.0% to $450.00 a month"),
+    ("kind=new", "Revenue in this view grew from nothing to $2,000.00 a month"),
+    ("kind=canceled", "Revenue in this view fell from $300.00 a month to nothing"),
     ("from=2026-10&to=2026-11", "Recurring revenue held at $3,443.33 a month"),
     ("from=2024-01&to=2024-12", "Recurring revenue came and went"),
-    ("kind=new&sizes=small", "No recurring revenue in this view"),
+    ("kind=new&sizes=small", "Revenue in this view was zero throughout"),
   )
   expect open_example(query: query).texts(css("h1")) == [expected]
 }
