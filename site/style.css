@@ -4,6 +4,7 @@
 
 :root {
   --font-heading: "Iowan Old Style", Charter, Georgia, "Liberation Serif", serif;
+  --background: var(--card);
   --paper: light-dark(#f6f4ef, #121110);
   --rail: #142724;
   --level: light-dark(#27413d, #9db8b2);
@@ -70,7 +71,6 @@ main {
 }
 
 .panel {
-  --background: var(--card);
   display: flex;
   flex-direction: column;
   gap: 0.85rem;

@@ -42,12 +42,22 @@ fn row(customer: Customer, books: Bridge, filter: Filter) -> Row {
     name: customer.name,
     size: customer.size.label,
     plans: plans_held(customer, filter.period),
-    kinds: books.kinds().filter(kind => books.has(kind)),
+    kinds: kinds_in_order(books),
     opening: books.opening,
     chosen,
     moved: books.net() - chosen,
     closing: books.closing,
   }
+}
+
+// Each kind is listed once, where it first happened.
+fn kinds_in_order(books: Bridge) -> List<Kind> {
+  var kinds = List<Kind>()
+  for movement in books.movements {
+    if not kinds.has(movement.kind) { kinds.push(movement.kind) }
+  }
+
+  kinds
 }
 
 // As in "Starter → Team". It begins with the plan that was held at the opening.

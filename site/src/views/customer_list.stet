@@ -17,7 +17,9 @@ fn columns_for(kind: Kind?) -> List<Column> {
   columns
 }
 
-fn amounts(field: Str, label: Str) -> Column { column(field, label, searchable: false) }
+fn amounts(field: Str, label: Str) -> Column {
+  column(field, label, numeric: true, searchable: false)
+}
 
 pub view CustomerList() {
   var query = Query { page_size: 10 }

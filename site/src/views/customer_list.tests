@@ -11,6 +11,7 @@ test "the list has the largest movers first, and follows the filters" {
   tab = open_example()
   expect names(tab)
     == "Fjord Freight, Dune Studio, Elm Clinic, Grove Media, Alder Bakery, Birch Legal, Cedar Tours"
+  expect tab.texts(css("tr:last-child .kinds span")) == ["Downgraded", "Upgraded"]
 
   tab.click(button_for("Business"))
   expect names(tab) == "Grove Media, Birch Legal"
