@@ -48,3 +48,31 @@ test "the page fits a phone, where the filters unfold" {
     expect not tab.overflows_horizontally(css("html"))
   }
 }
+
+fn cents_in(text: Str) -> Int {
+  digits = text.replace("−", "-").replace("$", "").replace(",", "").replace(".", "")
+  digits.to_int() else panic("it's an amount")
+}
+
+fn adds_up(amounts: [Text]) -> Bool {
+  cents = amounts.map(amount => cents_in(amount))
+  cents.size >= 7 and cents[..cents.size - 1].sum() == cents.last()
+}
+
+test "the amounts on the screen add up to the cent after each click" {
+  set_time_limit(120s)
+  tab = open_tab("/")
+  targets: List<Text> = [
+    button_for("Team"), bar_for("transferred_in"), button_for("Business"), "All",
+    button_for("Mid-size"), bar_for("canceled"), "Show only Aug 2026", "Clear filters",
+  ]
+  for target in targets {
+    tab.click(target)
+    expect adds_up(tab.texts(css(".bridge .amount")))
+  }
+}
+
+test "random use never breaks the page" {
+  set_time_limit(120s)
+  open_example(query: each("", "plans=team&kind=upgraded")).run_random_steps(150)
+}

@@ -48,3 +48,19 @@ test "the slider sets the period, and follows it when it's set elsewhere" {
   tab.press_in("End of the period", "right")
   expect tab.is_visible("Seven-customer example · Jan 2025 – Jan 2026")
 }
+
+test "dragging the slider is one step for Back" {
+  set_time_limit(120s)
+  tab = open_example(query: "from=2024-01")
+  tab.resize(1280, 1000)
+  slider = css(".slider")
+  middle = tab.bounding_box(slider).height / 2.0
+  tab.point_at(slider, 8.0, middle)
+  tab.pointer_down()
+  tab.point_at(slider, 100.0, middle)
+  tab.point_at(slider, tab.bounding_box(slider).width - 1.0, middle)
+  tab.pointer_up()
+  expect tab.is_visible("Seven-customer example · Dec 2026")
+  tab.back()
+  expect tab.is_visible("Seven-customer example · Jan 2024 – Dec 2026")
+}

@@ -1,0 +1,50 @@
+import csv
+import ../companies/company { Company, reported }
+import ../rules/causes
+import ../rules/contracts { Plan }
+import ../rules/ledger
+import ../rules/retention
+import ./journal
+
+const plan_choices: List<List<Plan>> = [[], [:team], [:starter, :team, :enterprise]]
+
+test "the list, causes, ledger, retention and CSV all agree with the bridge" {
+  set_time_limit(120s)
+  everyone = Company.larkspur.customers()
+  unfiltered = Filter {
+    period: reported,
+    plans: plan_choices[each(0..3)],
+    sizes: [:small, :medium],
+  }
+
+  whole = bridge.of(unfiltered.pick(everyone), reported, unfiltered.plans)
+  expect_agreement(unfiltered.pick(everyone), unfiltered)
+  for kind in whole.kinds() {
+    filter = unfiltered.toggle_kind(kind)
+    picked = filter.pick(everyone)
+    expect_agreement(picked, filter)
+
+    // Clicking an amount lists just the customers who add up to it.
+    expect of(picked, filter).sum(it => it.chosen) == whole.total(kind)
+  }
+}
+
+fn expect_agreement(picked: [Customer], filter: Filter) {
+  (period, plans) = (filter.period, filter.plans)
+  books = bridge.of(picked, period, plans)
+  listed = of(picked, filter)
+  expect listed.sum(it => it.opening) == books.opening
+  expect listed.sum(it => it.closing) == books.closing
+  expect retention.between(picked, period.first - 1, period.last, plans).opening == books.opening
+
+  tallies = causes.tally(picked, period, plans)
+  entries = ledger.of(picked, period, plans)
+  for kind in Kind.all {
+    expect tallies.filter(it => it.kind == kind).sum(it => it.cents) == books.total(kind)
+    expect entries.sum(it => it.books.total(kind)) == books.total(kind)
+  }
+
+  lines = csv.rows(journal.of(picked, filter), ',')
+  cents = lines[1..].map(cells => cells[6].replace(".", "").to_int() else panic("it's an amount"))
+  expect cents.sum() == books.closing
+}
