@@ -78,3 +78,13 @@ test "the CSV has the view's opening revenue and each of its movements" {
     "2026-08,Grove Media,Mid-size,Business,Downgraded,Business → Team,-180.00",
   ]
 }
+
+test "the summary and the CSV leave out the customers that a filter does" {
+  tab = open_example(query: "kind=canceled")
+  tab.click("Board summary")
+  expect tab.texts(css(".summary section:first-child dd")).join(" ")
+    == "$300.00 $0.00 $0.00 $0.00 $0.00 −$300.00 $0.00"
+  tab.click("Download movements (CSV)")
+  expect csv.rows(tab.downloads()[0].text(), ',').map(cells => cells[6])
+    == ["MRR", "300.00", "-300.00"]
+}

@@ -40,3 +40,11 @@ test "the page explains how it counts" {
   tab.click("Definitions")
   expect tab.is_visible("A contract ends, and the customer has no other.")
 }
+
+test "the causes are only those of the customers in view, and are drawn to one scale" {
+  tab = open_example(query: "sizes=medium")
+  tab.click("Why it moved")
+  expect tab.texts(css(".causes li span"))
+    == ["Came back to Team ×1", "+$240.00", "Business → Team ×1", "−$180.00"]
+  expect tab.attribute(css(".causes .kind-downgraded li"), "style") == "--filled: 75%;"
+}

@@ -29,6 +29,8 @@ test "the curves follow the opening customers, or else each month's" {
   expect tab.texts(css(".kept .tick")) == ["60%", "80%", "100%", "120%", "140%"]
   expect tab.attribute(css("polyline.net"), "points") == "0,50.0 1,50.0 2,91.7 3,91.7 4,18.8"
   expect tab.attribute(css("polyline.gross"), "points") == "0,50.0 1,50.0 2,91.7 3,91.7 4,50.0"
+  expect tab.attribute(css(".point:last-child .net"), "style") == "bottom: 81.25%;"
+  expect tab.attribute(css(".point:last-child .gross"), "style") == "bottom: 50%;"
 
   tab.click("Monthly")
   expect shares(tab) == "107.5% 90.0% 100.0%"

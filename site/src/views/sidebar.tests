@@ -22,6 +22,7 @@ test "each plan and size shows its closing revenue and what it kept, under the o
   expect tab.texts(css(".plans button small"))
     == ["250.0% kept, net", "40.0% kept, net", "87.4% kept, net", "None at opening"]
   expect tab.texts(css(".sizes b")) == ["$450.00", "$1,493.33", "$2,000.00"]
+  expect tab.attribute(css(".sizes button:last-child .meter"), "style") == "--filled: 50.72%;"
 
   tab.click(button_for("Mid-size"))
   tab.click(button_for("Team"))
