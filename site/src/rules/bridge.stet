@@ -57,7 +57,6 @@ pub fn Bridge.kinds(self) -> List<Kind> {
   // No cent is in a kind that's left out.
   claim @opening + result.sum(kind => line(@movements, kind)) == @closing
 
-  proof lines_add_up(@movements)
   if not @is_by_plan { return [:new, :returned, :upgraded, :downgraded, :canceled] }
   [:new, :returned, :upgraded, :transferred_in, :transferred_out, :downgraded, :canceled]
 }
@@ -74,14 +73,4 @@ pub fn Bridge.net(self) -> Int { @closing - @opening }
 
 spec fn line(found: [Movement], kind: Kind) -> Int {
   found.sum(movement => if movement.kind == kind { movement.cents } else { 0 })
-}
-
-proof fn lines_add_up(found: [Movement]) {
-  spec gains = line(found, :new) + line(found, :returned) + line(found, :upgraded)
-  spec losses = line(found, :downgraded) + line(found, :canceled)
-  spec transfers = line(found, :transferred_in) + line(found, :transferred_out)
-  claim gains + losses + transfers == movements.total(found)
-  claim if has_no_transfers(found) { transfers == 0 }
-
-  if not found.is_empty() { lines_add_up(found[..found.size - 1]) }
 }

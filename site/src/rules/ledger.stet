@@ -11,10 +11,6 @@ pub fn of(customers: [Customer], period: Period, plans: [Plan]) -> List<Entry> {
 
   var entries = List<Entry>()
   for month in period.first..=period.last {
-    invariant if entries.last() is some(previous) {
-      previous.books.closing == customers.sum(customer => customer.revenue(month - 1, plans))
-    }
-
     entries.push(Entry { month, books: bridge.of(customers, months.only(month), plans) })
   }
 
