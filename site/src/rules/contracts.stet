@@ -1,5 +1,6 @@
 // What customers have signed, and the monthly recurring revenue (MRR) that follows from it.
 // All money is in whole cents.
+import ./definitions { is_in_term, monthly_share, paid, paid_on, plan_held }
 import ./months { Month, Period }
 
 pub table Plan | label: Str {
@@ -47,6 +48,8 @@ pub data Customer {
 }
 
 pub fn Contract.covers(self, month: Month) -> Bool {
+  claim result == is_in_term(self, month)
+
   @first <= month and month <= (@last else month)
 }
 
@@ -58,6 +61,7 @@ pub fn Contract.percent_off(self, month: Month) -> Percent {
 
 // This is the only place where revenue is rounded. Every other amount is a sum of these.
 pub fn Contract.revenue(self, month: Month) -> Amount {
+  claim result == monthly_share(self, month)
   claim result <= @price
   claim if @is_paused(month) { result == 0 }
 
@@ -80,6 +84,8 @@ pub data Subscription { plan: Plan, cents: Amount }
 
 pub fn Customer.subscription(self, month: Month) -> Subscription? {
   claim (result is none) == every contract in @contracts { not contract.covers(month) }
+  claim result?.plan == plan_held(self, month)
+  claim (result?.cents else 0) == paid(self, month)
 
   contract = try @contract_in(month)
   Subscription { plan: contract.plan, cents: contract.revenue(month) }
@@ -94,6 +100,8 @@ pub fn revenue_on(subscription: Subscription?, plans: [Plan]) -> Amount {
 
 // The customer's MRR in a month, if they're on one of `plans`. Pass [] for any plan.
 pub fn Customer.revenue(self, month: Month, plans: [Plan]) -> Int {
+  claim result == paid_on(self, month, plans)
+
   revenue_on(@subscription(month), plans)
 }
 

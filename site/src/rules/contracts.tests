@@ -38,6 +38,16 @@ test "a later contract replaces one that it overlaps" {
   expect customer.revenue(13, [:team, :business]) == 250_00
 }
 
+test "an earlier contract applies again once the one that replaced it ends" {
+  customer = holding([team, Contract { plan: :business, price: 250_00, first: 11, last: 12 }])
+  expect revenue_from_9_to_14(customer) == [0, 100_00, 250_00, 250_00, 100_00, 100_00]
+}
+
+test "the contract that was signed later applies, even if it starts sooner" {
+  customer = holding([team, Contract { plan: :starter, price: 30_00, first: 9, last: 11 }])
+  expect revenue_from_9_to_14(customer) == [30_00, 30_00, 30_00, 100_00, 100_00, 100_00]
+}
+
 test "a one-time fee isn't revenue" {
   fees: List<Fee> = [Fee { month: 10, label: "Onboarding", cents: 900_00 }]
   customer = Customer { ..holding([team]), fees }
