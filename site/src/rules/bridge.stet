@@ -1,7 +1,7 @@
 // The books for a period: opening revenue, every movement, and closing revenue.
 import ./contracts { Customer, Plan }
 import ./months { Period }
-import ./movements { Kind, Movement, has_no_transfers }
+import ./movements { Kind, Movement, has_no_transfers, line }
 
 // Only this file can make a Bridge, so any that the page shows is balanced.
 pub type Bridge {
@@ -70,7 +70,3 @@ pub fn Bridge.total(self, kind: Kind) -> Int {
 pub fn Bridge.has(self, kind: Kind) -> Bool { @movements.any(movement => movement.kind == kind) }
 
 pub fn Bridge.net(self) -> Int { @closing - @opening }
-
-spec fn line(found: [Movement], kind: Kind) -> Int {
-  found.sum(movement => if movement.kind == kind { movement.cents } else { 0 })
-}

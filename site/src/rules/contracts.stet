@@ -26,6 +26,7 @@ pub type Percent = Int where 0 <= it <= 100
 
 pub data Discount { percent: Percent, during: Period }
 
+// A contract lasts at least a month. Otherwise someone could "return" who was never a customer.
 pub data Contract {
   plan: Plan,
   seats: Int = 1,
@@ -35,7 +36,7 @@ pub data Contract {
   last: Month? = none,  // This is none while the contract goes on renewing.
   discount: Discount? = none,
   pauses: List<Period> = [],
-}
+} where first <= (last else first)
 
 // A charge that's made once, such as for onboarding.
 pub data Fee { month: Month, label: Text, cents: Amount }

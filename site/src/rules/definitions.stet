@@ -4,6 +4,7 @@
 // none of the code that they judge, so that one slip can't change both.
 import ./contracts { Contract, Customer, Plan }
 import ./months { Period }
+import ./movements { Kind, Movement }
 
 pub spec fn is_during(period: Period, month: Int) -> Bool { period.first <= month <= period.last }
 
@@ -59,4 +60,60 @@ pub spec fn is_shown(plan: Plan?, plans: [Plan]) -> Bool {
 
 pub spec fn paid_on(customer: Customer, month: Int, plans: [Plan]) -> Int {
   if is_shown(plan_held(customer, month), plans) { paid(customer, month) } else { 0 }
+}
+
+spec fn had_signed(customer: Customer, month: Int) -> Bool {
+  any contract in customer.contracts { contract.first < month }
+}
+
+// Whether a customer has a movement of this kind in a month.
+pub spec fn happens(customer: Customer, month: Int, kind: Kind) -> Bool {
+  (before, after) = (plan_held(customer, month - 1), plan_held(customer, month))
+  stays = before is not none and after is not none
+  match kind {
+    :new => after is not none and not had_signed(customer, month)
+    :returned => before is none and after is not none and had_signed(customer, month)
+    :upgraded => stays and paid(customer, month) > paid(customer, month - 1)
+    :downgraded => stays and paid(customer, month) < paid(customer, month - 1)
+    :transferred_in | :transferred_out => stays and before != after
+    :canceled => before is not none and after is none
+  }
+}
+
+// A transfer carries the lower of the two prices, and any other movement is their difference.
+pub spec fn size_of(customer: Customer, month: Int, kind: Kind) -> Int {
+  (before, after) = (paid(customer, month - 1), paid(customer, month))
+  match kind {
+    :transferred_in => min(before, after)
+    :transferred_out => -min(before, after)
+    else => after - before
+  }
+}
+
+// A gain is booked to the plan that's held now, and a loss to the one that was held before.
+pub spec fn plan_booked(customer: Customer, month: Int, kind: Kind) -> Plan? {
+  match kind {
+    :new | :returned | :upgraded | :transferred_in => plan_held(customer, month)
+    :transferred_out | :downgraded | :canceled => plan_held(customer, month - 1)
+  }
+}
+
+// A view has the movements that are booked to its plans. With no plan chosen it has no transfers.
+pub spec fn is_in_view(customer: Customer, month: Int, kind: Kind, plans: [Plan]) -> Bool {
+  is_hidden = plans.size == 0 and kind is :transferred_in | :transferred_out
+  happens(customer, month, kind)
+    and is_shown(plan_booked(customer, month, kind), plans)
+    and not is_hidden
+}
+
+// What one customer's month adds to one line of a view.
+pub spec fn moved_in(customer: Customer, month: Int, kind: Kind, plans: [Plan]) -> Int {
+  if is_in_view(customer, month, kind, plans) { size_of(customer, month, kind) } else { 0 }
+}
+
+// The customer did have this movement, and its plan and its amount are right.
+pub spec fn is_real(movement: Movement, customer: Customer, plans: [Plan]) -> Bool {
+  is_in_view(customer, movement.month, movement.kind, plans)
+    and movement.plan == plan_booked(customer, movement.month, movement.kind)
+    and movement.cents == size_of(customer, movement.month, movement.kind)
 }

@@ -3,6 +3,7 @@
 // Every movement is booked to a single plan, as in double-entry bookkeeping. So filtering by plan
 // only picks out movements, and each plan's books balance by themselves.
 import ./contracts { Customer, Plan, Subscription, allows }
+import ./definitions { is_in_view, is_real, is_under_contract, moved_in }
 import ./months { Month }
 
 pub table Kind    | label: Str        | is_gain: Bool | is_transfer: Bool {
@@ -16,10 +17,6 @@ pub table Kind    | label: Str        | is_gain: Bool | is_transfer: Bool {
 }
 
 pub data Movement { month: Month, kind: Kind, plan: Plan, cents: Int }
-
-spec fn is_under_contract(customer: Customer, month: Month) -> Bool {
-  any contract in customer.contracts { contract.covers(month) }
-}
 
 // Classes the change since the month before. It's none if the customer pays what they did.
 pub fn change(customer: Customer, month: Month) -> Movement? {
@@ -82,6 +79,17 @@ fn transfers(customer: Customer, month: Month) -> List<Movement> {
 // The customer's movements in a month, as seen from `plans`. With no plan chosen there are no
 // transfers, since each pair would cancel out.
 pub fn in_month(customer: Customer, month: Month, plans: [Plan]) -> List<Movement> {
+  // It has each movement that's in the view, once, and nothing else.
+  claim every movement in result {
+    movement.month == month and is_real(movement, customer, plans)
+  }
+
+  claim every kind: Kind {
+    count(result, kind) == if is_in_view(customer, month, kind, plans) { 1 } else { 0 }
+  }
+
+  claim every kind: Kind { line(result, kind) == moved_in(customer, month, kind, plans) }
+
   claim customer.revenue(month - 1, plans) + total(result) == customer.revenue(month, plans)
   claim if plans.is_empty() { has_no_transfers(result) }
   claim every movement in result {
@@ -100,6 +108,15 @@ pub fn in_month(customer: Customer, month: Month, plans: [Plan]) -> List<Movemen
     }
   }
 
+  // Nor has anyone returned who was never a customer.
+  claim every movement in result {
+    if movement.kind == :returned {
+      any contract in customer.contracts {
+        contract.first < month and is_under_contract(customer, contract.first)
+      }
+    }
+  }
+
   var found = List<Movement>()
   if not plans.is_empty() {
     found = transfers(customer, month).filter(transfer => plans.has(transfer.plan))
@@ -113,6 +130,14 @@ pub fn in_month(customer: Customer, month: Month, plans: [Plan]) -> List<Movemen
 }
 
 pub spec fn total(movements: [Movement]) -> Int { movements.sum(movement => movement.cents) }
+
+pub spec fn line(movements: [Movement], kind: Kind) -> Int {
+  movements.sum(movement => if movement.kind == kind { movement.cents } else { 0 })
+}
+
+pub spec fn count(movements: [Movement], kind: Kind) -> Int {
+  movements.count(movement => movement.kind == kind)
+}
 
 pub spec fn has_no_transfers(movements: [Movement]) -> Bool {
   every movement in movements { not movement.kind.is_transfer }
