@@ -1,7 +1,10 @@
 // The books for a period: opening revenue, every movement, and closing revenue.
 import ./contracts { Customer, Plan }
-import ./months { Period }
-import ./movements { Kind, Movement, has_no_transfers, line }
+import ./definitions {
+  is_in_view, is_real, is_under_contract, moved, moved_in, paid_on, times_moved,
+}
+import ./months { Month, Period }
+import ./movements { Kind, Movement, count, has_no_repeats, has_no_transfers, line }
 
 // Only this file can make a Bridge, so any that the page shows is balanced.
 pub type Bridge {
@@ -19,11 +22,52 @@ pub fn of_customer(customer: Customer, period: Period, plans: [Plan]) -> Bridge 
   claim result.closing == customer.revenue(period.last, plans)
   claim if plans.is_empty() { has_no_transfers(result.movements) }
 
+  // It has each of the customer's movements in the view, once, and nothing else.
+  claim every movement in result.movements {
+    period.first <= movement.month <= period.last and is_real(movement, customer, plans)
+  }
+
+  claim has_no_repeats(result.movements)
+  claim every kind: Kind {
+    count(result.movements, kind) == times_moved(customer, period, kind, plans)
+  }
+
+  claim every kind: Kind {
+    line(result.movements, kind) == moved(customer, period, kind, plans)
+  }
+
+  // Nobody is canceled while they have a contract, or new if they've had one before.
+  claim every movement in result.movements {
+    if movement.kind == :canceled { not is_under_contract(customer, movement.month) }
+  }
+
+  claim every movement in result.movements {
+    every earlier: Month {
+      if movement.kind == :new and earlier < movement.month {
+        not is_under_contract(customer, earlier)
+      }
+    }
+  }
+
   opening = customer.revenue(period.first - 1, plans)
   var found = List<Movement>()
   for month in period.first..=period.last {
     invariant opening + movements.total(found) == customer.revenue(month - 1, plans)
     invariant if plans.is_empty() { has_no_transfers(found) }
+    invariant every movement in found {
+      period.first <= movement.month < month and is_real(movement, customer, plans)
+    }
+
+    invariant has_no_repeats(found)
+    invariant every kind: Kind {
+      count(found, kind)
+        == range_list(period.first, month).count(it => is_in_view(customer, it, kind, plans))
+    }
+
+    invariant every kind: Kind {
+      line(found, kind)
+        == range_list(period.first, month).sum(it => moved_in(customer, it, kind, plans))
+    }
 
     found.append(movements.in_month(customer, month, plans))
   }
@@ -33,15 +77,40 @@ pub fn of_customer(customer: Customer, period: Period, plans: [Plan]) -> Bridge 
 }
 
 pub fn of(customers: [Customer], period: Period, plans: [Plan]) -> Bridge {
-  claim result.opening == customers.sum(customer => customer.revenue(period.first - 1, plans))
-  claim result.closing == customers.sum(customer => customer.revenue(period.last, plans))
+  claim result.opening == customers.sum(it => paid_on(it, period.first - 1, plans))
+  claim result.closing == customers.sum(it => paid_on(it, period.last, plans))
+  claim every movement in result.movements {
+    period.first <= movement.month <= period.last
+      and any customer in customers { is_real(movement, customer, plans) }
+  }
+
+  // Each line has the amount and the number of its customers' movements of that kind.
+  claim every kind: Kind {
+    line(result.movements, kind) == customers.sum(it => moved(it, period, kind, plans))
+  }
+
+  claim every kind: Kind {
+    count(result.movements, kind) == customers.sum(it => times_moved(it, period, kind, plans))
+  }
 
   var opening = 0, found = List<Movement>(), closing = 0
   for done, customer in customers {
-    invariant opening == customers[..done].sum(it => it.revenue(period.first - 1, plans))
-    invariant closing == customers[..done].sum(it => it.revenue(period.last, plans))
+    invariant opening == customers[..done].sum(it => paid_on(it, period.first - 1, plans))
+    invariant closing == customers[..done].sum(it => paid_on(it, period.last, plans))
     invariant opening + movements.total(found) == closing
     invariant if plans.is_empty() { has_no_transfers(found) }
+    invariant every movement in found {
+      period.first <= movement.month <= period.last
+        and any it in customers { is_real(movement, it, plans) }
+    }
+
+    invariant every kind: Kind {
+      line(found, kind) == customers[..done].sum(it => moved(it, period, kind, plans))
+    }
+
+    invariant every kind: Kind {
+      count(found, kind) == customers[..done].sum(it => times_moved(it, period, kind, plans))
+    }
 
     own = of_customer(customer, period, plans)
     opening += own.opening
@@ -56,6 +125,7 @@ pub fn of(customers: [Customer], period: Period, plans: [Plan]) -> Bridge {
 pub fn Bridge.kinds(self) -> List<Kind> {
   // No cent is in a kind that's left out.
   claim @opening + result.sum(kind => line(@movements, kind)) == @closing
+  claim every movement in @movements { result.count(kind => kind == movement.kind) == 1 }
 
   if not @is_by_plan { return [:new, :returned, :upgraded, :downgraded, :canceled] }
   [:new, :returned, :upgraded, :transferred_in, :transferred_out, :downgraded, :canceled]
@@ -67,6 +137,10 @@ pub fn Bridge.total(self, kind: Kind) -> Int {
   @movements.sum(movement => if movement.kind == kind { movement.cents } else { 0 })
 }
 
-pub fn Bridge.has(self, kind: Kind) -> Bool { @movements.any(movement => movement.kind == kind) }
+pub fn Bridge.has(self, kind: Kind) -> Bool {
+  claim result == (count(@movements, kind) > 0)
+
+  @movements.any(movement => movement.kind == kind)
+}
 
 pub fn Bridge.net(self) -> Int { @closing - @opening }

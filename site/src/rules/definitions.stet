@@ -117,3 +117,17 @@ pub spec fn is_real(movement: Movement, customer: Customer, plans: [Plan]) -> Bo
     and movement.plan == plan_booked(customer, movement.month, movement.kind)
     and movement.cents == size_of(customer, movement.month, movement.kind)
 }
+
+pub spec fn months_of(period: Period) -> List<Int> { range_list(period.first, period.last + 1) }
+
+pub spec fn has_had(customer: Customer, period: Period, kind: Kind, plans: [Plan]) -> Bool {
+  any month in period.first..=period.last { is_in_view(customer, month, kind, plans) }
+}
+
+pub spec fn times_moved(customer: Customer, period: Period, kind: Kind, plans: [Plan]) -> Int {
+  months_of(period).count(month => is_in_view(customer, month, kind, plans))
+}
+
+pub spec fn moved(customer: Customer, period: Period, kind: Kind, plans: [Plan]) -> Int {
+  months_of(period).sum(month => moved_in(customer, month, kind, plans))
+}

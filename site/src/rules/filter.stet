@@ -1,6 +1,7 @@
 // What the reader has chosen to look at.
 import ./bridge
 import ./contracts { CompanySize, Customer, Plan, allows }
+import ./definitions { has_had }
 import ./months { Period }
 import ./movements { Kind }
 
@@ -14,10 +15,27 @@ pub data Filter {
 // A kind picks the customers who had such a movement, and they bring all their other movements
 // with them. If it dropped those, opening and closing revenue would no longer meet.
 pub fn Filter.pick(self, customers: [Customer]) -> List<Customer> {
+  claim identical(result, customers.filter(customer => fits(customer, self)))
+
   customers.filter(customer => allows(@sizes, customer.size) and @has_kind(customer))
 }
 
+pub spec fn fits(customer: Customer, filter: Filter) -> Bool {
+  (filter.sizes.size == 0 or filter.sizes.has(customer.size))
+    and if filter.kind is some(kind) {
+      has_had(customer, filter.period, kind, filter.plans)
+    } else {
+      true
+    }
+}
+
 fn Filter.has_kind(self, customer: Customer) -> Bool {
+  claim if @kind is some(kind) {
+    result == has_had(customer, @period, kind, @plans)
+  } else {
+    result
+  }
+
   kind = @kind else return true
   bridge.of_customer(customer, @period, @plans).has(kind)
 }

@@ -84,6 +84,7 @@ pub fn in_month(customer: Customer, month: Month, plans: [Plan]) -> List<Movemen
     movement.month == month and is_real(movement, customer, plans)
   }
 
+  claim has_no_repeats(result)
   claim every kind: Kind {
     count(result, kind) == if is_in_view(customer, month, kind, plans) { 1 } else { 0 }
   }
@@ -137,6 +138,15 @@ pub spec fn line(movements: [Movement], kind: Kind) -> Int {
 
 pub spec fn count(movements: [Movement], kind: Kind) -> Int {
   movements.count(movement => movement.kind == kind)
+}
+
+pub spec fn has_no_repeats(movements: [Movement]) -> Bool {
+  every later in 0..movements.size {
+    every earlier in 0..later {
+      movements[earlier].month != movements[later].month
+        or movements[earlier].kind != movements[later].kind
+    }
+  }
 }
 
 pub spec fn has_no_transfers(movements: [Movement]) -> Bool {
