@@ -1,7 +1,7 @@
 // The books for a period: opening revenue, every movement, and closing revenue.
 import ./contracts { Customer, Plan }
 import ./definitions {
-  is_in_view, is_real, is_under_contract, moved, moved_in, paid_on, times_moved,
+  is_in_view, is_real, is_under_contract, line_of, moved, moved_in, revenue_of, times_moved,
 }
 import ./months { Month, Period }
 import ./movements { Kind, Movement, count, has_no_repeats, has_no_transfers, line }
@@ -77,8 +77,8 @@ pub fn of_customer(customer: Customer, period: Period, plans: [Plan]) -> Bridge 
 }
 
 pub fn of(customers: [Customer], period: Period, plans: [Plan]) -> Bridge {
-  claim result.opening == customers.sum(it => paid_on(it, period.first - 1, plans))
-  claim result.closing == customers.sum(it => paid_on(it, period.last, plans))
+  claim result.opening == revenue_of(customers, period.first - 1, plans)
+  claim result.closing == revenue_of(customers, period.last, plans)
   claim every movement in result.movements {
     period.first <= movement.month <= period.last
       and any customer in customers { is_real(movement, customer, plans) }
@@ -86,7 +86,7 @@ pub fn of(customers: [Customer], period: Period, plans: [Plan]) -> Bridge {
 
   // Each line has the amount and the number of its customers' movements of that kind.
   claim every kind: Kind {
-    line(result.movements, kind) == customers.sum(it => moved(it, period, kind, plans))
+    line(result.movements, kind) == line_of(customers, period, kind, plans)
   }
 
   claim every kind: Kind {
@@ -95,8 +95,8 @@ pub fn of(customers: [Customer], period: Period, plans: [Plan]) -> Bridge {
 
   var opening = 0, found = List<Movement>(), closing = 0
   for done, customer in customers {
-    invariant opening == customers[..done].sum(it => paid_on(it, period.first - 1, plans))
-    invariant closing == customers[..done].sum(it => paid_on(it, period.last, plans))
+    invariant opening == revenue_of(customers[..done], period.first - 1, plans)
+    invariant closing == revenue_of(customers[..done], period.last, plans)
     invariant opening + movements.total(found) == closing
     invariant if plans.is_empty() { has_no_transfers(found) }
     invariant every movement in found {
@@ -105,7 +105,7 @@ pub fn of(customers: [Customer], period: Period, plans: [Plan]) -> Bridge {
     }
 
     invariant every kind: Kind {
-      line(found, kind) == customers[..done].sum(it => moved(it, period, kind, plans))
+      line(found, kind) == line_of(customers[..done], period, kind, plans)
     }
 
     invariant every kind: Kind {

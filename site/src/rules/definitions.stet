@@ -131,3 +131,13 @@ pub spec fn times_moved(customer: Customer, period: Period, kind: Kind, plans: [
 pub spec fn moved(customer: Customer, period: Period, kind: Kind, plans: [Plan]) -> Int {
   months_of(period).sum(month => moved_in(customer, month, kind, plans))
 }
+
+// A view's revenue in one month.
+pub spec fn revenue_of(customers: [Customer], month: Int, plans: [Plan]) -> Int {
+  customers.sum(customer => paid_on(customer, month, plans))
+}
+
+// The amount on one line of a view.
+pub spec fn line_of(customers: [Customer], period: Period, kind: Kind, plans: [Plan]) -> Int {
+  customers.sum(customer => moved(customer, period, kind, plans))
+}
