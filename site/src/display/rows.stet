@@ -2,9 +2,10 @@
 import fields
 import ../rules/bridge { Bridge }
 import ../rules/contracts { Customer }
+import ../rules/definitions { line_of, moved, paid_on, revenue_of, times_moved }
 import ../rules/filter { Filter }
 import ../rules/months { Period }
-import ../rules/movements { Kind }
+import ../rules/movements { Kind, line }
 
 // `chosen` is the total of the chosen kind of movement, and `moved` is that of all the others.
 pub data Row {
@@ -22,9 +23,46 @@ pub Row is fields.Fields
 
 // Lists whoever had revenue or a movement in the view, with the largest movers first.
 pub fn of(picked: [Customer], filter: Filter) -> List<Row> {
+  spec period = filter.period
+  spec plans = filter.plans
+  claim is_permutation(
+    result.map(it => it.name),
+    picked.filter(it => is_listed(it, filter)).map(it => it.name),
+  )
+  claim every it in result {
+    any customer in picked { is_row_of(it, customer, filter) }
+  }
+
+  claim every it in result { it.opening + it.chosen + it.moved == it.closing }
+
+  // The columns add up to the bridge.
+  claim result.sum(it => it.opening) == revenue_of(picked, period.first - 1, plans)
+  claim result.sum(it => it.closing) == revenue_of(picked, period.last, plans)
+  claim if filter.kind is some(kind) {
+    result.sum(it => it.chosen) == line_of(picked, period, kind, plans)
+  }
+
   var listed = List<Row>()
-  for customer in picked {
+  for done, customer in picked {
+    invariant listed.map(it => it.name)
+      == picked[..done].filter(it => is_listed(it, filter)).map(it => it.name)
+    invariant every it in listed {
+      any owner in picked { is_row_of(it, owner, filter) }
+    }
+
+    invariant every it in listed { it.opening + it.chosen + it.moved == it.closing }
+    invariant listed.sum(it => it.opening) == revenue_of(picked[..done], period.first - 1, plans)
+    invariant listed.sum(it => it.closing) == revenue_of(picked[..done], period.last, plans)
+    invariant if filter.kind is some(kind) {
+      listed.sum(it => it.chosen) == line_of(picked[..done], period, kind, plans)
+    }
+
     books = bridge.of_customer(customer, filter.period, filter.plans)
+    prove if books.movements.first() is some(first) {
+      times_moved(customer, period, first.kind, plans) > 0
+    }
+
+    prove is_listed(customer, filter) == (books.opening > 0 or books.movements.size > 0)
     if books.opening > 0 or not books.movements.is_empty() {
       listed.push(row(customer, books, filter))
     }
@@ -34,7 +72,26 @@ pub fn of(picked: [Customer], filter: Filter) -> List<Row> {
   listed
 }
 
+spec fn is_listed(customer: Customer, filter: Filter) -> Bool {
+  paid_on(customer, filter.period.first - 1, filter.plans) > 0
+    or any kind: Kind { times_moved(customer, filter.period, kind, filter.plans) > 0 }
+}
+
+spec fn is_row_of(it: Row, customer: Customer, filter: Filter) -> Bool {
+  (period, plans) = (filter.period, filter.plans)
+  it.name == customer.name
+    and it.opening == paid_on(customer, period.first - 1, plans)
+    and it.closing == paid_on(customer, period.last, plans)
+    and it.chosen
+      == if filter.kind is some(kind) { moved(customer, period, kind, plans) } else { 0 }
+}
+
 fn row(customer: Customer, books: Bridge, filter: Filter) -> Row {
+  claim result.name == customer.name
+    and result.opening == books.opening
+    and result.closing == books.closing
+  claim result.chosen == if filter.kind is some(kind) { line(books.movements, kind) } else { 0 }
+  claim every kind: Kind { result.kinds.has(kind) == books.has(kind) }
   claim result.opening + result.chosen + result.moved == result.closing
 
   chosen = if filter.kind is some(kind) { books.total(kind) } else { 0 }
@@ -45,7 +102,7 @@ fn row(customer: Customer, books: Bridge, filter: Filter) -> Row {
     kinds: kinds_in_order(books),
     opening: books.opening,
     chosen,
-    moved: books.net() - chosen,
+    moved: books.movements.sum(it => if it.kind == filter.kind { 0 } else { it.cents }),
     closing: books.closing,
   }
 }
