@@ -1,6 +1,6 @@
 // Lays out a bridge as bars that step from the opening revenue to the closing.
 import ../rules/bridge { Bridge }
-import ../rules/movements { Kind }
+import ../rules/movements { Kind, line }
 
 // `from` and `to` are percentages of the highest level that the steps reach.
 pub data Bar { from: F64, to: F64 }
@@ -8,6 +8,11 @@ pub data Step { key kind: Kind, cents: Int, bar: Bar }
 pub data Waterfall { opening: Bar, steps: List<Step>, closing: Bar }
 
 pub fn of(books: Bridge) -> Waterfall {
+  // Each line has a step, and the steps lead from the opening to the closing.
+  claim result.steps.map(step => step.kind) == books.kinds()
+  claim every step in result.steps { step.cents == line(books.movements, step.kind) }
+  claim books.opening + result.steps.sum(step => step.cents) == books.closing
+
   peak = books.opening + books.kinds().sum(kind => max(books.total(kind), 0))
   var steps = List<Step>(), level = books.opening
   for kind in books.kinds() {

@@ -1,8 +1,9 @@
 // Why revenue moved. A board will ask how much of "upgraded" is only a discount running out.
 import ./bridge
 import ./contracts { Contract, Customer, Plan }
+import ./definitions { line_of }
 import ./months { Period }
-import ./movements { Kind, Movement }
+import ./movements { Kind, Movement, line }
 
 pub type Cause =
   | joined(Plan)
@@ -67,9 +68,26 @@ pub data Tally { kind: Kind, cause: Cause, count: Int = 0, cents: Int = 0 }
 
 // Adds up a view's movements by kind and cause, with the largest first.
 pub fn tally(customers: [Customer], period: Period, plans: [Plan]) -> List<Tally> {
+  // A line's causes add up to that line.
+  claim every kind: Kind {
+    explained(result, kind) == line_of(customers, period, kind, plans)
+  }
+
   var tallies = Map<(Kind, Cause), Tally>()
-  for customer in customers {
-    for movement in bridge.of_customer(customer, period, plans).movements {
+  for done, customer in customers {
+    invariant every key, it in tallies { it.kind == key.0 }
+    invariant every it: Kind {
+      explained(tallies.values(), it) == line_of(customers[..done], period, it, plans)
+    }
+
+    moves = bridge.of_customer(customer, period, plans).movements
+    for at, movement in moves {
+      invariant every key, it in tallies { it.kind == key.0 }
+      invariant every it: Kind {
+        explained(tallies.values(), it)
+          == line_of(customers[..done], period, it, plans) + line(moves[..at], it)
+      }
+
       (kind, cause) = (movement.kind, of(customer, movement))
       edit found = tallies.get_or_insert((kind, cause), Tally { kind, cause })
       found.count += 1
@@ -78,4 +96,8 @@ pub fn tally(customers: [Customer], period: Period, plans: [Plan]) -> List<Tally
   }
 
   tallies.values().sorted_by(it => -it.cents.abs())
+}
+
+spec fn explained(tallies: [Tally], kind: Kind) -> Int {
+  tallies.sum(it => if it.kind == kind { it.cents } else { 0 })
 }
