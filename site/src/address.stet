@@ -14,6 +14,9 @@ pub fn slug(name: Str) -> Text { name.lower_ascii().replace(" ", "-") }
 
 // Anyone can edit an address, so whatever can't be read gets its usual value.
 pub fn parse(query: fn(Str) -> Text) -> Address {
+  // The trend and the ledger only have entries for the reported months.
+  claim reported.first <= result.filter.period.first and result.filter.period.last <= reported.last
+
   from = parse_month(query("from")) else latest_year.first
   to = parse_month(query("to")) else latest_year.last
   chosen = Filter {

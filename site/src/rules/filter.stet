@@ -53,10 +53,22 @@ pub fn Filter.toggle_kind(self, kind: Kind) -> Filter {
 }
 
 pub fn Filter.toggle_plan(self, plan: Plan) -> Filter {
+  claim every other: Plan {
+    result.plans.has(other) == if other == plan { not @plans.has(plan) } else { @plans.has(other) }
+  }
+
+  claim result.period == @period and result.sizes == @sizes
+
   Filter { ..self, plans: toggled(Plan.all, @plans, plan) }.without_stray_transfer()
 }
 
 pub fn Filter.toggle_size(self, size: CompanySize) -> Filter {
+  claim every other: CompanySize {
+    result.sizes.has(other) == if other == size { not @sizes.has(size) } else { @sizes.has(other) }
+  }
+
+  claim result.period == @period and result.plans == @plans and result.kind == @kind
+
   Filter { ..self, sizes: toggled(CompanySize.all, @sizes, size) }
 }
 

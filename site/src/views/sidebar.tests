@@ -41,6 +41,20 @@ test "filters are removed one at a time or all at once, and the period stays" {
   expect tab.texts(css(".scope")) == ["Seven-customer example · Jul 2026 – Dec 2026"]
 }
 
+test "a new period, or other books, keep the filters" {
+  tab = open_example(query: "kind=upgraded&plans=starter-team&sizes=small")
+  match each(0..5) {
+    0 => tab.click("2025")
+    1 => tab.type("First month", "Jul 2026")
+    2 => tab.click("Show only Apr 2026")
+    3 => tab.press_in("Start of the period", "left")
+    else => tab.type("Invented books", "Larkspur Software")
+  }
+
+  expect tab.texts(css(".choice"))
+    == ["Customers who upgraded", "Starter plan", "Team plan", "Small companies"]
+}
+
 test "an end of the period that passes the other takes it along" {
   tab = open_example()
   tab.click("2025")

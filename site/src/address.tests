@@ -1,0 +1,34 @@
+fn parsed(query: Str) -> Address {
+  pairs = query.split('&').list()
+  parse(name => pairs.first_where(pair => pair.starts_with("{name}="))?.cut('=').1 else "")
+}
+
+type Offset = Int where 0 <= it < 36
+
+test "a link opens the view that it was made from" (
+  company: Company,
+  a: Offset,
+  b: Offset,
+  kind: Kind?,
+  plans: List<Plan>,
+  sizes: List<CompanySize>,
+) {
+  var chosen = Filter {
+    period: Period { first: reported.first + min(a, b), last: reported.first + max(a, b) },
+  }
+
+  for plan in plans { chosen = chosen.toggle_plan(plan) }
+  for size in sizes { chosen = chosen.toggle_size(size) }
+
+  place = Address {
+    company,
+    filter: Filter { ..chosen, kind }.without_stray_transfer(),
+    customer: "elm-clinic",
+  }
+
+  expect parsed("{place.href()}".replace("/?", "")) == place
+}
+
+test "a period is put in order, and cut to the reported months" {
+  expect parsed("from=9999-12&to=1999-01").filter.period == reported
+}
