@@ -14,6 +14,7 @@ test "the bridge steps from opening to closing revenue" {
 
   // The steps peak at $4,623.33, and this one runs from $2,033.33 to $3,533.33.
   expect tab.attribute(css(".kind-new .track"), "style") == "--from: 43.98%; --to: 76.42%;"
+  expect tab.attribute(css(".kind-canceled .track"), "style") == "--from: 91.78%; --to: 85.29%;"
   expect tab.attribute(css(".level:first-child .track"), "style") == "--from: 0%; --to: 43.98%;"
   expect tab.attribute(css(".level:last-child .track"), "style") == "--from: 0%; --to: 85.29%;"
 }

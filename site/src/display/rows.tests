@@ -1,7 +1,7 @@
 import csv
 import ../companies/company { Company, reported }
 import ../rules/causes
-import ../rules/contracts { Plan }
+import ../rules/contracts { Billing, Contract, Discount, Percent, Plan }
 import ../rules/ledger
 import ../rules/retention
 import ./journal
@@ -27,6 +27,47 @@ test "the list, causes, ledger, retention and CSV all agree with the bridge" {
     // Clicking an amount lists just the customers who add up to it.
     expect of(picked, filter).sum(it => it.chosen) == whole.total(kind)
   }
+}
+
+// With so few months, contracts often overlap, touch, come out of order or begin while paused.
+type Early = Int where 0 <= it <= 5
+data Run { first: Early, more: Early }
+
+data Terms {
+  plan: Plan,
+  billing: Billing,
+  price: u16,
+  term: Run,
+  renews: Bool,
+  discount: (Percent, Run)?,
+  pause: Run?,
+}
+
+fn Run.period(self) -> Period {
+  Period { first: reported.first + @first, last: reported.first + @first + @more }
+}
+
+fn Terms.contract(self) -> Contract {
+  Contract {
+    plan: @plan,
+    billing: @billing,
+    price: @price,
+    first: @term.period().first,
+    last: if @renews { none } else { @term.period().last },
+    discount: @discount.map(((percent, run)) => Discount { percent, during: run.period() }),
+    pauses: if @pause is some(run) { [run.period()] } else { [] },
+  }
+}
+
+test "they agree on contracts that the invented companies never sign" (
+  signed: List<Terms>,
+  run: Run,
+  plans: List<Plan>,
+  kind: Kind?,
+) {
+  customer = Customer { name: "Acme", size: :small, contracts: signed.map(it => it.contract()) }
+  filter = Filter { period: run.period(), plans, kind }
+  expect_agreement([customer], filter)
 }
 
 fn expect_agreement(picked: [Customer], filter: Filter) {

@@ -22,3 +22,29 @@ test "each change to a contract has its own cause" {
 test "more seats don't explain a fall" {
   expect causes_after(Contract { ..next, seats: 6, price: 1000 }) == [:changed_price]
 }
+
+test "nor does any other change explain a movement in the opposite direction" {
+  expect causes_after(Contract { ..next, seats: 4, price: 1400 }) == [:changed_price]
+
+  discount = Discount { percent: 10, during: months.only(3) }
+  dearer = Contract { ..next, price: 2000, discount }
+  customer = Customer {
+    name: "Acme",
+    size: :small,
+    contracts: [team, dearer, Contract { ..team, first: 4 }],
+  }
+
+  expect tally([customer], Period { first: 3, last: 4 }, []) == [
+    Tally { kind: :upgraded, cause: :changed_price, count: 1, cents: 600 },
+    Tally { kind: :downgraded, cause: :changed_price, count: 1, cents: -600 },
+  ]
+}
+
+test "a pause on a new plan explains the fall, but not the transfer" {
+  paused = Contract { ..next, plan: :business, pauses: [months.only(3)] }
+  customer = Customer { name: "Acme", size: :small, contracts: [team, paused] }
+  expect tally([customer], months.only(3), [:team]) == [
+    Tally { kind: :downgraded, cause: :paused, count: 1, cents: -1200 },
+    Tally { kind: :transferred_out, cause: :changed_plan(:team, :business), count: 1 },
+  ]
+}

@@ -55,3 +55,16 @@ test "a one-time fee isn't revenue" {
   expect customer.fees_in(months.only(10), []) == 900_00
   expect customer.fees_in(months.only(11), []) == 0
 }
+
+test "a fee goes with the plan of its own month, or with none if there was no contract" {
+  fees: List<Fee> = [
+    Fee { month: 9, label: "Pilot", cents: 1_00 },
+    Fee { month: 10, label: "Onboarding", cents: 20_00 },
+    Fee { month: 13, label: "Training", cents: 300_00 },
+  ]
+  customer = Customer { ..holding([team, Contract { ..team, plan: :business, first: 13 }]), fees }
+  period = Period { first: 9, last: 14 }
+  expect customer.fees_in(period, []) == 321_00
+  expect customer.fees_in(period, [:team]) == 20_00
+  expect customer.fees_in(period, [:business]) == 300_00
+}

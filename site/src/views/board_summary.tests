@@ -88,3 +88,23 @@ test "the summary and the CSV leave out the customers that a filter does" {
   expect csv.rows(tab.downloads()[0].text(), ',').map(cells => cells[6])
     == ["MRR", "300.00", "-300.00"]
 }
+
+test "the CSV gives each line the plan that it's booked to" {
+  tab = open_example(query: "from=2026-05&to=2026-08&plans=team")
+  tab.click("Board summary")
+  tab.click("Download movements (CSV)")
+  expect csv.rows(tab.downloads()[0].text(), ',')[1..].map(cells => cells.join(",")) == [
+    "2026-04,Alder Bakery,Small,Team,Opening,,250.00",
+    "2026-04,Cedar Tours,Small,Team,Opening,,200.00",
+    "2026-04,Dune Studio,Small,Team,Opening,,300.00",
+    "2026-07,Dune Studio,Small,Team,Canceled,Left Team,-300.00",
+    "2026-08,Grove Media,Mid-size,Team,Transferred in,Business → Team,420.00",
+  ]
+}
+
+test "only the three largest gains are named" {
+  tab = open_example(query: "from=2024-01")
+  tab.click("Board summary")
+  expect tab.texts(css(".summary section:nth-child(2) dt"))
+    == ["Fjord Freight", "Birch Legal", "Grove Media"]
+}

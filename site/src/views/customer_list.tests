@@ -40,3 +40,8 @@ test "a new filter starts the list from its first page" {
   tab.click(bar_for("new"))
   expect names(tab) == names(open_tab("/?kind=new"))
 }
+
+test "a customer who moves in the first month is listed with the plan that they left" {
+  tab = open_example(query: "from=2026-04&plans=starter")
+  expect tab.texts(css(".who small")) == ["Small · Starter → Team"]
+}

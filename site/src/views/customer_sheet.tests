@@ -42,3 +42,12 @@ test "a link opens a customer's sheet, unless there's no such customer" {
   tab.click("Close")
   expect not tab.is_visible(role(:dialog))
 }
+
+test "the sheet follows a customer across plans, whatever the filters" {
+  tab = open_example(query: "plans=business&customer=grove-media")
+  expect tab.texts(css(".contracts span"))
+    == ["Team, 12 seats · Since Aug 2026", "Business, 12 seats · Oct 2025 – Jul 2026"]
+  expect tab.texts(css(".events span")) == ["Downgraded", "−$180.00", "New", "+$600.00"]
+  expect tab.attribute(css(".life .kind-downgraded"), "data-tip") == "Aug 2026: $420.00"
+  expect tab.texts(css(".latest")) == ["$420.00"]
+}
