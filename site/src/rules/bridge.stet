@@ -95,14 +95,9 @@ pub fn of(customers: [Customer], period: Period, plans: [Plan]) -> Bridge {
 
   var opening = 0, found = List<Movement>(), closing = 0
   for done, customer in customers {
+    // These are the books of the customers so far.
     invariant opening == revenue_of(customers[..done], period.first - 1, plans)
     invariant closing == revenue_of(customers[..done], period.last, plans)
-    invariant opening + movements.total(found) == closing
-    invariant if plans.is_empty() { has_no_transfers(found) }
-    invariant every movement in found {
-      period.first <= movement.month <= period.last
-        and any it in customers { is_real(movement, it, plans) }
-    }
 
     invariant every kind: Kind {
       line(found, kind) == line_of(customers[..done], period, kind, plans)

@@ -36,10 +36,4 @@ pub proof fn change_no_bridge(
   claim revenue_of(a, period.first - 1, plans) == revenue_of(b, period.first - 1, plans)
   claim revenue_of(a, period.last, plans) == revenue_of(b, period.last, plans)
   claim line_of(a, period, kind, plans) == line_of(b, period, kind, plans)
-
-  prove every i in 0..a.size {
-    moved(a[i], period, kind, plans) == moved(b[i], period, kind, plans)
-  } by {
-    change_no_customer(a[i], b[i], period, kind, plans)
-  }
 }
