@@ -43,3 +43,11 @@ test "with nothing at the opening, it goes by months, or says that there was not
   tab.click("Show only Jan 2026")
   expect shares(tab) == "" and tab.has_text(css(".kept"), "there was nothing to keep")
 }
+
+test "nothing is kept if the only paying customer cancels, though a paused one resumes" {
+  // In February, Dune Studio pays Team's whole $300, and Cedar Tours is paused.
+  tab = open_example(query: "from=2026-03&to=2026-07&plans=team")
+  expect tab.texts(css(".kept .note"))
+    == ["Those who paid $300.00 in Feb 2026 paid $0.00 in Jul 2026."]
+  expect shares(tab) == "0.0% 0.0% 50.0%"
+}
