@@ -16,6 +16,10 @@ pub type Kept {
   claim 0 <= @elsewhere <= @net
   claim 0 <= @customers_kept <= @customers
 
+  // Nothing can be kept of nothing. Each customer has a Kept of their own, so nobody can add to a
+  // share without having added to what it's a share of.
+  claim if @opening == 0 { @net == 0 }
+
 // Whoever had a contract on one of the plans is counted, even if they were paused.
 spec fn is_counted(customer: Customer, from: Int, plans: [Plan]) -> Bool {
   is_shown(plan_held(customer, from), plans)
