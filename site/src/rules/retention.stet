@@ -6,7 +6,7 @@ import ./months { Month, Period }
 // What became of the customers who were subscribed in the earlier month.
 pub type Kept {
   pub readonly opening: Int = 0,  // What they paid then.
-  pub readonly net: Int = 0,  // What they pay now.
+  pub readonly net: Int = 0,  // What those who paid anything then pay now.
   pub readonly gross: Int = 0,  // The same, but with nobody counted for more than they paid then.
   pub readonly elsewhere: Int = 0,  // The part of `net` that's now on plans outside the filter.
   pub readonly customers: Int = 0,
@@ -20,7 +20,7 @@ pub type Kept {
   // share without having added to what it's a share of.
   claim if @opening == 0 { @net == 0 }
 
-// Whoever had a contract on one of the plans is counted, even if they were paused.
+// Whoever had a contract on one of the plans is counted as a customer, even if they were paused.
 spec fn is_counted(customer: Customer, from: Int, plans: [Plan]) -> Bool {
   is_shown(plan_held(customer, from), plans)
 }
@@ -30,7 +30,7 @@ spec fn has_stayed(customer: Customer, from: Int, to: Int, plans: [Plan]) -> Boo
 }
 
 spec fn net_kept(customer: Customer, from: Int, to: Int, plans: [Plan]) -> Int {
-  if is_counted(customer, from, plans) { paid(customer, to) } else { 0 }
+  if paid_on(customer, from, plans) > 0 { paid(customer, to) } else { 0 }
 }
 
 spec fn kept_elsewhere(customer: Customer, from: Int, to: Int, plans: [Plan]) -> Int {
@@ -61,6 +61,7 @@ fn of_customer(customer: Customer, from: Month, to: Month, plans: [Plan]) -> Kep
   before = customer.subscription(from) else return Kept {}
   if not allows(plans, before.plan) { return Kept {} }
   after = customer.subscription(to) else return Kept { opening: before.cents, customers: 1 }
+  if before.cents == 0 { return Kept { customers: 1, customers_kept: 1 } }
   Kept {
     opening: before.cents,
     net: after.cents,

@@ -20,11 +20,11 @@ test "a customer who moves to a plan outside the filter is still kept" {
   }
 }
 
-test "a paused customer is counted, and what they pay on resuming is kept net but not gross" {
+test "a paused customer is counted, but what they pay on resuming isn't revenue kept" {
   cedar = example.customers().filter(it => it.name == "Cedar Tours")
   (january, paused, april) = (months.of(2026, 1), months.of(2026, 2), months.of(2026, 4))
   expect between(cedar, january, paused, [])
     == Kept { opening: 200_00, customers: 1, customers_kept: 1 }
-  expect between(cedar, paused, april, []) == Kept { net: 200_00, customers: 1, customers_kept: 1 }
+  expect between(cedar, paused, april, []) == Kept { customers: 1, customers_kept: 1 }
   expect between(cedar, paused, april, [:starter]) == Kept {}
 }

@@ -32,9 +32,10 @@ test "the curves follow the opening customers, or else each month's" {
   expect tab.attribute(css(".point:last-child .net"), "style") == "bottom: 81.25%;"
   expect tab.attribute(css(".point:last-child .gross"), "style") == "bottom: 50%;"
 
+  // Those who paid March's $400 pay $550 in April. The other $200 is from a pause that ended.
   tab.click("Monthly")
-  expect shares(tab) == "107.5% 90.0% 100.0%"
-  expect tab.name_of(css(".point:last-child")) == "Apr 2026: 187.5% net, 100.0% gross"
+  expect shares(tab) == "97.5% 90.0% 100.0%"
+  expect tab.name_of(css(".point:last-child")) == "Apr 2026: 137.5% net, 100.0% gross"
 }
 
 test "with nothing at the opening, it goes by months, or says that there was nothing to keep" {

@@ -37,7 +37,8 @@ pub view Method() {
       <dt>"Revenue kept"</dt>
       <dd>
         "What the opening customers pay at the close, on any plan, as a share of what they paid at "
-        "the opening. The gross share counts nobody for more than they paid then."
+        "the opening. The gross share counts nobody for more than they paid then. Someone who was "
+        "paused at the opening adds to neither share."
       </dd>
     </dl>
   </div>
