@@ -79,3 +79,9 @@ test "the headline says what happened" {
   )
   expect open_example(query: query).texts(css("h1")) == [expected]
 }
+
+test "with a movement chosen, a plan that's left out shows what it would bring" {
+  // Fjord Freight upgraded on Enterprise, where it closes at $2,000.
+  tab = open_example(query: "kind=upgraded&plans=team")
+  expect tab.texts(css(".plans b")) == ["$0.00", "$450.00", "$0.00", "$2,000.00"]
+}
