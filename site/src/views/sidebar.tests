@@ -1,5 +1,6 @@
 import test_tabs { css }
 import ../pages { bar_for, bridge_amounts, button_for, open_example }
+import ../rules/movements { Kind }
 
 with test_tabs
 
@@ -84,4 +85,26 @@ test "with a movement chosen, a plan that's left out shows what it would bring" 
   // Fjord Freight upgraded on Enterprise, where it closes at $2,000.
   tab = open_example(query: "kind=upgraded&plans=team")
   expect tab.texts(css(".plans b")) == ["$0.00", "$450.00", "$0.00", "$2,000.00"]
+}
+
+test "adding a plan or a size to a view doesn't change the figures on its button" {
+  set_time_limit(120s)
+  kind = Kind.all[each(0..Kind.all.size)]
+  (plan, size) = each((Plan.starter, CompanySize.large), (Plan.enterprise, CompanySize.small))
+  tab = open_example(query: "kind={kind.name}&plans={plan.name}")
+
+  for other in Plan.all.filter(it => it != plan) {
+    button = css(".plans button:nth-of-type({Int(other) + 1})")
+    offered = tab.texts(button)
+    tab.click(button)
+    expect tab.texts(button) == offered
+  }
+
+  tab.click(button_for(size.label))
+  for other in CompanySize.all.filter(it => it != size) {
+    button = css(".sizes button:nth-of-type({Int(other) + 1})")
+    offered = tab.texts(button)
+    tab.click(button)
+    expect tab.texts(button) == offered
+  }
 }
