@@ -98,13 +98,17 @@ test "each plan and size in the sidebar follows the other filters" {
   view = filters[each(0..filters.size)]
   tab = open_view(view)
   expect tab.texts(css(".plans b"))
-    == Plan.all.map(plan => exact(bridge.of(picked(view), view.period, [plan]).closing))
+    == Plan.all.map(it => exact(bridge.of(picked(including(view, it)), view.period, [it]).closing))
   expect tab.texts(css(".plans button small"))
-    == Plan.all.map(plan => caption(kept_on(view, [plan])))
+    == Plan.all.map(it => caption(kept_on(including(view, it), [it])))
 
   by_size = CompanySize.all.map(size => Filter { ..view, sizes: [size] })
   expect tab.texts(css(".sizes b")) == by_size.map(it => exact(books_of(it).closing))
   expect tab.texts(css(".sizes button small")) == by_size.map(it => caption(kept_on(it, it.plans)))
+}
+
+fn including(view: Filter, plan: Plan) -> Filter {
+  if view.plans.is_empty() { view } else { Filter { ..view, plans: view.plans + [plan] } }
 }
 
 fn caption(kept: Kept) -> Text {

@@ -2,7 +2,7 @@ import icons { Icon }
 import ../companies/company { Company, latest_year, reported }
 import ../display/figures
 import ../display/waterfall { percent }
-import ../rules/contracts { CompanySize, Customer, Plan }
+import ../rules/contracts { CompanySize, Customer, Plan, allows }
 import ../rules/filter { Filter }
 import ../rules/months { Month, Period }
 import ../rules/retention { Kept }
@@ -84,7 +84,8 @@ view MonthSelect(label: Str, month: Month, on.pick: Month) {
   </select>
 }
 
-// One plan's or one size's part of the closing revenue. The chosen ones add up to the bridge's.
+// One plan's or one size's part of the closing revenue. Those in the view add up to the bridge's,
+// and one that's left out has the part that it would have if it were added.
 data Segment { closing: Int, kept: Kept }
 
 fn segment(customers: [Customer], period: Period, plans: [Plan]) -> Segment {
@@ -95,7 +96,16 @@ fn segment(customers: [Customer], period: Period, plans: [Plan]) -> Segment {
 }
 
 view PlanPicker() {
-  live segments = Plan.all.map(plan => segment(state.picked, state.chosen.period, [plan]))
+  live segments = Plan.all.map(plan => {
+    // A chosen movement picks its customers by plan, so adding a plan may bring more of them.
+    with_plan = if allows(state.plans, plan) {
+      state.chosen
+    } else {
+      state.chosen.toggle_plan(plan)
+    }
+
+    segment(with_plan.pick(state.everyone), state.chosen.period, [plan])
+  })
 
   <section class="plans">
     <h2>"Plan" <small>"Closing MRR"</small></h2>
