@@ -1,3 +1,4 @@
+import ../companies/company { Company }
 import ./contracts { Discount }
 
 const team = Contract { plan: :team, seats: 5, price: 1200, first: 1 }
@@ -47,4 +48,19 @@ test "a pause on a new plan explains the fall, but not the transfer" {
     Tally { kind: :downgraded, cause: :paused, count: 1, cents: -1200 },
     Tally { kind: :transferred_out, cause: :changed_plan(:team, :business), count: 1 },
   ]
+}
+
+fn upgrades_of(name: Str, month: Int) -> List<(Cause, Int)> {
+  named = Company.larkspur.customers().filter(it => it.name == name)
+  tally(named, months.only(month), []).map(it => (it.cause, it.cents))
+}
+
+test "a sale is told from a discount or a pause that ends in the same month" {
+  // 30% off $588 ran out as they moved up to $948.
+  expect upgrades_of("Amber Media", months.of(2025, 8))
+    == [(:changed_plan(:business, :enterprise), 360_00), (:discount_ended, 176_40)]
+
+  // They paused with eight seats at $32, and resumed with nine.
+  expect upgrades_of("Fjord Studio", months.of(2026, 3))
+    == [(:resumed, 256_00), (:added_seats, 32_00)]
 }
