@@ -1,5 +1,5 @@
 import ../companies/company { Company }
-import ./contracts { Discount }
+import ./contracts { Discount, Percent }
 
 const team = Contract { plan: :team, seats: 5, price: 1200, first: 1 }
 const next = Contract { ..team, first: 3 }
@@ -63,4 +63,30 @@ test "a sale is told from a discount or a pause that ends in the same month" {
   // They paused with eight seats at $32, and resumed with nine.
   expect upgrades_of("Fjord Studio", months.of(2026, 3))
     == [(:resumed, 256_00), (:added_seats, 32_00)]
+}
+
+// With no `percent`, it's a pause. That either ends as the price rises, or begins as it falls.
+test "each cause gets as much whether new terms come with a discount or a pause, or a month later" (
+  percent: Percent?,
+  plan: Plan,
+  seats: u8,
+  old_price: u16,
+  new_price: u16,
+) {
+  during = if new_price > old_price { months.only(2) } else { Period { first: 3, last: 4 } }
+  earlier = Contract {
+    ..team,
+    price: old_price,
+    discount: percent.map(it => Discount { percent: it, during }),
+    pauses: if percent is none { [during] } else { [] },
+  }
+
+  later = Contract { ..earlier, plan, seats, price: new_price }
+  expect tally_of([earlier, Contract { ..later, first: 3 }])
+    == tally_of([earlier, Contract { ..later, first: 4 }])
+}
+
+fn tally_of(signed: List<Contract>) -> List<Tally> {
+  customer = Customer { name: "Acme", size: :small, contracts: signed }
+  tally([customer], Period { first: 3, last: 4 }, []).sorted_by(it => it.cause.label())
 }
