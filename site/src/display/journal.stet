@@ -35,7 +35,7 @@ fn lines_for(customer: Customer, filter: Filter) -> List<List<Text>> {
   }
 
   for it in books.movements {
-    cause = causes.of(customer, it).label()
+    cause = causes.describe(customer, it)
     lines.push([
       months.code(it.month),
       customer.name,

@@ -15,7 +15,7 @@ pub fn events(customer: Customer, lifetime: Period) -> List<Event> {
     Event {
       month: it.month,
       kind: it.kind,
-      detail: causes.of(customer, it).label(),
+      detail: causes.describe(customer, it),
       cents: it.cents,
     }
   })

@@ -8,7 +8,7 @@ const next = Contract { ..team, first: 3 }
 fn causes_after(contract: Contract) -> List<Cause> {
   customer = Customer { name: "Acme", size: :small, contracts: [team, contract] }
   bridge.of_customer(customer, Period { first: 3, last: 4 }, []).movements
-    .map(it => of(customer, it))
+    .flat_map(it => parts_of(customer, it).map(part => part.cause))
 }
 
 test "each change to a contract has its own cause" {

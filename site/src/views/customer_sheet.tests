@@ -1,4 +1,4 @@
-import test_tabs { css, role }
+import test_tabs { css, open_tab, role }
 import ../pages { open_example }
 
 with test_tabs
@@ -50,4 +50,9 @@ test "the sheet follows a customer across plans, whatever the filters" {
   expect tab.texts(css(".events span")) == ["Downgraded", "−$180.00", "New", "+$600.00"]
   expect tab.attribute(css(".life .kind-downgraded"), "data-tip") == "Aug 2026: $420.00"
   expect tab.texts(css(".latest")) == ["$420.00"]
+}
+
+test "a movement that has two causes names them both" {
+  tab = open_tab("/?customer=fjord-studio")
+  expect tab.is_visible("Mar 2026 · Resumed after a pause + Added seats")
 }
