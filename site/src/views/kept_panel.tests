@@ -1,4 +1,4 @@
-import test_tabs { BrowserTab, css }
+import test_tabs { BrowserTab, css, role, wait }
 import ../pages { bar_for, button_for, open_example }
 
 with test_tabs
@@ -51,4 +51,12 @@ test "nothing is kept if the only paying customer cancels, though a paused one r
   expect tab.texts(css(".kept .note"))
     == ["Those who paid $300.00 in Feb 2026 paid $0.00 in Jul 2026."]
   expect shares(tab) == "0.0% 0.0% 50.0%"
+}
+
+test "the keyboard can read a month's shares from the curves" {
+  tab = open_example(query: "kind=canceled&to=2026-07")
+  tab.press_in("Monthly", "tab")
+  tab.press("left")
+  wait(1s)
+  expect tab.texts(role(:tooltip)) == ["Jun 2026: 100.0% net, 100.0% gross"]
 }

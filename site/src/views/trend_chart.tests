@@ -64,3 +64,9 @@ test "dragging the slider is one step for Back" {
   tab.back()
   expect tab.is_visible("Seven-customer example · Jan 2024 – Dec 2026")
 }
+
+test "the arrow keys read out a month before the period, without picking other customers" {
+  tab = open_example(query: "kind=canceled&from=2026-07&to=2026-07")
+  tab.press_in("Show only Jul 2026", "left")
+  expect tab.texts(css(".readout")) == ["Jun 2026 $300.00 → $300.00"]
+}
