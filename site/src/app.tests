@@ -1,4 +1,4 @@
-import test_tabs { css, open_tab, role }
+import test_tabs { BrowserTab, css, open_tab, role, wait }
 import ./pages { bar_for, bridge_amounts, button_for, open_example }
 
 with test_tabs
@@ -72,6 +72,36 @@ test "the amounts on the screen add up to the cent after each click" {
   for target in targets {
     tab.click(target)
     expect adds_up(tab.texts(css(".bridge .amount")))
+  }
+}
+
+fn read_out(tab: BrowserTab) -> List<Text> {
+  wait(1s)
+  tab.texts(css(".readout, .legend b")) + tab.texts(role(:tooltip))
+}
+
+test "the keyboard reads all that the pointer does from a chart" {
+  set_time_limit(120s)
+  tab = open_example(query: each("kind=downgraded&plans=team", "kind=returned"))
+  (marks, control_before) =
+    each((".months button", ".legend button:last-child"), (".point", ".kept button:last-child"))
+
+  // Only something that can take the focus may have a tooltip.
+  expect tab.count(css("[data-tip]:not(button):not([tabindex])")) == 0
+
+  tab.press_in(css(control_before), "tab")
+  tab.press("end")
+  by_keys = List.filled_by(tab.count(css(marks)), _ => {
+    shown = read_out(tab)
+    tab.press("left")
+    shown
+  })
+
+  tab.focus("Search customers")
+  expect by_keys.size >= 3
+  for index, shown in by_keys {
+    tab.hover(css("{marks}:nth-last-child({index + 1})"))
+    expect read_out(tab) == shown
   }
 }
 
