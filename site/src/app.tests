@@ -90,6 +90,7 @@ test "the keyboard reads all that the pointer does from a chart" {
   expect tab.count(css("[data-tip]:not(button):not([tabindex])")) == 0
 
   tab.press_in(css(control_before), "tab")
+  tab.press("home")
   tab.press("end")
   by_keys = List.filled_by(tab.count(css(marks)), _ => {
     shown = read_out(tab)

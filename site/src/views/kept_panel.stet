@@ -3,7 +3,7 @@ import ../display/figures { exact, share }
 import ../rules/months
 import ../rules/retention { Basis, Kept, Series }
 import ../state
-import ./plot { Plot }
+import ./plot { Plot, move_along }
 
 pub view KeptPanel() {
   var preferred = Basis.since_opening
@@ -103,6 +103,8 @@ fn scale_for(points: [Point]) -> Axis {
 view Curves(series: Series) {
   live points = points_of(series)
   live scale = scale_for(@points)
+  var focused: Int? = none
+  live tab_stop = if @focused is some(at) and at < @points.size { at } else { @points.size - 1 }
 
   <Plot scale={@scale} class="curves" style.--count={series.points.size}>
     view tick(value) { "{value / 100}%" }
@@ -113,13 +115,18 @@ view Curves(series: Series) {
       />
       <polyline class="net" points={@points.map(it => @scale.point(it.index, it.net)).join(" ")}/>
     </svg>
-    for point in @points {
+    for position, point in @points {
       <div
+        id="kept-{position}"
         class="point"
         role="img"
         aria-label={point.tip}
         data-tip={point.tip}
         style.--index={point.index}
+        tabindex={if position == @tab_stop { 0 } else { -1 }}
+        on.focus={@focused = position}
+        on.blur={@focused = none}
+        on.keydown={move_along(event, "kept", position, @points.size)}
       >
         <i class="gross" style.bottom="{@scale.height_of(point.gross)}%"></i>
         <i class="net" style.bottom="{@scale.height_of(point.net)}%"></i>

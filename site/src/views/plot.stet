@@ -1,3 +1,4 @@
+import widgets/list_keys
 import ../display/axis { Axis }
 import ../display/figures
 
@@ -16,4 +17,14 @@ pub view Plot(
     }
     children()
   </div>
+}
+
+// A chart is one stop for Tab, and the arrows, Home and End then move along its `count` months.
+// Those have the ids "CHART-0", "CHART-1" and so on.
+pub fn move_along(event: KeyEvent, chart: Str, index: Int, count: Int) {
+  if event.alt or event.ctrl or event.meta { return }  // Alt+Left is the browser's Back.
+  move = list_keys.move_for(event.key, :row) else return
+  next = list_keys.item_after(move, index, count, :stop, _ => true) else return
+  event.prevent_default()
+  Window.focus("{chart}-{next}")
 }

@@ -6,7 +6,7 @@ import ../display/stacks
 import ../rules/ledger { Entry }
 import ../rules/months { Month, Period }
 import ../state
-import ./plot { Plot }
+import ./plot { Plot, move_along }
 
 // The trend always has all the reported months, so that the period is seen in its setting.
 pub view TrendChart() {
@@ -18,15 +18,18 @@ pub view TrendChart() {
     <div class="charts">
       <RevenueLine/>
       <MovementBars/>
-      // The keyboard has the slider for this, which saves it a stop at every month.
       <div class="months" on.pointerleave={@pointed_at = none}>
-        for month in reported.months() {
+        for index, month in reported.months() key month {
           <button
+            id="trend-{index}"
             class="plain"
             class.outside={not state.chosen.period.has(month)}
-            tabindex="-1"
+            tabindex={if month == @read_out { 0 } else { -1 }}
             aria-label="Show only {months.label(month)}"
             on.pointerenter={@pointed_at = month}
+            on.focus={@pointed_at = month}
+            on.blur={@pointed_at = none}
+            on.keydown={move_along(event, "trend", index, reported.length())}
             on.click={state.set_period(months.only(month))}
           >
             if months.number_of(month) is 1 | 7 { <span>{months.label(month)}</span> }
@@ -38,7 +41,7 @@ pub view TrendChart() {
   </section>
 }
 
-// The legend doubles as the figures for the month under the pointer.
+// The legend doubles as the figures for the month that has the pointer or the focus.
 view Readout(entry: Entry) {
   <header>
     <h2>"Trend"</h2>
