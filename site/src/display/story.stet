@@ -6,18 +6,18 @@ import ../rules/months { Month, Period }
 import ../rules/movements { Kind }
 import ./figures { exact }
 
+// The months that a customer's sheet covers.
+pub fn span(customer: Customer, last: Month) -> Period {
+  Period { first: customer.contracts[0].first, last }
+}
+
 // An event with no kind is a one-time fee.
 pub data Event { month: Month, kind: Kind?, detail: Text, cents: Int }
 
 // The newest comes first.
 pub fn events(customer: Customer, lifetime: Period) -> List<Event> {
   moves = bridge.of_customer(customer, lifetime, []).movements.map(it => {
-    Event {
-      month: it.month,
-      kind: it.kind,
-      detail: causes.describe(customer, it),
-      cents: it.cents,
-    }
+    Event { month: it.month, kind: it.kind, detail: causes.describe(customer, it), cents: it.cents }
   })
 
   fees = customer.fees.map(it => Event {

@@ -10,7 +10,7 @@ import ../rules/movements
 import ./plot { Plot }
 
 pub view CustomerSheet(customer: Customer, on.close) {
-  live lifetime = Period { first: customer.contracts[0].first, last: reported.last }
+  live lifetime = story.span(customer, reported.last)
 
   <dialog.Sheet side={:right} class="customer" aria-label={customer.name} on.close={on.close()}>
     <header>

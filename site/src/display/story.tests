@@ -1,0 +1,13 @@
+test "a history begins with the contract that starts first, even if it was signed later" {
+  customer = Customer {
+    name: "Acme",
+    size: :small,
+    contracts: [
+      Contract { plan: :team, price: 100_00, first: 3 },
+      Contract { plan: :starter, price: 30_00, first: 1, last: 5 },
+    ],
+  }
+
+  expect events(customer, span(customer, 12)).map(it => (it.detail, it.cents))
+    == [("Starter → Team", 70_00), ("Joined Starter", 30_00)]
+}
