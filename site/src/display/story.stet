@@ -2,12 +2,19 @@
 import ../rules/bridge
 import ../rules/causes
 import ../rules/contracts { Contract, Customer }
+import ../rules/definitions { is_under_contract }
 import ../rules/months { Month, Period }
 import ../rules/movements { Kind }
 import ./figures { exact }
 
 // The months that a customer's sheet covers.
 pub fn span(customer: Customer, last: Month) -> Period {
+  // It leaves out none in which they had a contract, up to `last`.
+  claim result.last == last
+  claim every month: Month {
+    if is_under_contract(customer, month) { result.first <= month }
+  }
+
   Period { first: customer.contracts[0].first, last }
 }
 
