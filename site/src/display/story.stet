@@ -15,7 +15,8 @@ pub fn span(customer: Customer, last: Month) -> Period {
     if is_under_contract(customer, month) { result.first <= month }
   }
 
-  Period { first: customer.contracts[0].first, last }
+  earliest = customer.contracts.map(contract => contract.first).min() else last
+  Period { first: min(earliest, last), last }
 }
 
 // An event with no kind is a one-time fee.

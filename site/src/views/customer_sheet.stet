@@ -33,7 +33,7 @@ pub view CustomerSheet(customer: Customer, on.close) {
     </ul>
     <h3>"Contracts"</h3>
     <ul class="list contracts">
-      for contract in customer.contracts.reversed() key contract.first {
+      for index, contract in customer.contracts.reversed() key index {
         <ContractRow contract={contract}/>
       }
     </ul>
