@@ -10,3 +10,19 @@ test "canceling while paused isn't revenue that came and went" {
     holding(Contract { plan: :team, price: 100_00, first: 1, last: 2, pauses: [months.only(2)] })
   expect outcome(bridge.of([customer], months.only(3), [])) == "was zero throughout"
 }
+
+type Few = Int where 0 <= it <= 3
+
+test "revenue is said to be zero throughout just when no month had any" (
+  price: Few,
+  first: Few,
+  length: Few,
+  paused: List<Few>,
+  opening: Few,
+) {
+  pauses = paused.map(month => months.only(month))
+  customer = holding(Contract { plan: :team, price, first, last: first + length, pauses })
+  period = Period { first: opening + 1, last: opening + 3 }
+  had_none = Period { ..period, first: opening }.months().all(it => customer.revenue(it, []) == 0)
+  expect (outcome(bridge.of([customer], period, [])) == "was zero throughout") == had_none
+}
