@@ -14,7 +14,11 @@ pub fn headline(books: Bridge, filter: Filter) -> Text {
 fn outcome(books: Bridge) -> Text {
   (opening, closing) = (books.opening, books.closing)
   if opening == 0 and closing == 0 {
-    return if books.movements.is_empty() { "was zero throughout" } else { "came and went" }
+    return if books.movements.all(it => it.cents == 0) {
+      "was zero throughout"
+    } else {
+      "came and went"
+    }
   }
 
   if opening == closing { return "held at {exact(closing)} a month" }
