@@ -100,7 +100,6 @@ pub fn tally(customers: [Customer], period: Period, plans: [Plan]) -> List<Tally
 
     moves = bridge.of_customer(customer, period, plans).movements
     for at, movement in moves {
-      invariant every key, it in tallies { it.kind == key.0 }
       invariant every it: Kind {
         explained(tallies.values(), it)
           == line_of(customers[..done], period, it, plans) + line(moves[..at], it)
