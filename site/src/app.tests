@@ -39,6 +39,17 @@ test "an address that makes no sense shows the latest year" {
   expect bridge_amounts(open_example(query: query)) == whole_year
 }
 
+test "a link that only has a last month opens that year up to it" {
+  tab = open_tab(each("/?to=2025-06", "/?from=junk&to=2025-06"))
+  expect tab.texts(css(".scope")) == ["Larkspur Software · Jan 2025 – Jun 2025"]
+  expect tab.texts(css(".level .amount")) == ["$54,614.54", "$74,292.94"]
+}
+
+test "a link that only has one end stays within the reported months" {
+  (link, period) = each(("/?to=1999-05", "Jan 2024"), ("/?from=2025-06", "Jun 2025 – Dec 2026"))
+  expect open_tab(link).texts(css(".scope")) == ["Larkspur Software · {period}"]
+}
+
 test "the page fits a phone, where the filters unfold" {
   set_time_limit(120s)
   tab = open_tab("/")
