@@ -32,3 +32,21 @@ test "a link opens the view that it was made from" (
 test "a period is put in order, and cut to the reported months" {
   expect parsed("from=9999-12&to=1999-01").filter.period == reported
 }
+
+test "a period has the ends that its address gives, whichever is missing or can't be read" (
+  a: Offset,
+  b: Offset,
+) {
+  (first, last) = (reported.first + min(a, b), reported.first + max(a, b))
+  (from, to) = (months.code(first), months.code(last))
+  unreadable = each("", "junk", "2025", "2025-13")
+  expect ends_of("from={from}&to={to}") == (from, to)
+  expect ends_of("from={unreadable}&to={to}") == ("{to.first_bytes(4)}-01", to)
+  expect ends_of("from={from}&to={unreadable}") == (from, "2026-12")
+  expect ends_of("from={unreadable}&to={unreadable}") == ("2026-01", "2026-12")
+}
+
+fn ends_of(query: Str) -> (Text, Text) {
+  period = parsed(query).filter.period
+  (months.code(period.first), months.code(period.last))
+}
