@@ -17,8 +17,8 @@ pub fn parse(query: fn(Str) -> Text) -> Address {
   // The trend and the ledger only have entries for the reported months.
   claim reported.first <= result.filter.period.first and result.filter.period.last <= reported.last
 
-  from = parse_month(query("from")) else latest_year.first
   to = parse_month(query("to")) else latest_year.last
+  from = parse_month(query("from")) else months.of(months.year_of(to), 1)
   chosen = Filter {
     period: Period { first: min(from, to), last: max(from, to) },
     kind: Kind.from_name(query("kind")),
