@@ -1,4 +1,4 @@
-import test_tabs { BrowserTab, css }
+import test_tabs { BrowserTab, css, open_tab }
 import ../pages { bridge_amounts, open_example }
 
 with test_tabs
@@ -69,4 +69,18 @@ test "the arrow keys read out a month before the period, without picking other c
   tab = open_example(query: "kind=canceled&from=2026-07&to=2026-07")
   tab.press_in("Show only Jul 2026", "left")
   expect tab.texts(css(".readout")) == ["Jun 2026 $300.00 → $300.00"]
+}
+
+// A screen reader says a slider's number, unless it has been given words for that.
+fn spoken_thumbs(tab: BrowserTab) -> List<Text> {
+  ["Start of the period", "End of the period"].map(
+    thumb => tab.attribute(thumb, "aria-valuetext") else tab.value(thumb)
+  )
+}
+
+test "each thumb tells a screen reader its month by name" {
+  tab = open_tab("/")
+  expect spoken_thumbs(tab) == ["Jan 2026", "Dec 2026"]
+  tab.press_in("Start of the period", "right")
+  expect spoken_thumbs(tab) == ["Feb 2026", "Dec 2026"]
 }
