@@ -84,3 +84,30 @@ test "each thumb tells a screen reader its month by name" {
   tab.press_in("Start of the period", "right")
   expect spoken_thumbs(tab) == ["Feb 2026", "Dec 2026"]
 }
+
+fn change_period(tab: BrowserTab, way: Int) {
+  match way {
+    0 => tab.click("Q4")
+    1 => tab.type("First month", "Jul 2026")
+    2 => tab.type("Last month", "Feb 2024")
+    3 => tab.click("Show only Apr 2026")
+    4 => tab.press_in("Start of the period", "end")
+    5 => tab.press_in("End of the period", "left")
+    6 => tab.back()
+    else => tab.reload()
+  }
+}
+
+test "every thumb on the page names its end of the period, after any two ways of setting that" {
+  set_time_limit(120s)
+  tab = open_example()
+  tab.click("All")
+  tab.click("2025")
+  for way in [each(0..8), each(0..8)] {
+    change_period(tab, way)
+    ends = tab.texts(css(".scope"))[0].replace("Seven-customer example · ", "")
+    (first, last) = ends.cut_text(" – ")
+    expect spoken_thumbs(tab) == [first, last else first]
+    expect tab.count(css("[type=range], [role=slider]")) == 2
+  }
+}
