@@ -1,3 +1,4 @@
+import browser
 import widgets/range_slider { Range }
 import ../companies/company { reported }
 import ../display/axis
@@ -116,7 +117,19 @@ view PeriodSlider() {
     @thumbs = @chosen
   }
 
+  // The widget takes no words for its values, so a screen reader would say 24312 for Jan 2026.
+  task name_months {
+    restart on @thumbs
+
+    await next_draw()
+    ends = [@thumbs.low, @thumbs.high]
+    for index, thumb in document.query_selector_all("#period-slider input") {
+      thumb.set_attribute("aria-valuetext", months.label(ends[index]))
+    }
+  }
+
   <range_slider.Slider
+    id="period-slider"
     class="slider"
     aria-label="Period"
     low_label="Start of the period"
