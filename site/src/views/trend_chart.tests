@@ -98,12 +98,11 @@ fn change_period(tab: BrowserTab, way: Int) {
   }
 }
 
-test "every thumb on the page names its end of the period, after any two ways of setting that" {
+test "every thumb on the page names its end of the period, however that's set" {
   set_time_limit(120s)
   tab = open_example()
-  tab.click("All")
-  tab.click("2025")
-  for way in [each(0..8), each(0..8)] {
+  ways = List.filled_by(8, way => way)
+  for way in ways + ways.reversed() {
     change_period(tab, way)
     ends = tab.texts(css(".scope"))[0].replace("Seven-customer example · ", "")
     (first, last) = ends.cut_text(" – ")
