@@ -1,5 +1,6 @@
 import widgets/toasts
 import widgets/tooltips
+import ./companies/company { Accounts, InventedAccounts }
 import ./state
 import ./views/bridge_chart { BridgeChart }
 import ./views/customer_sheet { CustomerSheet }
@@ -8,6 +9,8 @@ import ./views/headline { Headline }
 import ./views/kept_panel { KeptPanel }
 import ./views/sidebar { Sidebar }
 import ./views/trend_chart { TrendChart }
+
+with Accounts = InventedAccounts {}
 
 view Page() {
   <div class="dashboard">

@@ -1,5 +1,9 @@
+import csv
 import test_tabs { BrowserTab, css, open_tab, role, wait }
-import ./pages { bar_for, bridge_amounts, button_for, open_example }
+import ./companies/company { Accounts }
+import ./pages { OneCustomer, bar_for, bridge_amounts, button_for, open_example }
+import ./rules/contracts { Contract }
+import ./rules/months { Period }
 
 with test_tabs
 
@@ -32,6 +36,59 @@ test "clicking a movement follows its customers, and a second click or Back undo
   expect bridge_amounts(tab) == "$300.00 $0.00 $0.00 $0.00 $0.00 −$300.00 $0.00"
   tab.back()
   expect bridge_amounts(tab) == whole_year
+}
+
+const leaves_while_paused = Contract {
+  plan: :team,
+  price: 200_00,
+  first: months.of(2025, 6),
+  last: months.of(2026, 3),
+  pauses: [Period { first: months.of(2026, 2), last: months.of(2026, 3) }],
+}
+
+test "a cancellation of $0 is counted and shown like any other"
+    with Accounts = OneCustomer { contracts: [leaves_while_paused] } {
+  tab = open_tab("/?from=2026-04&to=2026-04")
+  expect tab.texts(css(".bridge .kind-canceled .amount")) == ["$0.00"]
+  expect tab.texts(css(".bridge .kind-canceled small")) == ["1 movement"]
+
+  tab.click(bar_for("canceled"))
+  expect tab.texts(css(".who button, .kinds span")) == ["Acme", "Canceled"]
+}
+
+const never_pays: List<Contract> = [
+  Contract { plan: :starter, price: 0, first: months.of(2026, 1), last: months.of(2026, 1) },
+  Contract { plan: :team, price: 0, first: months.of(2026, 2), last: months.of(2026, 2) },
+  Contract { plan: :team, price: 0, first: months.of(2026, 4) },
+]
+
+test "so is each other kind that can be $0, wherever movements are listed"
+    with Accounts = OneCustomer { contracts: never_pays } {
+  tab = open_tab("/?to=2026-04&plans=starter-team")
+  expect tab.texts(css(".bridge button small")).join(", ")
+    == "1 movement, 1 movement, 0 movements, 1 movement, 1 movement, 0 movements, 1 movement"
+
+  in_order: List<Text> = ["New", "Transferred out", "Transferred in", "Canceled", "Returned"]
+  expect tab.texts(css(".kinds span")) == in_order
+
+  tab.click("Why it moved")
+  expect tab.texts(css(".causes .keyed")).sorted() == in_order.sorted()
+  expect tab.texts(css(".causes li small")).join(" ") == "×1 ×1 ×1 ×1 ×1"
+
+  tab.click("Month by month")
+  expect tab.texts(css(".ledger tbody tr")) == [
+    "Jan 2026 $0.00 $0.00 – – – – – – $0.00",
+    "Feb 2026 $0.00 – – – $0.00 $0.00 – – $0.00",
+    "Mar 2026 $0.00 – – – – – – $0.00 $0.00",
+    "Apr 2026 $0.00 – $0.00 – – – – – $0.00",
+  ]
+
+  tab.click("Board summary")
+  tab.click("Download movements (CSV)")
+  expect csv.rows(tab.downloads()[0].text(), ',')[1..].map(cells => cells[4]) == in_order
+
+  tab.visit("/?customer=acme")
+  expect tab.texts(css(".events span")).join(" ") == "Returned $0.00 Canceled $0.00 New $0.00"
 }
 
 test "an address that makes no sense shows the latest year" {

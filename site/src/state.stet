@@ -2,7 +2,7 @@
 import router
 import ./address { Address }
 import ./rules/bridge
-import ./companies/company { Company, reported }
+import ./companies/company { Accounts, Company, reported }
 import ./rules/contracts { CompanySize, Plan }
 import ./rules/filter { Filter }
 import ./rules/ledger
@@ -15,7 +15,7 @@ pub live whose_books = @place.company
 pub live chosen = @place.filter
 pub live plans = @chosen.plans
 
-pub live everyone = @whose_books.customers()
+pub live everyone = Accounts.customers(@whose_books)
 pub live picked = @chosen.pick(@everyone)
 pub live books = bridge.of(@picked, @chosen.period, @plans)
 pub live history = ledger.of(@picked, reported, @plans)
