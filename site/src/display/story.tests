@@ -9,5 +9,5 @@ test "a history begins with the contract that starts first, even if it was signe
   }
 
   expect events(customer, span(customer, 12)).map(it => (it.detail, it.cents))
-    == [("Starter → Team", 70_00), ("Joined Starter", 30_00)]
+    == [("Left Starter", -30_00), ("Joined Starter", 30_00)]
 }

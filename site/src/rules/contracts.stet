@@ -1,6 +1,8 @@
 // What customers have signed, and the monthly recurring revenue (MRR) that follows from it.
 // All money is in whole cents.
-import ./definitions { is_in_term, monthly_share, paid, paid_on, plan_held }
+import ./definitions {
+  is_in_term, is_shared, is_under_contract, monthly_share, paid, paid_on, plan_held,
+}
 import ./months { Month, Period }
 
 pub table Plan | label: Str {
@@ -26,7 +28,7 @@ pub type Percent = Int where 0 <= it <= 100
 
 pub data Discount { percent: Percent, during: Period }
 
-// A contract lasts at least a month. Otherwise someone could "return" who was never a customer.
+// Its dates span at least a month. Otherwise someone could "return" who was never a customer.
 pub data Contract {
   plan: Plan,
   seats: Int = 1,
@@ -75,16 +77,42 @@ pub fn Contract.revenue(self, month: Month) -> Amount {
   (hundredths + 50 * @billing.months) / (100 * @billing.months)
 }
 
-// If several contracts cover the month, the one that was signed last has replaced the others.
+fn Contract.first_month_shared(self, other: Contract) -> Month? {
+  month = max(@first, other.first)
+  if @covers(month) and other.covers(month) { month } else { none }
+}
+
+// The first month that the contract at `index` shares with one that was signed later. That goes by
+// the dates that both were signed with, even if the later one has been replaced too.
+pub fn Customer.replaced_in(self, index: Int) -> Month? {
+  require 0 <= index < @contracts.size
+  claim if result is some(month) { is_shared(@contracts, index, month) }
+  claim every month: Month {
+    if is_shared(@contracts, index, month) { result is some(first) and first <= month }
+  }
+
+  var earliest: Month? = none
+  for later in index + 1..@contracts.size {
+    shared = @contracts[index].first_month_shared(@contracts[later]) else continue
+    earliest = min(shared, earliest else shared)
+  }
+
+  earliest
+}
+
+// If several contracts cover the month, the one that was signed last has replaced the others. It
+// may have been replaced too, by one that has since ended.
 pub fn Customer.contract_in(self, month: Month) -> read Contract? {
-  @contracts.last_where(contract => contract.covers(month))
+  index = try @contracts.find_last_where(contract => contract.covers(month))
+  if @replaced_in(index) is some(replaced) and replaced <= month { return none }
+  @contracts[index]
 }
 
 // What a customer has in one month. One who's paused still has a subscription, at no cents.
 pub data Subscription { plan: Plan, cents: Amount }
 
 pub fn Customer.subscription(self, month: Month) -> Subscription? {
-  claim (result is none) == every contract in @contracts { not contract.covers(month) }
+  claim (result is none) == not is_under_contract(self, month)
   claim result?.plan == plan_held(self, month)
   claim (result?.cents else 0) == paid(self, month)
 
@@ -112,4 +140,35 @@ pub fn Customer.fees_in(self, period: Period, plans: [Plan]) -> Int {
     plan = @subscription(fee.month)?.plan
     if plans.is_empty() or plans.any(chosen => chosen == plan) { fee.cents } else { 0 }
   })
+}
+
+// Once a later contract has taken over a month from an earlier one, the earlier one never brings in
+// revenue again. So `a` and `b`, who differ only in what it charges, pay the same from then on.
+pub proof fn a_replaced_contract_never_comes_back(
+  a: Customer,
+  b: Customer,
+  earlier: Int,
+  later: Int,
+  taken: Month,
+  month: Month,
+) {
+  require 0 <= earlier < later < a.contracts.size and a.contracts.size == b.contracts.size
+  require every i in 0..a.contracts.size {
+    i == earlier or identical(a.contracts[i], b.contracts[i])
+  }
+
+  require a.contracts[earlier].first == b.contracts[earlier].first
+  require a.contracts[earlier].last == b.contracts[earlier].last
+  require a.contracts[earlier].covers(taken) and a.contracts[later].covers(taken) and taken <= month
+  claim a.subscription(month) == b.subscription(month)
+}
+
+// Nor is any revenue lost from a contract until a later one does take over a month from it.
+pub proof fn a_contract_pays_until_replaced(customer: Customer, index: Int, month: Month) {
+  require 0 <= index < customer.contracts.size and customer.contracts[index].covers(month)
+  require every later in customer.contracts[index + 1..] {
+    later.first > month or (later.last is some(last) and last < customer.contracts[index].first)
+  }
+
+  claim customer.revenue(month, []) == monthly_share(customer.contracts[index], month)
 }

@@ -38,14 +38,51 @@ test "a later contract replaces one that it overlaps" {
   expect customer.revenue(13, [:team, :business]) == 250_00
 }
 
-test "an earlier contract applies again once the one that replaced it ends" {
+test "an earlier contract stays ended once the one that replaced it ends" {
   customer = holding([team, Contract { plan: :business, price: 250_00, first: 11, last: 12 }])
-  expect revenue_from_9_to_14(customer) == [0, 100_00, 250_00, 250_00, 100_00, 100_00]
+  expect revenue_from_9_to_14(customer) == [0, 100_00, 250_00, 250_00, 0, 0]
 }
 
 test "the contract that was signed later applies, even if it starts sooner" {
   customer = holding([team, Contract { plan: :starter, price: 30_00, first: 9, last: 11 }])
-  expect revenue_from_9_to_14(customer) == [30_00, 30_00, 30_00, 100_00, 100_00, 100_00]
+  expect revenue_from_9_to_14(customer) == [30_00, 30_00, 30_00, 0, 0, 0]
+}
+
+test "a contract replaces by the dates that it was signed with, even if it's replaced first" {
+  customer = holding([
+    Contract { ..team, first: 13 },
+    Contract { plan: :starter, price: 30_00, first: 9 },
+    Contract { plan: :business, price: 250_00, first: 10, last: 11 },
+  ])
+  expect revenue_from_9_to_14(customer) == [30_00, 250_00, 250_00, 0, 0, 0]
+  expect [0, 1, 2].map(index => customer.replaced_in(index)) == [13, 10, none]
+}
+
+type Early = Int where 0 <= it <= 5
+
+// Each contract's price is its index, which tells which one applies.
+test "contracts apply as they do in a walk through the months" (terms: List<(Early, Early?)>) {
+  signed = List.filled_by(terms.size, index => {
+    (first, more) = terms[index]
+    Contract { plan: :team, price: index, first, last: more.map(it => first + it) }
+  })
+
+  var replaced = Map<Int, Month>()
+  for month in 0..=11 {
+    in_term = List
+      .filled_by(signed.size, index => index)
+      .filter(index => signed[index].first <= month <= (signed[index].last else month))
+    for index in in_term {
+      if index != in_term.last() { _ = replaced.get_or_insert(index, month) }
+    }
+
+    held = in_term.first_where(index => not replaced.has(index))
+    expect holding(signed).subscription(month)?.cents == held
+  }
+
+  for index in 0..signed.size {
+    expect holding(signed).replaced_in(index) == replaced.get(index)
+  }
 }
 
 test "a one-time fee isn't revenue" {

@@ -13,8 +13,23 @@ pub spec fn is_in_term(contract: Contract, month: Int) -> Bool {
   contract.first <= month and not has_ended
 }
 
+// The contract at `index` shares this month with one that was signed later, by their own dates.
+pub spec fn is_shared(signed: [Contract], index: Int, month: Int) -> Bool {
+  require 0 <= index < signed.size
+
+  is_in_term(signed[index], month) and any later in signed[index + 1..] { is_in_term(later, month) }
+}
+
+// A contract ends for good just before the first month that it shares.
+pub spec fn applies(signed: [Contract], index: Int, month: Int) -> Bool {
+  require 0 <= index < signed.size
+
+  is_in_term(signed[index], month)
+    and every earlier in signed[index].first..=month { not is_shared(signed, index, earlier) }
+}
+
 pub spec fn is_under_contract(customer: Customer, month: Int) -> Bool {
-  any contract in customer.contracts { is_in_term(contract, month) }
+  any index in 0..customer.contracts.size { applies(customer.contracts, index, month) }
 }
 
 // The discounted bill, spread over its months and rounded to the nearest cent. Half a cent goes up.
@@ -33,9 +48,11 @@ pub spec fn monthly_share(contract: Contract, month: Int) -> Int {
   }
 }
 
-// Where contracts overlap, the one that was signed later applies.
+// No two contracts apply at once, since they'd share the month.
 pub spec fn contract_held(customer: Customer, month: Int) -> Contract? {
-  customer.contracts.last_where(contract => is_in_term(contract, month))
+  signed = customer.contracts
+  index = try range_list(0, signed.size).last_where(it => applies(signed, it, month))
+  signed[index]
 }
 
 pub spec fn plan_held(customer: Customer, month: Int) -> Plan? {

@@ -118,6 +118,7 @@ pub fn in_month(customer: Customer, month: Month, plans: [Plan]) -> List<Movemen
     }
   }
 
+  proof whoever_signed_was_a_customer(customer, month)
   var found = List<Movement>()
   if not plans.is_empty() {
     found = transfers(customer, month).filter(transfer => plans.has(transfer.plan))
@@ -128,6 +129,19 @@ pub fn in_month(customer: Customer, month: Month, plans: [Plan]) -> List<Movemen
   }
 
   found
+}
+
+// A contract may never apply, but one does in the first month that any covers.
+proof fn whoever_signed_was_a_customer(customer: Customer, month: Int) {
+  claim if any contract in customer.contracts { contract.first < month } {
+    any contract in customer.contracts {
+      contract.first < month and is_under_contract(customer, contract.first)
+    }
+  }
+
+  earliest = customer.contracts.min_by(contract => contract.first) else return
+  prove customer.contract_in(earliest.first) is not none
+  prove is_under_contract(customer, earliest.first)
 }
 
 pub spec fn total(movements: [Movement]) -> Int { movements.sum(movement => movement.cents) }

@@ -60,3 +60,23 @@ test "someone who leaves while paused has canceled, but their revenue isn't lost
   contract = Contract { ..team, last: 4, pauses: [Period { first: 3, last: 4 }] }
   expect story([contract]) == ["1 new 100", "3 downgraded -100", "5 canceled 0"]
 }
+
+const left_open = Contract { plan: :starter, price: 100, first: 1 }
+const for_spring = Contract { plan: :team, price: 250, first: 4, last: 6 }
+
+test "a contract that was left open doesn't hide a cancellation, or a return" {
+  expect story([left_open, for_spring]) == ["1 new 100", "4 upgraded 150", "7 canceled -250"]
+  expect story([left_open, for_spring, Contract { plan: :starter, price: 120, first: 10 }])
+    == ["1 new 100", "4 upgraded 150", "7 canceled -250", "10 returned 120"]
+}
+
+test "nobody cancels whose next contract begins as the replacement ends" {
+  expect story([left_open, for_spring, Contract { plan: :starter, price: 120, first: 7 }])
+    == ["1 new 100", "4 upgraded 150", "7 downgraded -130"]
+}
+
+test "a contract that's signed later and starts sooner replaces only one that it overlaps" {
+  from_april = Contract { ..for_spring, last: none }
+  expect story([from_april, Contract { ..left_open, last: 3 }]) == ["1 new 100", "4 upgraded 150"]
+  expect story([from_april, Contract { ..left_open, last: 4 }]) == ["1 new 100", "5 canceled -100"]
+}
