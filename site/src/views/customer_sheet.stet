@@ -5,7 +5,7 @@ import ../display/axis
 import ../display/figures { exact, signed }
 import ../display/story { Event }
 import ../rules/contracts { Contract, Customer }
-import ../rules/months { Period }
+import ../rules/months { Month, Period }
 import ../rules/movements
 import ./plot { Plot }
 
@@ -33,8 +33,8 @@ pub view CustomerSheet(customer: Customer, on.close) {
     </ul>
     <h3>"Contracts"</h3>
     <ul class="list contracts">
-      for index, contract in customer.contracts.reversed() key index {
-        <ContractRow contract={contract}/>
+      for index in reverse 0..customer.contracts.size {
+        <ContractRow contract={customer.contracts[index]} replaced={customer.replaced_in(index)}/>
       }
     </ul>
   </dialog.Sheet>
@@ -76,12 +76,13 @@ view EventRow(entry: Event) {
   </li>
 }
 
-view ContractRow(contract: Contract) {
+view ContractRow(contract: Contract, replaced: Month?) {
   <li>
     <div>
       <span>
         "{contract.plan.label}, {contract.seats.with_noun("seat", "seats")} · {story.dates(contract)}"
       </span>
+      if replaced is some(month) { <small>"Replaced in {months.label(month)}"</small> }
       for line in story.working(contract) { <small>{line}</small> }
     </div>
   </li>

@@ -1,5 +1,6 @@
 import test_tabs { css, open_tab, role }
-import ../pages { open_example }
+import ../companies/company { Accounts }
+import ../pages { OneCustomer, bridge_amounts, open_example }
 
 with test_tabs
 
@@ -55,4 +56,34 @@ test "the sheet follows a customer across plans, whatever the filters" {
 test "a movement that has two causes names them both" {
   tab = open_tab("/?customer=fjord-studio")
   expect tab.is_visible("Mar 2026 · Resumed after a pause + Added seats")
+}
+
+const left_open = Contract { plan: :starter, price: 100_00, first: months.of(2026, 1) }
+const from_april = Contract { plan: :team, price: 250_00, first: months.of(2026, 4) }
+const for_spring = Contract { ..from_april, last: months.of(2026, 6) }
+
+test "a replaced contract is still listed, with the month that it was replaced in"
+    with Accounts = OneCustomer { contracts: [left_open, for_spring] } {
+  tab = open_tab("/")
+  expect bridge_amounts(tab) == "$0.00 +$100.00 $0.00 +$150.00 $0.00 −$250.00 $0.00"
+  tab.click("Acme")
+  expect tab.texts(css(".events small"))
+    == ["Jul 2026 · Left Team", "Apr 2026 · Starter → Team", "Jan 2026 · Joined Starter"]
+  expect tab.texts(css(".contracts span, .contracts small")) == [
+    "Team, 1 seat · Apr 2026 – Jun 2026",
+    "$250.00 billed monthly",
+    "Starter, 1 seat · Since Jan 2026",
+    "Replaced in Apr 2026",
+    "$100.00 billed monthly",
+  ]
+}
+
+const until_april = Contract { ..left_open, last: months.of(2026, 4) }
+
+test "so is one that never applied"
+    with Accounts = OneCustomer { contracts: [from_april, until_april] } {
+  tab = open_tab("/?customer=acme")
+  expect tab.texts(css(".events span")) == ["Canceled", "−$100.00", "New", "+$100.00"]
+  expect tab.texts(css(".contracts small"))
+    == ["$100.00 billed monthly", "Replaced in Apr 2026", "$250.00 billed monthly"]
 }
