@@ -1,8 +1,10 @@
 // The rows of the customer list.
 import fields
 import ../rules/bridge { Bridge }
-import ../rules/contracts { Customer }
-import ../rules/definitions { line_of, moved, paid_on, revenue_of, times_moved }
+import ../rules/contracts { Customer, allows }
+import ../rules/definitions {
+  contract_held, is_counted, is_during, line_of, moved, paid_on, revenue_of, times_moved,
+}
 import ../rules/filter { Filter }
 import ../rules/months { Period }
 import ../rules/movements { Kind, line }
@@ -17,11 +19,12 @@ pub data Row {
   chosen: Int,
   moved: Int,
   closing: Int,
+  is_paused: Bool,  // This is at the close.
 }
 
 pub Row is fields.Fields
 
-// Lists whoever had revenue or a movement in the view, with the largest movers first.
+// Lists whoever was subscribed at the opening or had a movement, with the largest movers first.
 pub fn of(picked: [Customer], filter: Filter) -> List<Row> {
   spec period = filter.period
   spec plans = filter.plans
@@ -62,8 +65,10 @@ pub fn of(picked: [Customer], filter: Filter) -> List<Row> {
       times_moved(customer, period, first.kind, plans) > 0
     }
 
-    prove is_listed(customer, filter) == (books.opening > 0 or books.movements.size > 0)
-    if books.opening > 0 or not books.movements.is_empty() {
+    was_subscribed = customer.subscription(filter.period.first - 1) is some(held)
+      and allows(filter.plans, held.plan)
+    prove is_listed(customer, filter) == (was_subscribed or books.movements.size > 0)
+    if was_subscribed or not books.movements.is_empty() {
       listed.push(row(customer, books, filter))
     }
   }
@@ -72,8 +77,24 @@ pub fn of(picked: [Customer], filter: Filter) -> List<Row> {
   listed
 }
 
+// Everyone who's counted as a customer at the opening has exactly one row. Rows go by name.
+pub proof fn a_counted_customer_has_one_row(picked: [Customer], filter: Filter, index: Int) {
+  require 0 <= index < picked.size
+  require is_counted(picked[index], filter.period.first - 1, filter.plans)
+  require picked.count(it => it.name == picked[index].name) == 1
+  claim of(picked, filter).map(it => it.name).count_of(picked[index].name) == 1
+
+  name = picked[index].name
+  listed = picked.filter(it => is_listed(it, filter))
+  prove listed.count(it => it.name == name)
+    == picked.count(it => is_listed(it, filter) and it.name == name)
+  prove listed.count(it => it.name == name) == 1
+  prove listed.map(it => it.name).count_of(name) == 1
+  permutation_count_of(of(picked, filter).map(it => it.name), listed.map(it => it.name), name)
+}
+
 spec fn is_listed(customer: Customer, filter: Filter) -> Bool {
-  paid_on(customer, filter.period.first - 1, filter.plans) > 0
+  is_counted(customer, filter.period.first - 1, filter.plans)
     or any kind: Kind { times_moved(customer, filter.period, kind, filter.plans) > 0 }
 }
 
@@ -82,8 +103,14 @@ spec fn is_row_of(it: Row, customer: Customer, filter: Filter) -> Bool {
   it.name == customer.name
     and it.opening == paid_on(customer, period.first - 1, plans)
     and it.closing == paid_on(customer, period.last, plans)
+    and it.is_paused == is_paused_in(customer, period.last)
     and it.chosen
       == if filter.kind is some(kind) { moved(customer, period, kind, plans) } else { 0 }
+}
+
+spec fn is_paused_in(customer: Customer, month: Int) -> Bool {
+  contract_held(customer, month) is some(contract)
+    and any pause in contract.pauses { is_during(pause, month) }
 }
 
 fn row(customer: Customer, books: Bridge, filter: Filter) -> Row {
@@ -92,9 +119,11 @@ fn row(customer: Customer, books: Bridge, filter: Filter) -> Row {
     and result.closing == books.closing
   claim result.chosen == if filter.kind is some(kind) { line(books.movements, kind) } else { 0 }
   claim every kind: Kind { result.kinds.has(kind) == books.has(kind) }
+  claim result.is_paused == is_paused_in(customer, filter.period.last)
   claim result.opening + result.chosen + result.moved == result.closing
 
   chosen = if filter.kind is some(kind) { books.total(kind) } else { 0 }
+  close = filter.period.last
   Row {
     name: customer.name,
     size: customer.size.label,
@@ -104,6 +133,7 @@ fn row(customer: Customer, books: Bridge, filter: Filter) -> Row {
     chosen,
     moved: books.movements.sum(it => if it.kind == filter.kind { 0 } else { it.cents }),
     closing: books.closing,
+    is_paused: customer.contract_in(close) is some(contract) and contract.is_paused(close),
   }
 }
 

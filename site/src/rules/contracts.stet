@@ -1,7 +1,7 @@
 // What customers have signed, and the monthly recurring revenue (MRR) that follows from it.
 // All money is in whole cents.
 import ./definitions {
-  is_in_term, is_shared, is_under_contract, monthly_share, paid, paid_on, plan_held,
+  contract_held, is_in_term, is_shared, is_under_contract, monthly_share, paid, paid_on, plan_held,
 }
 import ./months { Month, Period }
 
@@ -103,6 +103,8 @@ pub fn Customer.replaced_in(self, index: Int) -> Month? {
 // If several contracts cover the month, the one that was signed last has replaced the others. It
 // may have been replaced too, by one that has since ended.
 pub fn Customer.contract_in(self, month: Month) -> read Contract? {
+  claim identical(result, contract_held(self, month))
+
   index = try @contracts.find_last_where(contract => contract.covers(month))
   if @replaced_in(index) is some(replaced) and replaced <= month { return none }
   @contracts[index]

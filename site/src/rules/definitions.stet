@@ -75,6 +75,11 @@ pub spec fn is_shown(plan: Plan?, plans: [Plan]) -> Bool {
   plan is some(held) and (plans.size == 0 or plans.has(held))
 }
 
+// Whoever had a contract on one of the plans is counted as a customer, even if they were paused.
+pub spec fn is_counted(customer: Customer, month: Int, plans: [Plan]) -> Bool {
+  is_shown(plan_held(customer, month), plans)
+}
+
 pub spec fn paid_on(customer: Customer, month: Int, plans: [Plan]) -> Int {
   if is_shown(plan_held(customer, month), plans) { paid(customer, month) } else { 0 }
 }

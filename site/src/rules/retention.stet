@@ -1,6 +1,8 @@
 // The share of revenue that's kept from one month to a later one.
 import ./contracts { Customer, Plan, allows }
-import ./definitions { is_shown, is_under_contract, paid, paid_on, plan_held, revenue_of }
+import ./definitions {
+  is_counted, is_shown, is_under_contract, paid, paid_on, plan_held, revenue_of,
+}
 import ./months { Month, Period }
 
 // What became of the customers who were subscribed in the earlier month.
@@ -19,11 +21,6 @@ pub type Kept {
   // Nothing can be kept of nothing. Each customer has a Kept of their own, so nobody can add to a
   // share without having added to what it's a share of.
   claim if @opening == 0 { @net == 0 }
-
-// Whoever had a contract on one of the plans is counted as a customer, even if they were paused.
-spec fn is_counted(customer: Customer, from: Int, plans: [Plan]) -> Bool {
-  is_shown(plan_held(customer, from), plans)
-}
 
 spec fn has_stayed(customer: Customer, from: Int, to: Int, plans: [Plan]) -> Bool {
   is_counted(customer, from, plans) and is_under_contract(customer, to)

@@ -108,3 +108,12 @@ test "only the three largest gains are named" {
   expect tab.texts(css(".summary section:nth-child(2) dt"))
     == ["Fjord Freight", "Birch Legal", "Grove Media"]
 }
+
+test "a paused customer is counted in the summary, but has no opening line in the CSV" {
+  tab = open_example(query: "from=2026-03&to=2026-03")
+  tab.click("Board summary")
+  expect tab.is_visible("6 of 6")
+  tab.click("Download movements (CSV)")
+  expect csv.rows(tab.downloads()[0].text(), ',')[1..].map(cells => cells[1])
+    == ["Alder Bakery", "Birch Legal", "Dune Studio", "Fjord Freight", "Grove Media"]
+}

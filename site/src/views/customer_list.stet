@@ -59,7 +59,11 @@ view Cell(row: Row, field: Str) {
     "kinds" => {
       <div class="kinds">
         for kind in row.kinds { <span class="keyed kind-{kind.name}">{kind.label}</span> }
-        if row.kinds.is_empty() { <span class="muted">"Unchanged"</span> }
+        if row.kinds.is_empty() {
+          <span class="muted">
+            if row.is_paused { "Paused" } else { "Unchanged" }
+          </span>
+        }
       </div>
     }
     "opening" => <span class="cents">{exact(row.opening)}</span>

@@ -1,5 +1,8 @@
 import test_tabs { BrowserTab, css, open_tab }
-import ../pages { bar_for, button_for, open_example }
+import ../companies/company { Accounts }
+import ../pages { OneCustomer, bar_for, button_for, open_example }
+import ../rules/contracts { Contract, Discount }
+import ../rules/months
 
 with test_tabs
 
@@ -44,4 +47,45 @@ test "a new filter starts the list from its first page" {
 test "a customer who moves in the first month is listed with the plan that they left" {
   tab = open_example(query: "from=2026-04&plans=starter")
   expect tab.texts(css(".who small")) == ["Small · Starter → Team"]
+}
+
+test "someone who's paused for the whole period has a row, on their own plan" {
+  tab = open_example(query: "from=2026-03&to=2026-03")
+  expect names(tab)
+    == "Fjord Freight, Birch Legal, Grove Media, Dune Studio, Alder Bakery, Cedar Tours"
+  expect tab.texts(css(".kinds")).join(" ")
+    == "Unchanged Unchanged Unchanged Unchanged Unchanged Paused"
+  expect tab.texts(css("tr:last-child .cents")) == ["$0.00", "$0.00", "$0.00"]
+  expect tab.texts(css(".level .amount")) == ["$3,333.33", "$3,333.33"]
+
+  tab.click(button_for("Team"))
+  expect names(tab) == "Dune Studio, Cedar Tours"
+  tab.click(button_for("Team"))
+  tab.click(button_for("Starter"))
+  expect names(tab) == "Alder Bakery"
+}
+
+test "someone who pauses within the period shows that movement instead" {
+  tab = open_example(query: "from=2026-02&to=2026-03&plans=team")
+  expect tab.texts(css(".who button, .kinds"))
+    == ["Cedar Tours", "Downgraded", "Dune Studio", "Unchanged"]
+}
+
+const free_year = Contract {
+  plan: :team,
+  price: 200_00,
+  first: months.of(2026, 1),
+  discount: Discount { percent: 100, during: months.whole_year(2026) },
+  pauses: [months.only(months.of(2026, 4))],
+}
+
+test "someone who pays nothing is only called paused if they are at the close"
+    with Accounts = OneCustomer { contracts: [free_year] } {
+  (query, caption) = each(
+    ("from=2026-03&to=2026-03", "Unchanged"),
+    ("from=2026-03&to=2026-04", "Paused"),
+    ("from=2026-04&to=2026-05", "Unchanged"),
+    ("from=2026-05&to=2026-05", "Unchanged"),
+  )
+  expect open_tab("/?{query}").texts(css(".who button, .kinds")) == ["Acme", caption]
 }
