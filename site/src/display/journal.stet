@@ -1,5 +1,6 @@
 // The current view as a CSV file. Its amounts add up to the closing revenue.
 import csv
+import ../address { slug }
 import ../rules/bridge
 import ../rules/causes
 import ../rules/contracts { Customer }
@@ -7,6 +8,16 @@ import ../rules/filter { Filter }
 import ../rules/months
 
 type Usd = Decimal(2)
+
+// It names the company and every filter, so that a part is never taken for the whole.
+pub fn file_name(company: Str, filter: Filter) -> Text {
+  (first, last) = (months.code(filter.period.first), months.code(filter.period.last))
+  var parts: List<Text> = [company, "movements", first, "to", last]
+  if filter.kind is some(kind) { parts.push(kind.label) }
+  for plan in filter.plans { parts.push(plan.label) }
+  for size in filter.sizes { parts.push(size.label) }
+  "{slug(parts.join(" "))}.csv"
+}
 
 pub fn of(picked: [Customer], filter: Filter) -> Text {
   var sheet = csv.Writer.for_people(',')

@@ -4,7 +4,6 @@ import widgets/dialog
 import widgets/toasts
 import ../display/journal
 import ../display/summary
-import ../rules/months
 import ../state
 
 pub view BoardSummary() {
@@ -58,7 +57,6 @@ action copy_text(text: Text) {
 }
 
 fn download_journal() {
-  period = state.chosen.period
-  name = "movements-{months.code(period.first)}-to-{months.code(period.last)}.csv"
+  name = journal.file_name(state.whose_books.label, state.chosen)
   Files.download(File([journal.of(state.picked, state.chosen)], name))
 }

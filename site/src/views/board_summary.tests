@@ -1,6 +1,6 @@
 import csv
-import test_tabs { css }
-import ../pages { open_example }
+import test_tabs { BrowserTab, TestFile, css, open_tab }
+import ../pages { bar_for, button_for, open_example }
 
 with test_tabs
 
@@ -68,7 +68,7 @@ test "the CSV has the view's opening revenue and each of its movements" {
   tab.click("Board summary")
   tab.click("Download movements (CSV)")
   file = tab.downloads()[0]
-  expect file.name == "movements-2026-01-to-2026-12.csv"
+  expect file.name == "seven-customer-example-movements-2026-01-to-2026-12-business.csv"
   expect file.body.starts_with("\u{feff}")
   expect csv.rows(file.text(), ',').map(cells => cells.join(",")) == [
     "Month,Customer,Size,Plan,Kind,Cause,MRR",
@@ -116,4 +116,34 @@ test "a paused customer is counted in the summary, but has no opening line in th
   tab.click("Download movements (CSV)")
   expect csv.rows(tab.downloads()[0].text(), ',')[1..].map(cells => cells[1])
     == ["Alder Bakery", "Birch Legal", "Dune Studio", "Fjord Freight", "Grove Media"]
+}
+
+fn download(tab: BrowserTab) -> TestFile {
+  tab.click("Board summary")
+  tab.click("Download movements (CSV)")
+  tab.downloads()[0]
+}
+
+test "the whole company's CSV is named for it and the period" {
+  expect download(open_tab("/")).name == "larkspur-software-movements-2026-01-to-2026-12.csv"
+}
+
+test "a filtered CSV names its filters, whatever order they were clicked in" {
+  tab = open_example()
+  tab.click(button_for("Business"))
+  tab.click(button_for("Team"))
+  tab.click(bar_for("transferred_in"))
+  tab.click(button_for("Mid-size"))
+  file = download(tab)
+  expect file.name
+    == "seven-customer-example-movements-2026-01-to-2026-12-transferred-in-team-business-mid-size.csv"
+  expect csv.rows(file.text(), ',')[1..].map(cells => "{cells[1]} {cells[6]}")
+    == ["Grove Media 600.00", "Grove Media -420.00", "Grove Media 420.00", "Grove Media -180.00"]
+}
+
+test "the longest name is whole, and in the sidebar's order even if the address isn't" {
+  query = "kind=transferred_out&plans=enterprise-business-team-starter&sizes=large-medium-small"
+  expect download(open_example(query: "to=2025-01&{query}")).name
+    == "seven-customer-example-movements-2025-01-to-2025-01-transferred-out-"
+      + "starter-team-business-enterprise-small-mid-size-large.csv"
 }
