@@ -1,5 +1,5 @@
-import test_tabs { css }
-import ../pages { open_example }
+import test_tabs { css, open_tab }
+import ../pages { button_for, open_example }
 
 with test_tabs
 
@@ -39,6 +39,20 @@ test "the page explains how it counts" {
   tab = open_example()
   tab.click("Definitions")
   expect tab.is_visible("A contract ends, and the customer has no other.")
+}
+
+test "the page explains why a plan's figure can change when it's clicked" {
+  tab = open_tab("/?kind=new")
+  expect tab.texts(css(".plans b"))[1] == "$9,521.06"
+  tab.click(button_for("Team"))
+  expect tab.texts(css(".plans b"))[1] == "$8,913.06"
+
+  tab.click("Definitions")
+  expect tab.has_text(
+    css(".method"),
+    "A movement and a plan together pick those who had that movement on that plan, "
+      + "so a plan's figure in the sidebar can change when it's clicked.",
+  )
 }
 
 test "the causes are only those of the customers in view, and are drawn to one scale" {

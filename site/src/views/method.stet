@@ -32,7 +32,8 @@ pub view Method() {
       <dt>"Choosing a movement"</dt>
       <dd>
         "This picks the customers who had one in the period. Their other movements stay in view, "
-        "so the books still balance."
+        "so the books still balance. A movement and a plan together pick those who had that "
+        "movement on that plan, so a plan's figure in the sidebar can change when it's clicked."
       </dd>
       <dt>"Revenue kept"</dt>
       <dd>
