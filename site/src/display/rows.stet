@@ -89,8 +89,6 @@ pub proof fn a_counted_customer_has_one_row(picked: [Customer], filter: Filter, 
   prove listed.count(it => it.name == name)
     == picked.count(it => is_listed(it, filter) and it.name == name)
   prove listed.count(it => it.name == name) == 1
-  prove listed.map(it => it.name).count_of(name) == 1
-  permutation_count_of(of(picked, filter).map(it => it.name), listed.map(it => it.name), name)
 }
 
 spec fn is_listed(customer: Customer, filter: Filter) -> Bool {

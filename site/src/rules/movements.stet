@@ -138,10 +138,6 @@ proof fn whoever_signed_was_a_customer(customer: Customer, month: Int) {
       contract.first < month and is_under_contract(customer, contract.first)
     }
   }
-
-  earliest = customer.contracts.min_by(contract => contract.first) else return
-  prove customer.contract_in(earliest.first) is not none
-  prove is_under_contract(customer, earliest.first)
 }
 
 pub spec fn total(movements: [Movement]) -> Int { movements.sum(movement => movement.cents) }
