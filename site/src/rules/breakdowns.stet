@@ -39,6 +39,13 @@ pub proof fn lines_add_up_by_plan(
     moved(customer, period, kind, plans)
       == plans_shown(plans).sum(plan => moved(customer, period, kind, [plan]))
   } by {
+    prove every month in months_of(period) {
+      moved_in(customer, month, kind, plans)
+        == plans_shown(plans).sum(plan => moved_in(customer, month, kind, [plan]))
+    } by {
+      a_month_adds_up_by_plan(customer, month, kind, plans)
+    }
+
     sum_by_rows_or_columns(
       months_of(period),
       plans_shown(plans),
@@ -55,6 +62,13 @@ pub proof fn lines_add_up_by_plan(
     customer => moved(customer, period, kind, plans),
     plan => line_of(customers, period, kind, [plan]),
   )
+}
+
+// Each movement is booked to just one plan.
+proof fn a_month_adds_up_by_plan(customer: Customer, month: Int, kind: Kind, plans: [Plan]) {
+  require has_line(plans, kind)
+  claim moved_in(customer, month, kind, plans)
+    == plans_shown(plans).sum(plan => moved_in(customer, month, kind, [plan]))
 }
 
 // Every cent that's transferred out of one plan is transferred into another.
