@@ -22,5 +22,6 @@ polyline { stroke: var(--kind) }
   color: var(--muted-foreground);
   font-size: 0.7rem;
 }
-.span :only-child { margin-inline: auto }
+/* A label is as wide as its month, if it fits there, which centers it under the dots. */
+.span span { min-width: calc(100% / var(--count)); text-align: center }
 .empty { flex: 1; align-content: center }

@@ -133,7 +133,7 @@ view Curves(series: Series) {
       </div>
     }
   </Plot>
-  <div class="span">
+  <div class="span" style.--count={series.points.size}>
     <span>{months.label(series.span.first)}</span>
     if series.span.length() > 1 { <span>{months.label(series.span.last)}</span> }
   </div>

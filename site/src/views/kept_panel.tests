@@ -60,3 +60,18 @@ test "the keyboard can read a month's shares from the curves" {
   wait(1s)
   expect tab.texts(role(:tooltip)) == ["Jun 2026: 100.0% net, 100.0% gross"]
 }
+
+fn middles(tab: BrowserTab, selector: Str) -> List<F64> {
+  tab.bounding_boxes(css(selector)).map(box => box.x + box.width / 2.0)
+}
+
+test "in a view of one month, each dot is above its month's label" {
+  set_time_limit(120s)
+  tab = open_example(query: "from=2026-04&to=2026-04")
+  for (basis, count) in [("Since opening", 2), ("Monthly", 1)] {
+    tab.click(basis)
+    (dots, labels) = (middles(tab, ".point .net"), middles(tab, ".kept .span span"))
+    expect dots.size == count and labels.size == count
+    for index, dot in dots { expect (dot - labels[index]).abs() < 1.0 }
+  }
+}
