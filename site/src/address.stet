@@ -2,6 +2,7 @@
 // link shows someone else the same figures.
 import time { YearMonth }
 import ./companies/company { Company, latest_year, reported }
+import ./companies/tiers
 import ./rules/contracts { CompanySize, Plan }
 import ./rules/filter { Filter }
 import ./rules/months { Month, Period }
@@ -22,7 +23,7 @@ pub fn parse(query: fn(Str) -> Text) -> Address {
   chosen = Filter {
     period: Period { first: min(from, to), last: max(from, to) },
     kind: Kind.from_name(query("kind")),
-    plans: Plan.all.filter(plan => lists(query("plans"), plan.name)),
+    plans: tiers.all.filter(plan => lists(query("plans"), slug(plan.label))),
     sizes: CompanySize.all.filter(size => lists(query("sizes"), size.name)),
   }
 
@@ -39,7 +40,7 @@ pub fn Address.href(self) -> Href {
     ("from", months.code(@filter.period.first)),
     ("to", months.code(@filter.period.last)),
     ("kind", @filter.kind?.name else ""),
-    ("plans", @filter.plans.map(plan => plan.name).join("-")),
+    ("plans", @filter.plans.map(plan => slug(plan.label)).join("-")),
     ("sizes", @filter.sizes.map(size => size.name).join("-")),
     ("customer", @customer),
   ]

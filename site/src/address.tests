@@ -4,20 +4,21 @@ fn parsed(query: Str) -> Address {
 }
 
 type Offset = Int where 0 <= it < 36
+type Tier = Int where 0 <= it < 4
 
 test "a link opens the view that it was made from" (
   company: Company,
   a: Offset,
   b: Offset,
   kind: Kind?,
-  plans: List<Plan>,
+  plans: List<Tier>,
   sizes: List<CompanySize>,
 ) {
   var chosen = Filter {
     period: Period { first: reported.first + min(a, b), last: reported.first + max(a, b) },
   }
 
-  for plan in plans { chosen = chosen.toggle_plan(plan) }
+  for plan in plans { chosen = chosen.toggle_plan(tiers.all[plan], tiers.all) }
   for size in sizes { chosen = chosen.toggle_size(size) }
 
   place = Address {

@@ -1,6 +1,7 @@
 import csv
 import test_tabs { BrowserTab, css, open_tab, role, wait }
 import ./companies/company { Accounts }
+import ./companies/tiers
 import ./pages { OneCustomer, bar_for, bridge_amounts, button_for, open_example }
 import ./rules/contracts { Contract }
 import ./rules/months { Period }
@@ -39,7 +40,7 @@ test "clicking a movement follows its customers, and a second click or Back undo
 }
 
 const leaves_while_paused = Contract {
-  plan: :team,
+  plan: tiers.team,
   price: 200_00,
   first: months.of(2025, 6),
   last: months.of(2026, 3),
@@ -57,9 +58,9 @@ test "a cancellation of $0 is counted and shown like any other"
 }
 
 const never_pays: List<Contract> = [
-  Contract { plan: :starter, price: 0, first: months.of(2026, 1), last: months.of(2026, 1) },
-  Contract { plan: :team, price: 0, first: months.of(2026, 2), last: months.of(2026, 2) },
-  Contract { plan: :team, price: 0, first: months.of(2026, 4) },
+  Contract { plan: tiers.starter, price: 0, first: months.of(2026, 1), last: months.of(2026, 1) },
+  Contract { plan: tiers.team, price: 0, first: months.of(2026, 2), last: months.of(2026, 2) },
+  Contract { plan: tiers.team, price: 0, first: months.of(2026, 4) },
 ]
 
 test "so is each other kind that can be $0, wherever movements are listed"

@@ -3,6 +3,7 @@
 import test_tabs { BrowserTab, css, open_tab }
 import ./address { Address }
 import ./companies/company { Company, reported }
+import ./companies/tiers
 import ./display/axis
 import ./display/figures { exact, share, signed }
 import ./display/rows
@@ -21,9 +22,9 @@ const long = Period { first: reported.first, last: months.of(2026, 10) }
 
 const filters: List<Filter> = [
   Filter { period: long },
-  Filter { period: long, plans: [:starter, :team], sizes: [:small, :medium] },
-  Filter { period: short, kind: :upgraded, plans: [:business], sizes: [:large] },
-  Filter { period: long, kind: :transferred_out, plans: [:team] },
+  Filter { period: long, plans: [tiers.starter, tiers.team], sizes: [:small, :medium] },
+  Filter { period: short, kind: :upgraded, plans: [tiers.business], sizes: [:large] },
+  Filter { period: long, kind: :transferred_out, plans: [tiers.team] },
   Filter { period: long, kind: :downgraded, sizes: [:small] },
 ]
 
@@ -98,9 +99,9 @@ test "each plan and size in the sidebar follows the other filters" {
   view = filters[each(0..filters.size)]
   tab = open_view(view)
   expect tab.texts(css(".plans b"))
-    == Plan.all.map(it => exact(bridge.of(picked(including(view, it)), view.period, [it]).closing))
+    == tiers.all.map(it => exact(bridge.of(picked(including(view, it)), view.period, [it]).closing))
   expect tab.texts(css(".plans button small"))
-    == Plan.all.map(it => caption(kept_on(including(view, it), [it])))
+    == tiers.all.map(it => caption(kept_on(including(view, it), [it])))
 
   by_size = CompanySize.all.map(size => Filter { ..view, sizes: [size] })
   expect tab.texts(css(".sizes b")) == by_size.map(it => exact(books_of(it).closing))

@@ -1,6 +1,7 @@
 // What the reader has chosen, and the figures that several panels share.
 import router
 import ./address { Address }
+import ./companies/tiers
 import ./rules/bridge
 import ./companies/company { Accounts, Company, reported }
 import ./rules/contracts { CompanySize, Plan }
@@ -27,7 +28,7 @@ fn choose(next: Filter) {
 
 pub fn toggle_kind(kind: Kind) { choose(@chosen.toggle_kind(kind)) }
 
-pub fn toggle_plan(plan: Plan) { choose(@chosen.toggle_plan(plan)) }
+pub fn toggle_plan(plan: Plan) { choose(@chosen.toggle_plan(plan, tiers.all)) }
 
 pub fn toggle_size(size: CompanySize) { choose(@chosen.toggle_size(size)) }
 

@@ -1,6 +1,7 @@
 // Seven customers who show every rule between them, and are few enough to check by hand.
 import ../rules/contracts { Contract, Customer, Discount, Fee }
 import ../rules/months { Period }
+import ./tiers
 
 pub fn customers() -> List<Customer> {
   [moves_up, pays_annually, pauses, cancels, comes_back, joins_with_discount, moves_down]
@@ -11,13 +12,13 @@ const moves_up = Customer {
   size: :small,
   contracts: [
     Contract {
-      plan: :starter,
+      plan: tiers.starter,
       seats: 5,
       price: 100_00,
       first: months.of(2025, 3),
       last: months.of(2026, 3),
     },
-    Contract { plan: :team, seats: 8, price: 250_00, first: months.of(2026, 4) },
+    Contract { plan: tiers.team, seats: 8, price: 250_00, first: months.of(2026, 4) },
   ],
 }
 
@@ -26,7 +27,7 @@ const pays_annually = Customer {
   size: :medium,
   contracts: [
     Contract {
-      plan: :business,
+      plan: tiers.business,
       seats: 20,
       billing: :annual,
       price: 10_000_00,
@@ -44,7 +45,7 @@ const pauses = Customer {
   size: :small,
   contracts: [
     Contract {
-      plan: :team,
+      plan: tiers.team,
       seats: 6,
       price: 200_00,
       first: months.of(2025, 6),
@@ -58,7 +59,7 @@ const cancels = Customer {
   size: :small,
   contracts: [
     Contract {
-      plan: :team,
+      plan: tiers.team,
       seats: 9,
       price: 300_00,
       first: months.of(2025, 2),
@@ -72,13 +73,13 @@ const comes_back = Customer {
   size: :medium,
   contracts: [
     Contract {
-      plan: :starter,
+      plan: tiers.starter,
       seats: 4,
       price: 80_00,
       first: months.of(2024, 2),
       last: months.of(2024, 8),
     },
-    Contract { plan: :team, seats: 7, price: 240_00, first: months.of(2026, 9) },
+    Contract { plan: tiers.team, seats: 7, price: 240_00, first: months.of(2026, 9) },
   ],
 }
 
@@ -87,7 +88,7 @@ const joins_with_discount = Customer {
   size: :large,
   contracts: [
     Contract {
-      plan: :enterprise,
+      plan: tiers.enterprise,
       seats: 30,
       billing: :annual,
       price: 24_000_00,
@@ -106,12 +107,12 @@ const moves_down = Customer {
   size: :medium,
   contracts: [
     Contract {
-      plan: :business,
+      plan: tiers.business,
       seats: 12,
       price: 600_00,
       first: months.of(2025, 10),
       last: months.of(2026, 7),
     },
-    Contract { plan: :team, seats: 12, price: 420_00, first: months.of(2026, 8) },
+    Contract { plan: tiers.team, seats: 12, price: 420_00, first: months.of(2026, 8) },
   ],
 }

@@ -2,6 +2,7 @@
 import random { Rng }
 import ../rules/contracts { Billing, CompanySize, Contract, Customer, Discount, Fee, Plan }
 import ../rules/months { Month, Period }
+import ./tiers
 
 const lifetime = Period { first: months.of(2022, 1), last: months.of(2026, 12) }
 
@@ -16,20 +17,17 @@ const second_words = """
   Outfitters Robotics Studio Tours
   """
 
-table seat_price(plan: Plan) -> Int {
-  :starter    => 19_00
-  :team       => 32_00
-  :business   => 49_00
-  :enterprise => 79_00
-}
+const seat_prices = [19_00, 32_00, 49_00, 79_00]  // There's one for each of the tiers.
+
+fn rank(plan: Plan) -> Int { tiers.all.find(plan) else panic("only those plans are sold") }
 
 // How companies of one size behave. `leaves` and `grows` are their chances in each month.
 data Habits { lowest_plan: Plan, seats: Int, pays_annually: F64, leaves: F64, grows: F64 }
 
 table habits(size: CompanySize) -> Habits {
-  :small  => Habits { lowest_plan: :starter, seats: 4, pays_annually: 0.15, leaves: 0.034, grows: 0.05 }
-  :medium => Habits { lowest_plan: :team, seats: 8, pays_annually: 0.4, leaves: 0.014, grows: 0.09 }
-  :large  => Habits { lowest_plan: :business, seats: 14, pays_annually: 0.7, leaves: 0.006, grows: 0.12 }
+  :small  => Habits { lowest_plan: tiers.starter, seats: 4, pays_annually: 0.15, leaves: 0.034, grows: 0.05 }
+  :medium => Habits { lowest_plan: tiers.team, seats: 8, pays_annually: 0.4, leaves: 0.014, grows: 0.09 }
+  :large  => Habits { lowest_plan: tiers.business, seats: 14, pays_annually: 0.7, leaves: 0.006, grows: 0.12 }
 }
 
 pub fn customers(seed: Int) -> List<Customer> {
@@ -123,7 +121,7 @@ fn months_renewed(contract: Contract, month: Month) -> F64 {
   if is_due { F64(contract.billing.months) } else { 0.0 }
 }
 
-fn stepped(plan: Plan, steps: Int) -> Plan { Plan.all.get(Int(plan) + steps) else plan }
+fn stepped(plan: Plan, steps: Int) -> Plan { tiers.all.get(rank(plan) + steps) else plan }
 
 // A year costs as much as ten months.
 fn priced(plan: Plan, seats: Int, billing: Billing, first: Month) -> Contract {
@@ -131,7 +129,7 @@ fn priced(plan: Plan, seats: Int, billing: Billing, first: Month) -> Contract {
     plan,
     seats,
     billing,
-    price: seat_price(plan) * seats * min(billing.months, 10),
+    price: seat_prices[rank(plan)] * seats * min(billing.months, 10),
     first,
   }
 }
@@ -139,7 +137,10 @@ fn priced(plan: Plan, seats: Int, billing: Billing, first: Month) -> Contract {
 fn invent_fees(edit rng: Rng, signed: [Contract]) -> List<Fee> {
   var fees = List<Fee>()
   for index, contract in signed {
-    if contract.plan == :starter or not rng.chance(if index == 0 { 0.6 } else { 0.1 }) { continue }
+    if contract.plan == tiers.starter or not rng.chance(if index == 0 { 0.6 } else { 0.1 }) {
+      continue
+    }
+
     label = if index == 0 { "Onboarding" } else { "Training" }
     fees.push(Fee { month: contract.first, label, cents: 250_00 * contract.seats.ceil_div(4) })
   }

@@ -15,7 +15,7 @@ test "the plans' books add up to the company's, and their transfers cancel out" 
   invented = customers(each(1..=3))
   year = months.whole_year(2026)
   whole = bridge.of(invented, year, [])
-  by_plan = Plan.all.map(plan => bridge.of(invented, year, [plan]))
+  by_plan = tiers.all.map(plan => bridge.of(invented, year, [plan]))
   for kind in whole.kinds() {
     expect whole.total(kind) != 0
     expect by_plan.sum(it => it.total(kind)) == whole.total(kind)

@@ -1,12 +1,17 @@
 import csv
 import ../companies/company { Company, reported }
+import ../companies/tiers
 import ../rules/causes
 import ../rules/contracts { Billing, Contract, Discount, Percent, Plan }
 import ../rules/ledger
 import ../rules/retention
 import ./journal
 
-const plan_choices: List<List<Plan>> = [[], [:team], [:starter, :team, :enterprise]]
+const plan_choices: List<List<Plan>> = [
+  [],
+  [tiers.team],
+  [tiers.starter, tiers.team, tiers.enterprise],
+]
 
 test "the list, causes, ledger, retention and CSV all agree with the bridge" {
   set_time_limit(120s)
@@ -31,10 +36,11 @@ test "the list, causes, ledger, retention and CSV all agree with the bridge" {
 
 // With so few months, contracts often overlap, touch, come out of order or begin while paused.
 type Early = Int where 0 <= it <= 5
+type Tier = Int where 0 <= it < 4
 data Run { first: Early, more: Early }
 
 data Terms {
-  plan: Plan,
+  tier: Tier,
   billing: Billing,
   price: u16,
   term: Run,
@@ -49,7 +55,7 @@ fn Run.period(self) -> Period {
 
 fn Terms.contract(self) -> Contract {
   Contract {
-    plan: @plan,
+    plan: tiers.all[@tier],
     billing: @billing,
     price: @price,
     first: @term.period().first,
@@ -62,11 +68,11 @@ fn Terms.contract(self) -> Contract {
 test "they agree on contracts that the invented companies never sign" (
   signed: List<Terms>,
   run: Run,
-  plans: List<Plan>,
+  chosen: List<Tier>,
   kind: Kind?,
 ) {
   customer = Customer { name: "Acme", size: :small, contracts: signed.map(it => it.contract()) }
-  filter = Filter { period: run.period(), plans, kind }
+  filter = Filter { period: run.period(), plans: chosen.map(it => tiers.all[it]), kind }
   expect_agreement([customer], filter)
 }
 

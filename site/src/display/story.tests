@@ -1,10 +1,12 @@
+import ../companies/tiers
+
 test "a history begins with the contract that starts first, even if it was signed later" {
   customer = Customer {
     name: "Acme",
     size: :small,
     contracts: [
-      Contract { plan: :team, price: 100_00, first: 3 },
-      Contract { plan: :starter, price: 30_00, first: 1, last: 5 },
+      Contract { plan: tiers.team, price: 100_00, first: 3 },
+      Contract { plan: tiers.starter, price: 30_00, first: 1, last: 5 },
     ],
   }
 

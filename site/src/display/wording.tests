@@ -1,3 +1,4 @@
+import ../companies/tiers
 import ../rules/contracts { Contract, Customer }
 import ../rules/months { Period }
 
@@ -6,8 +7,14 @@ fn holding(contract: Contract) -> Customer {
 }
 
 test "canceling while paused isn't revenue that came and went" {
-  customer =
-    holding(Contract { plan: :team, price: 100_00, first: 1, last: 2, pauses: [months.only(2)] })
+  customer = holding(Contract {
+    plan: tiers.team,
+    price: 100_00,
+    first: 1,
+    last: 2,
+    pauses: [months.only(2)],
+  })
+
   expect outcome(bridge.of([customer], months.only(3), [])) == "was zero throughout"
 }
 
@@ -21,7 +28,7 @@ test "revenue is said to be zero throughout just when no month had any" (
   opening: Few,
 ) {
   pauses = paused.map(month => months.only(month))
-  customer = holding(Contract { plan: :team, price, first, last: first + length, pauses })
+  customer = holding(Contract { plan: tiers.team, price, first, last: first + length, pauses })
   period = Period { first: opening + 1, last: opening + 3 }
   had_none = Period { ..period, first: opening }.months().all(it => customer.revenue(it, []) == 0)
   expect (outcome(bridge.of([customer], period, [])) == "was zero throughout") == had_none

@@ -1,24 +1,34 @@
 // The parts of a view add up to the whole, line by line. These claims are about `revenue_of` and
 // `line_of`, which `bridge.of` is proved to give as its two ends and its lines.
 import ./contracts { CompanySize, Customer, Plan }
-import ./definitions { has_had, is_shown, line_of, moved, moved_in, months_of, paid_on, revenue_of }
+import ./definitions {
+  has_had, is_shown, line_of, lists_plans, moved, moved_in, months_of, paid_on, revenue_of,
+}
 import ./filter { Filter, fits }
 import ./months { Period }
 import ./movements { Kind }
 
-// That's all four if none is chosen.
-spec fn plans_shown(plans: [Plan]) -> List<Plan> { Plan.all.filter(plan => is_shown(plan, plans)) }
+// That's all of them if none is chosen.
+spec fn plans_shown(plans: [Plan], all: [Plan]) -> List<Plan> {
+  all.filter(plan => is_shown(plan, plans))
+}
 
 // The company's books have no lines for transfers.
 spec fn has_line(plans: [Plan], kind: Kind) -> Bool { plans.size > 0 or not kind.is_transfer }
 
-pub proof fn revenue_adds_up_by_plan(customers: [Customer], month: Int, plans: [Plan]) {
+pub proof fn revenue_adds_up_by_plan(
+  customers: [Customer],
+  month: Int,
+  plans: [Plan],
+  all: [Plan],
+) {
+  require lists_plans(all, customers)
   claim revenue_of(customers, month, plans)
-    == plans_shown(plans).sum(plan => revenue_of(customers, month, [plan]))
+    == plans_shown(plans, all).sum(plan => revenue_of(customers, month, [plan]))
 
   sum_by_rows_or_columns(
     customers,
-    plans_shown(plans),
+    plans_shown(plans, all),
     (customer, plan) => paid_on(customer, month, [plan]),
     customer => paid_on(customer, month, plans),
     plan => revenue_of(customers, month, [plan]),
@@ -30,25 +40,26 @@ pub proof fn lines_add_up_by_plan(
   period: Period,
   kind: Kind,
   plans: [Plan],
+  all: [Plan],
 ) {
-  require has_line(plans, kind)
+  require lists_plans(all, customers) and has_line(plans, kind)
   claim line_of(customers, period, kind, plans)
-    == plans_shown(plans).sum(plan => line_of(customers, period, kind, [plan]))
+    == plans_shown(plans, all).sum(plan => line_of(customers, period, kind, [plan]))
 
   prove every customer in customers {
     moved(customer, period, kind, plans)
-      == plans_shown(plans).sum(plan => moved(customer, period, kind, [plan]))
+      == plans_shown(plans, all).sum(plan => moved(customer, period, kind, [plan]))
   } by {
     prove every month in months_of(period) {
       moved_in(customer, month, kind, plans)
-        == plans_shown(plans).sum(plan => moved_in(customer, month, kind, [plan]))
+        == plans_shown(plans, all).sum(plan => moved_in(customer, month, kind, [plan]))
     } by {
-      a_month_adds_up_by_plan(customer, month, kind, plans)
+      a_month_adds_up_by_plan(customer, month, kind, plans, all)
     }
 
     sum_by_rows_or_columns(
       months_of(period),
-      plans_shown(plans),
+      plans_shown(plans, all),
       (month, plan) => moved_in(customer, month, kind, [plan]),
       month => moved_in(customer, month, kind, plans),
       plan => moved(customer, period, kind, [plan]),
@@ -57,7 +68,7 @@ pub proof fn lines_add_up_by_plan(
 
   sum_by_rows_or_columns(
     customers,
-    plans_shown(plans),
+    plans_shown(plans, all),
     (customer, plan) => moved(customer, period, kind, [plan]),
     customer => moved(customer, period, kind, plans),
     plan => line_of(customers, period, kind, [plan]),
@@ -65,16 +76,23 @@ pub proof fn lines_add_up_by_plan(
 }
 
 // Each movement is booked to just one plan.
-proof fn a_month_adds_up_by_plan(customer: Customer, month: Int, kind: Kind, plans: [Plan]) {
-  require has_line(plans, kind)
+proof fn a_month_adds_up_by_plan(
+  customer: Customer,
+  month: Int,
+  kind: Kind,
+  plans: [Plan],
+  all: [Plan],
+) {
+  require lists_plans(all, [customer]) and has_line(plans, kind)
   claim moved_in(customer, month, kind, plans)
-    == plans_shown(plans).sum(plan => moved_in(customer, month, kind, [plan]))
+    == plans_shown(plans, all).sum(plan => moved_in(customer, month, kind, [plan]))
 }
 
 // Every cent that's transferred out of one plan is transferred into another.
-pub proof fn transfers_cancel_out(customers: [Customer], period: Period) {
-  claim line_of(customers, period, :transferred_in, Plan.all)
-    == -line_of(customers, period, :transferred_out, Plan.all)
+pub proof fn transfers_cancel_out(customers: [Customer], period: Period, all: [Plan]) {
+  require lists_plans(all, customers)
+  claim line_of(customers, period, :transferred_in, all)
+    == -line_of(customers, period, :transferred_out, all)
 }
 
 // That's all three if none is chosen.

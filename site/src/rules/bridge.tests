@@ -1,4 +1,5 @@
 import ../companies/example
+import ../companies/tiers
 import ./months
 
 fn lines(period: Period, plans: [Plan]) -> List<Int> {
@@ -13,9 +14,10 @@ test "the example's year, worked by hand" {
 
 test "a plan's books have transfers where the company's have none" {
   year = months.whole_year(2026)
-  expect lines(year, [:starter]) == [100_00, 0, 0, 0, 0, -100_00, 0, 0, 0]
-  expect lines(year, [:team]) == [500_00, 0, 240_00, 350_00, 520_00, 0, -200_00, -300_00, 1110_00]
-  expect lines(year, [:business]) == [1433_33, 0, 0, 0, 0, -420_00, -180_00, 0, 833_33]
+  expect lines(year, [tiers.starter]) == [100_00, 0, 0, 0, 0, -100_00, 0, 0, 0]
+  expect lines(year, [tiers.team])
+    == [500_00, 0, 240_00, 350_00, 520_00, 0, -200_00, -300_00, 1110_00]
+  expect lines(year, [tiers.business]) == [1433_33, 0, 0, 0, 0, -420_00, -180_00, 0, 833_33]
 }
 
 test "a period before the first contract is all zeros" {

@@ -1,7 +1,8 @@
 import ../companies/company { Company }
+import ../companies/tiers
 import ./contracts { Discount, Percent }
 
-const team = Contract { plan: :team, seats: 5, price: 1200, first: 1 }
+const team = Contract { plan: tiers.team, seats: 5, price: 1200, first: 1 }
 const next = Contract { ..team, first: 3 }
 
 // The causes in months 3 and 4, for a customer on `team` who signs `contract`.
@@ -42,11 +43,11 @@ test "nor does any other change explain a movement in the opposite direction" {
 }
 
 test "a pause on a new plan explains the fall, but not the transfer" {
-  paused = Contract { ..next, plan: :business, pauses: [months.only(3)] }
+  paused = Contract { ..next, plan: tiers.business, pauses: [months.only(3)] }
   customer = Customer { name: "Acme", size: :small, contracts: [team, paused] }
-  expect tally([customer], months.only(3), [:team]) == [
+  expect tally([customer], months.only(3), [tiers.team]) == [
     Tally { kind: :downgraded, cause: :paused, count: 1, cents: -1200 },
-    Tally { kind: :transferred_out, cause: :changed_plan(:team, :business), count: 1 },
+    Tally { kind: :transferred_out, cause: :changed_plan(tiers.team, tiers.business), count: 1 },
   ]
 }
 
@@ -58,7 +59,7 @@ fn upgrades_of(name: Str, month: Int) -> List<(Cause, Int)> {
 test "a sale is told from a discount or a pause that ends in the same month" {
   // 30% off $588 ran out as they moved up to $948.
   expect upgrades_of("Amber Media", months.of(2025, 8))
-    == [(:changed_plan(:business, :enterprise), 360_00), (:discount_ended, 176_40)]
+    == [(:changed_plan(tiers.business, tiers.enterprise), 360_00), (:discount_ended, 176_40)]
 
   // They paused with eight seats at $32, and resumed with nine.
   expect upgrades_of("Fjord Studio", months.of(2026, 3))
@@ -68,7 +69,7 @@ test "a sale is told from a discount or a pause that ends in the same month" {
 // With no `percent`, it's a pause. That either ends as the price rises, or begins as it falls.
 test "each cause gets as much whether new terms come with a discount or a pause, or a month later" (
   percent: Percent?,
-  plan: Plan,
+  plan: Plan?,
   seats: u8,
   old_price: u16,
   new_price: u16,
@@ -81,7 +82,7 @@ test "each cause gets as much whether new terms come with a discount or a pause,
     pauses: if percent is none { [during] } else { [] },
   }
 
-  later = Contract { ..earlier, plan, seats, price: new_price }
+  later = Contract { ..earlier, plan: plan else earlier.plan, seats, price: new_price }
   expect tally_of([earlier, Contract { ..later, first: 3 }])
     == tally_of([earlier, Contract { ..later, first: 4 }])
 }

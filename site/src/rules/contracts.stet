@@ -5,12 +5,7 @@ import ./definitions {
 }
 import ./months { Month, Period }
 
-pub table Plan | label: Str {
-  starter      | "Starter"
-  team         | "Team"
-  business     | "Business"
-  enterprise   | "Enterprise"
-}
+pub data Plan { key label: Text }
 
 pub table CompanySize | label: Str | people: Str {
   small               | "Small"    | "Under 50 people"

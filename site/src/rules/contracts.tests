@@ -1,4 +1,6 @@
-const team = Contract { plan: :team, price: 100_00, first: 10 }
+import ../companies/tiers
+
+const team = Contract { plan: tiers.team, price: 100_00, first: 10 }
 
 fn holding(contracts: List<Contract>) -> Customer {
   Customer { name: "Acme", size: :small, contracts }
@@ -28,31 +30,31 @@ test "a discount counts only while it lasts" {
 test "a paused customer pays nothing, but keeps their subscription" {
   customer = holding([Contract { ..team, pauses: [Period { first: 12, last: 13 }] }])
   expect revenue_from_9_to_14(customer) == [0, 100_00, 100_00, 0, 0, 100_00]
-  expect customer.subscription(12) == Subscription { plan: :team, cents: 0 }
+  expect customer.subscription(12) == Subscription { plan: tiers.team, cents: 0 }
 }
 
 test "a later contract replaces one that it overlaps" {
-  customer = holding([team, Contract { plan: :business, price: 250_00, first: 13 }])
+  customer = holding([team, Contract { plan: tiers.business, price: 250_00, first: 13 }])
   expect revenue_from_9_to_14(customer) == [0, 100_00, 100_00, 100_00, 250_00, 250_00]
-  expect customer.revenue(13, [:team]) == 0
-  expect customer.revenue(13, [:team, :business]) == 250_00
+  expect customer.revenue(13, [tiers.team]) == 0
+  expect customer.revenue(13, [tiers.team, tiers.business]) == 250_00
 }
 
 test "an earlier contract stays ended once the one that replaced it ends" {
-  customer = holding([team, Contract { plan: :business, price: 250_00, first: 11, last: 12 }])
+  customer = holding([team, Contract { plan: tiers.business, price: 250_00, first: 11, last: 12 }])
   expect revenue_from_9_to_14(customer) == [0, 100_00, 250_00, 250_00, 0, 0]
 }
 
 test "the contract that was signed later applies, even if it starts sooner" {
-  customer = holding([team, Contract { plan: :starter, price: 30_00, first: 9, last: 11 }])
+  customer = holding([team, Contract { plan: tiers.starter, price: 30_00, first: 9, last: 11 }])
   expect revenue_from_9_to_14(customer) == [30_00, 30_00, 30_00, 0, 0, 0]
 }
 
 test "a contract replaces by the dates that it was signed with, even if it's replaced first" {
   customer = holding([
     Contract { ..team, first: 13 },
-    Contract { plan: :starter, price: 30_00, first: 9 },
-    Contract { plan: :business, price: 250_00, first: 10, last: 11 },
+    Contract { plan: tiers.starter, price: 30_00, first: 9 },
+    Contract { plan: tiers.business, price: 250_00, first: 10, last: 11 },
   ])
   expect revenue_from_9_to_14(customer) == [30_00, 250_00, 250_00, 0, 0, 0]
   expect [0, 1, 2].map(index => customer.replaced_in(index)) == [13, 10, none]
@@ -64,7 +66,7 @@ type Early = Int where 0 <= it <= 5
 test "contracts apply as they do in a walk through the months" (terms: List<(Early, Early?)>) {
   signed = List.filled_by(terms.size, index => {
     (first, more) = terms[index]
-    Contract { plan: :team, price: index, first, last: more.map(it => first + it) }
+    Contract { plan: tiers.team, price: index, first, last: more.map(it => first + it) }
   })
 
   var replaced = Map<Int, Month>()
@@ -99,9 +101,13 @@ test "a fee goes with the plan of its own month, or with none if there was no co
     Fee { month: 10, label: "Onboarding", cents: 20_00 },
     Fee { month: 13, label: "Training", cents: 300_00 },
   ]
-  customer = Customer { ..holding([team, Contract { ..team, plan: :business, first: 13 }]), fees }
+  customer = Customer {
+    ..holding([team, Contract { ..team, plan: tiers.business, first: 13 }]),
+    fees,
+  }
+
   period = Period { first: 9, last: 14 }
   expect customer.fees_in(period, []) == 321_00
-  expect customer.fees_in(period, [:team]) == 20_00
-  expect customer.fees_in(period, [:business]) == 300_00
+  expect customer.fees_in(period, [tiers.team]) == 20_00
+  expect customer.fees_in(period, [tiers.business]) == 300_00
 }

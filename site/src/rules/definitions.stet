@@ -70,6 +70,13 @@ pub spec fn paid(customer: Customer, month: Int) -> Int {
   monthly_share(contract, month)
 }
 
+// `all` has each plan that the customers have signed for, and has none twice.
+pub spec fn lists_plans(all: [Plan], customers: [Customer]) -> Bool {
+  (every plan in all { all.count_of(plan) == 1 }) and every customer in customers {
+    every contract in customer.contracts { all.has(contract.plan) }
+  }
+}
+
 // Choosing no plan shows them all.
 pub spec fn is_shown(plan: Plan?, plans: [Plan]) -> Bool {
   plan is some(held) and (plans.size == 0 or plans.has(held))

@@ -52,14 +52,16 @@ pub fn Filter.toggle_kind(self, kind: Kind) -> Filter {
   Filter { ..self, kind: if @kind == kind { none } else { kind } }
 }
 
-pub fn Filter.toggle_plan(self, plan: Plan) -> Filter {
+// The chosen plans stay in the order of `all`.
+pub fn Filter.toggle_plan(self, plan: Plan, all: [Plan]) -> Filter {
+  require all.has(plan) and @plans.all(chosen => all.has(chosen))
   claim every other: Plan {
     result.plans.has(other) == if other == plan { not @plans.has(plan) } else { @plans.has(other) }
   }
 
   claim result.period == @period and result.sizes == @sizes
 
-  Filter { ..self, plans: toggled(Plan.all, @plans, plan) }.without_stray_transfer()
+  Filter { ..self, plans: toggled(all, @plans, plan) }.without_stray_transfer()
 }
 
 pub fn Filter.toggle_size(self, size: CompanySize) -> Filter {

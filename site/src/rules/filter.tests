@@ -1,4 +1,5 @@
 import ../companies/example
+import ../companies/tiers
 
 const year = Filter { period: months.whole_year(2026) }
 
@@ -7,19 +8,19 @@ fn names(filter: Filter) -> List<Text> { filter.pick(example.customers()).map(it
 test "a kind picks the customers who had it in the period, on the chosen plans" {
   upgraded = year.toggle_kind(:upgraded)
   expect names(upgraded) == ["Alder Bakery", "Cedar Tours", "Fjord Freight"]
-  expect names(upgraded.toggle_plan(:team)) == ["Alder Bakery", "Cedar Tours"]
+  expect names(upgraded.toggle_plan(tiers.team, tiers.all)) == ["Alder Bakery", "Cedar Tours"]
   expect names(upgraded.toggle_size(:large)) == ["Fjord Freight"]
   expect names(year.toggle_kind(:canceled)) == ["Dune Studio"]
 }
 
 test "a second click undoes the first" (kind: Kind, plan: Plan, size: CompanySize) {
   expect year.toggle_kind(kind).toggle_kind(kind) == year
-  expect year.toggle_plan(plan).toggle_plan(plan) == year
+  expect year.toggle_plan(plan, [plan]).toggle_plan(plan, [plan]) == year
   expect year.toggle_size(size).toggle_size(size) == year
 }
 
 test "dropping the last plan drops a transfer, and no other kind" {
-  team = year.toggle_plan(:team)
-  expect team.toggle_kind(:transferred_in).toggle_plan(:team) == year
-  expect team.toggle_kind(:new).toggle_plan(:team).kind == :new
+  team = year.toggle_plan(tiers.team, tiers.all)
+  expect team.toggle_kind(:transferred_in).toggle_plan(tiers.team, tiers.all) == year
+  expect team.toggle_kind(:new).toggle_plan(tiers.team, tiers.all).kind == :new
 }

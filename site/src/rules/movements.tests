@@ -1,7 +1,8 @@
+import ../companies/tiers
 import ./contracts { Contract, Discount }
 import ./months { Period }
 
-const team = Contract { plan: :team, price: 100, first: 1 }
+const team = Contract { plan: tiers.team, price: 100, first: 1 }
 
 fn story(contracts: List<Contract>, plans: [Plan] = []) -> List<Text> {
   customer = Customer { name: "Acme", size: :small, contracts }
@@ -17,36 +18,36 @@ fn moving_to(plan: Plan, price: Int) -> List<Contract> {
 test "someone who comes back has returned, even to a plan that they've never had" {
   contracts: List<Contract> = [
     Contract { ..team, last: 2 },
-    Contract { plan: :starter, price: 30, first: 90 },
+    Contract { plan: tiers.starter, price: 30, first: 90 },
   ]
   expect story(contracts) == ["1 new 100", "3 canceled -100", "90 returned 30"]
-  expect story(contracts, plans: [:starter]) == ["90 returned 30"]
+  expect story(contracts, plans: [tiers.starter]) == ["90 returned 30"]
 }
 
 test "a move to a dearer plan transfers the old price, and upgrades the new plan" {
-  contracts = moving_to(:business, 250)
+  contracts = moving_to(tiers.business, 250)
   expect story(contracts) == ["1 new 100", "5 upgraded 150"]
-  expect story(contracts, plans: [:team]) == ["1 new 100", "5 transferred_out -100"]
-  expect story(contracts, plans: [:business]) == ["5 transferred_in 100", "5 upgraded 150"]
-  expect story(contracts, plans: [:starter]) == []
+  expect story(contracts, plans: [tiers.team]) == ["1 new 100", "5 transferred_out -100"]
+  expect story(contracts, plans: [tiers.business]) == ["5 transferred_in 100", "5 upgraded 150"]
+  expect story(contracts, plans: [tiers.starter]) == []
 }
 
 test "a move to a cheaper plan downgrades the old plan, and transfers the new price" {
-  contracts = moving_to(:starter, 30)
-  expect story(contracts, plans: [:team])
+  contracts = moving_to(tiers.starter, 30)
+  expect story(contracts, plans: [tiers.team])
     == ["1 new 100", "5 transferred_out -30", "5 downgraded -70"]
-  expect story(contracts, plans: [:starter]) == ["5 transferred_in 30"]
+  expect story(contracts, plans: [tiers.starter]) == ["5 transferred_in 30"]
 }
 
 test "a move at the same price is only a transfer, even between two chosen plans" {
-  contracts = moving_to(:business, 100)
+  contracts = moving_to(tiers.business, 100)
   expect story(contracts) == ["1 new 100"]
-  expect story(contracts, plans: [:team, :business])
+  expect story(contracts, plans: [tiers.team, tiers.business])
     == ["1 new 100", "5 transferred_out -100", "5 transferred_in 100"]
 }
 
 test "a renewal moves nothing" {
-  expect story(moving_to(:team, 100), plans: [:team]) == ["1 new 100"]
+  expect story(moving_to(tiers.team, 100), plans: [tiers.team]) == ["1 new 100"]
 }
 
 test "a pause or a free month isn't a cancellation" {
@@ -61,17 +62,17 @@ test "someone who leaves while paused has canceled, but their revenue isn't lost
   expect story([contract]) == ["1 new 100", "3 downgraded -100", "5 canceled 0"]
 }
 
-const left_open = Contract { plan: :starter, price: 100, first: 1 }
-const for_spring = Contract { plan: :team, price: 250, first: 4, last: 6 }
+const left_open = Contract { plan: tiers.starter, price: 100, first: 1 }
+const for_spring = Contract { plan: tiers.team, price: 250, first: 4, last: 6 }
 
 test "a contract that was left open doesn't hide a cancellation, or a return" {
   expect story([left_open, for_spring]) == ["1 new 100", "4 upgraded 150", "7 canceled -250"]
-  expect story([left_open, for_spring, Contract { plan: :starter, price: 120, first: 10 }])
+  expect story([left_open, for_spring, Contract { plan: tiers.starter, price: 120, first: 10 }])
     == ["1 new 100", "4 upgraded 150", "7 canceled -250", "10 returned 120"]
 }
 
 test "nobody cancels whose next contract begins as the replacement ends" {
-  expect story([left_open, for_spring, Contract { plan: :starter, price: 120, first: 7 }])
+  expect story([left_open, for_spring, Contract { plan: tiers.starter, price: 120, first: 7 }])
     == ["1 new 100", "4 upgraded 150", "7 downgraded -130"]
 }
 

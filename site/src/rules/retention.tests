@@ -1,4 +1,5 @@
 import ../companies/example
+import ../companies/tiers
 
 fn through_2026(plans: [Plan]) -> Kept {
   between(example.customers(), months.of(2025, 12), months.of(2026, 12), plans)
@@ -10,7 +11,7 @@ test "customers who joined or came back since the opening don't count as kept" {
 }
 
 test "a customer who moves to a plan outside the filter is still kept" {
-  expect through_2026([:starter]) == Kept {
+  expect through_2026([tiers.starter]) == Kept {
     opening: 100_00,
     net: 250_00,
     gross: 100_00,
@@ -26,5 +27,5 @@ test "a paused customer is counted, but what they pay on resuming isn't revenue 
   expect between(cedar, january, paused, [])
     == Kept { opening: 200_00, customers: 1, customers_kept: 1 }
   expect between(cedar, paused, april, []) == Kept { customers: 1, customers_kept: 1 }
-  expect between(cedar, paused, april, [:starter]) == Kept {}
+  expect between(cedar, paused, april, [tiers.starter]) == Kept {}
 }

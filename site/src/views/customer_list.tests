@@ -1,5 +1,6 @@
 import test_tabs { BrowserTab, css, open_tab }
 import ../companies/company { Accounts }
+import ../companies/tiers
 import ../pages { OneCustomer, bar_for, button_for, open_example }
 import ../rules/contracts { Contract, Discount }
 import ../rules/months
@@ -72,7 +73,7 @@ test "someone who pauses within the period shows that movement instead" {
 }
 
 const free_year = Contract {
-  plan: :team,
+  plan: tiers.team,
   price: 200_00,
   first: months.of(2026, 1),
   discount: Discount { percent: 100, during: months.whole_year(2026) },

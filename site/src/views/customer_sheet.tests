@@ -1,5 +1,6 @@
 import test_tabs { css, open_tab, role }
 import ../companies/company { Accounts }
+import ../companies/tiers
 import ../pages { OneCustomer, bridge_amounts, open_example }
 
 with test_tabs
@@ -58,8 +59,8 @@ test "a movement that has two causes names them both" {
   expect tab.is_visible("Mar 2026 · Resumed after a pause + Added seats")
 }
 
-const left_open = Contract { plan: :starter, price: 100_00, first: months.of(2026, 1) }
-const from_april = Contract { plan: :team, price: 250_00, first: months.of(2026, 4) }
+const left_open = Contract { plan: tiers.starter, price: 100_00, first: months.of(2026, 1) }
+const from_april = Contract { plan: tiers.team, price: 250_00, first: months.of(2026, 4) }
 const for_spring = Contract { ..from_april, last: months.of(2026, 6) }
 
 test "a replaced contract is still listed, with the month that it was replaced in"

@@ -1,5 +1,6 @@
 import icons { Icon }
 import ../companies/company { Company, latest_year, reported }
+import ../companies/tiers
 import ../display/figures
 import ../display/waterfall { percent }
 import ../rules/contracts { CompanySize, Customer, Plan, allows }
@@ -96,12 +97,12 @@ fn segment(customers: [Customer], period: Period, plans: [Plan]) -> Segment {
 }
 
 view PlanPicker() {
-  live segments = Plan.all.map(plan => {
+  live segments = tiers.all.map(plan => {
     // A chosen movement picks its customers by plan, so adding a plan may bring more of them.
     with_plan = if allows(state.plans, plan) {
       state.chosen
     } else {
-      state.chosen.toggle_plan(plan)
+      state.chosen.toggle_plan(plan, tiers.all)
     }
 
     segment(with_plan.pick(state.everyone), state.chosen.period, [plan])
@@ -109,7 +110,7 @@ view PlanPicker() {
 
   <section class="plans">
     <h2>"Plan" <small>"Closing MRR"</small></h2>
-    for index, plan in Plan.all key index {
+    for index, plan in tiers.all key index {
       <SegmentButton
         label={plan.label}
         all={@segments}

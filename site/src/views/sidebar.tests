@@ -1,4 +1,5 @@
 import test_tabs { css }
+import ../companies/tiers
 import ../pages { bar_for, bridge_amounts, button_for, open_example }
 import ../rules/movements { Kind }
 
@@ -90,11 +91,12 @@ test "with a movement chosen, a plan that's left out shows what it would bring" 
 test "adding a plan or a size to a view doesn't change the figures on its button" {
   set_time_limit(120s)
   kind = Kind.all[each(0..Kind.all.size)]
-  (plan, size) = each((Plan.starter, CompanySize.large), (Plan.enterprise, CompanySize.small))
-  tab = open_example(query: "kind={kind.name}&plans={plan.name}")
+  (plan, size) = each((tiers.starter, CompanySize.large), (tiers.enterprise, CompanySize.small))
+  tab = open_example(query: "kind={kind.name}&plans={plan.label.lower_ascii()}")
 
-  for other in Plan.all.filter(it => it != plan) {
-    button = css(".plans button:nth-of-type({Int(other) + 1})")
+  for index, other in tiers.all {
+    if other == plan { continue }
+    button = css(".plans button:nth-of-type({index + 1})")
     offered = tab.texts(button)
     tab.click(button)
     expect tab.texts(button) == offered
