@@ -1,6 +1,13 @@
+import ./companies/tiers
+
+const reported = Period { first: months.of(2024, 1), last: months.of(2026, 12) }
+
 fn parsed(query: Str) -> Address {
   pairs = query.split('&').list()
-  parse(name => pairs.first_where(pair => pair.starts_with("{name}="))?.cut('=').1 else "")
+  parse(
+    Company.example.books([]),
+    name => pairs.first_where(pair => pair.starts_with("{name}="))?.cut('=').1 else "",
+  )
 }
 
 type Offset = Int where 0 <= it < 36
@@ -50,4 +57,10 @@ test "a period has the ends that its address gives, whichever is missing or can'
 fn ends_of(query: Str) -> (Text, Text) {
   period = parsed(query).filter.period
   (months.code(period.first), months.code(period.last))
+}
+
+test "a period with no first month doesn't begin before the reported months" {
+  books = Books("Acme", months.of(2027, 3), [], [])
+  expect parse(books, name => if name == "to" { "2024-06" } else { "" }).filter.period.label()
+    == "Apr 2024 – Jun 2024"
 }

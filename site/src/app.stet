@@ -25,7 +25,11 @@ view Page() {
       <Details/>
     </main>
     if state.opened is some(customer) {
-      <CustomerSheet customer={customer} on.close={state.close_customer()}/>
+      <CustomerSheet
+        customer={customer}
+        closing={state.shown.closing}
+        on.close={state.close_customer()}
+      />
     }
     <toasts.ToastList/>
     <tooltips.Tooltips/>

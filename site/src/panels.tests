@@ -2,7 +2,7 @@
 // under several filters at once, and compare it with what the proved rules give for that filter.
 import test_tabs { BrowserTab, css, open_tab }
 import ./address { Address }
-import ./companies/company { Company, reported }
+import ./companies/company { Company }
 import ./companies/tiers
 import ./display/axis
 import ./display/figures { exact, share, signed }
@@ -15,6 +15,8 @@ import ./rules/months { Month, Period }
 import ./rules/retention { Kept }
 
 with test_tabs
+
+const reported = Period { first: months.of(2024, 1), last: months.of(2026, 12) }
 
 // None is a year long, or ends with the reported months, as the usual period does.
 const short = Period { first: months.of(2025, 2), last: months.of(2025, 9) }

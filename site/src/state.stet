@@ -1,25 +1,26 @@
 // What the reader has chosen, and the figures that several panels share.
 import router
 import ./address { Address }
-import ./companies/tiers
 import ./rules/bridge
-import ./companies/company { Accounts, Company, reported }
+import ./companies/company { Accounts, Company }
 import ./rules/contracts { CompanySize, Plan }
 import ./rules/filter { Filter }
 import ./rules/ledger
 import ./rules/months { Period }
 import ./rules/movements { Kind }
 
-live place = address.parse(name => router.query(name) else "")
+pub live whose_books = address.company_named(router.query("books") else "")
+pub live shown = @whose_books.books(Accounts.customers(@whose_books))
+pub live reported = @shown.reported()
 
-pub live whose_books = @place.company
+live place = address.parse(@shown, name => router.query(name) else "")
 pub live chosen = @place.filter
 pub live plans = @chosen.plans
 
-pub live everyone = Accounts.customers(@whose_books)
+pub live everyone = @shown.customers
 pub live picked = @chosen.pick(@everyone)
 pub live books = bridge.of(@picked, @chosen.period, @plans)
-pub live history = ledger.of(@picked, reported, @plans)
+pub live history = ledger.of(@picked, @reported, @plans)
 pub live opened = @everyone.first_where(it => address.slug(it.name) == @place.customer)
 
 fn choose(next: Filter) {
@@ -28,7 +29,7 @@ fn choose(next: Filter) {
 
 pub fn toggle_kind(kind: Kind) { choose(@chosen.toggle_kind(kind)) }
 
-pub fn toggle_plan(plan: Plan) { choose(@chosen.toggle_plan(plan, tiers.all)) }
+pub fn toggle_plan(plan: Plan) { choose(@chosen.toggle_plan(plan, @shown.plans)) }
 
 pub fn toggle_size(size: CompanySize) { choose(@chosen.toggle_size(size)) }
 

@@ -1,8 +1,10 @@
-// The sets of books that the page can show, and the months that they cover.
+// The invented companies.
+import ../rules/books { Books }
 import ../rules/contracts { Customer }
-import ../rules/months { Period }
+import ../rules/months
 import ./example
 import ./invented
+import ./tiers
 
 pub table Company | label: Str {
   larkspur        | "Larkspur Software"
@@ -27,6 +29,6 @@ pub InventedAccounts is Accounts {
   fn customers(self, company: Company) -> List<Customer> { company.customers() }
 }
 
-// Contracts go back further than this, which is how an early month knows who's returning.
-pub const reported = Period { first: months.of(2024, 1), last: months.of(2026, 12) }
-pub const latest_year = months.whole_year(2026)
+pub fn Company.books(self, take customers: List<Customer>) -> Books {
+  Books(@label, months.of(2026, 12), tiers.all, customers)
+}

@@ -1,11 +1,13 @@
 import csv
-import ../companies/company { Company, reported }
+import ../companies/company { Company }
 import ../companies/tiers
 import ../rules/causes
 import ../rules/contracts { Billing, Contract, Discount, Percent, Plan }
 import ../rules/ledger
 import ../rules/retention
 import ./journal
+
+const reported = Period { first: months.of(2024, 1), last: months.of(2026, 12) }
 
 const plan_choices: List<List<Plan>> = [
   [],

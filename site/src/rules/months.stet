@@ -12,6 +12,8 @@ pub fn year_of(month: Month) -> Int { month.floor_div(12) }
 
 pub fn number_of(month: Month) -> Int { month.floor_mod(12) + 1 }
 
+pub fn january_of(month: Month) -> Month { of(year_of(month), 1) }
+
 pub fn label(month: Month) -> Text { "{names[month.floor_mod(12)]} {year_of(month)}" }
 
 // As in "2026-03", for addresses and files.

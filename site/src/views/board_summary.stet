@@ -16,7 +16,7 @@ pub view BoardSummary() {
 }
 
 view SummaryDialog(on.close) {
-  live brief = summary.of(state.whose_books.label, state.picked, state.chosen)
+  live brief = summary.of(state.shown.name, state.picked, state.chosen)
 
   <dialog.Dialog class="summary" aria-label="Board summary" on.close={on.close()}>
     <header>
@@ -57,6 +57,6 @@ action copy_text(text: Text) {
 }
 
 fn download_journal() {
-  name = journal.file_name(state.whose_books.label, state.chosen)
+  name = journal.file_name(state.shown.name, state.chosen)
   Files.download(File([journal.of(state.picked, state.chosen)], name))
 }

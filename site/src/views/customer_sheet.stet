@@ -1,6 +1,5 @@
 import icons { Icon }
 import widgets/dialog
-import ../companies/company { reported }
 import ../display/axis
 import ../display/figures { exact, signed }
 import ../display/story { Event }
@@ -9,8 +8,8 @@ import ../rules/months { Month, Period }
 import ../rules/movements
 import ./plot { Plot }
 
-pub view CustomerSheet(customer: Customer, on.close) {
-  live lifetime = story.span(customer, reported.last)
+pub view CustomerSheet(customer: Customer, closing: Month, on.close) {
+  live lifetime = story.span(customer, closing)
 
   <dialog.Sheet side={:right} class="customer" aria-label={customer.name} on.close={on.close()}>
     <header>
@@ -23,8 +22,8 @@ pub view CustomerSheet(customer: Customer, on.close) {
       </button>
     </header>
     <h3>
-      "Recurring revenue in {months.label(reported.last)}"
-      <span class="latest">{exact(customer.revenue(reported.last, []))}</span>
+      "Recurring revenue in {months.label(closing)}"
+      <span class="latest">{exact(customer.revenue(closing, []))}</span>
     </h3>
     <RevenueBars customer={customer} lifetime={@lifetime}/>
     <h3>"Movements"</h3>

@@ -8,7 +8,7 @@ pub view Headline() {
     <h1 aria-live="polite">{wording.headline(state.books, state.chosen)}</h1>
     <BoardSummary/>
     <div class="scope" tabindex="-1">
-      <span>"{state.whose_books.label} · {state.chosen.period.label()}"</span>
+      <span>"{state.shown.name} · {state.chosen.period.label()}"</span>
       if state.chosen.kind is some(kind) {
         <Chip label={wording.customers_with(kind)} on.remove={state.toggle_kind(kind)}/>
       }

@@ -1,6 +1,5 @@
 import fields
 import extra/data_table { Column, Query, column }
-import ../companies/company { reported }
 import ../display/figures { exact, signed }
 import ../rules/months { Month }
 import ../rules/movements { Kind }
@@ -31,7 +30,7 @@ pub view LedgerTable() {
 }
 
 fn cell_text(row: Row, field: Str) -> Text {
-  books = state.history[row.month - reported.first].books
+  books = state.history[row.month - state.reported.first].books
   if Kind.from_name(field) is some(kind) {
     return if books.has(kind) { signed(books.total(kind)) } else { "–" }
   }

@@ -1,6 +1,5 @@
 import icons { Icon }
-import ../companies/company { Company, latest_year, reported }
-import ../companies/tiers
+import ../companies/company { Company }
 import ../display/figures
 import ../display/waterfall { percent }
 import ../rules/contracts { CompanySize, Customer, Plan, allows }
@@ -8,15 +7,6 @@ import ../rules/filter { Filter }
 import ../rules/months { Month, Period }
 import ../rules/retention { Kept }
 import ../state
-
-data Preset { key label: Text, period: Period }
-
-const presets: List<Preset> = [
-  Preset { label: "Q4", period: Period { first: reported.last - 2, last: reported.last } },
-  Preset { label: "2026", period: latest_year },
-  Preset { label: "2025", period: months.whole_year(2025) },
-  Preset { label: "All", period: reported },
-]
 
 pub view Sidebar() {
   // On a phone, the filters fold away so that the figures come first.
@@ -54,7 +44,7 @@ view PeriodPicker() {
   <section>
     <h2>"Period"</h2>
     <div class="presets">
-      for preset in presets {
+      for preset in state.shown.presets() {
         <button
           class="plain"
           aria-pressed={@period == preset.period}
@@ -81,7 +71,9 @@ view PeriodPicker() {
 
 view MonthSelect(label: Str, month: Month, on.pick: Month) {
   <select aria-label={label} value={month} on.change={on.pick(value)}>
-    for option in reported.months() { <option value="{option}">{months.label(option)}</option> }
+    for option in state.reported.months() {
+      <option value="{option}">{months.label(option)}</option>
+    }
   </select>
 }
 
@@ -97,12 +89,12 @@ fn segment(customers: [Customer], period: Period, plans: [Plan]) -> Segment {
 }
 
 view PlanPicker() {
-  live segments = tiers.all.map(plan => {
+  live segments = state.shown.plans.map(plan => {
     // A chosen movement picks its customers by plan, so adding a plan may bring more of them.
     with_plan = if allows(state.plans, plan) {
       state.chosen
     } else {
-      state.chosen.toggle_plan(plan, tiers.all)
+      state.chosen.toggle_plan(plan, state.shown.plans)
     }
 
     segment(with_plan.pick(state.everyone), state.chosen.period, [plan])
@@ -110,7 +102,7 @@ view PlanPicker() {
 
   <section class="plans">
     <h2>"Plan" <small>"Closing MRR"</small></h2>
-    for index, plan in tiers.all key index {
+    for index, plan in state.shown.plans key index {
       <SegmentButton
         label={plan.label}
         all={@segments}

@@ -1,5 +1,6 @@
 import test_tabs { css }
 import ../companies/tiers
+import ../companies/tiers
 import ../pages { bar_for, bridge_amounts, button_for, open_example }
 import ../rules/movements { Kind }
 

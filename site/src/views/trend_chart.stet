@@ -1,6 +1,5 @@
 import browser
 import widgets/range_slider { Range }
-import ../companies/company { reported }
 import ../display/axis
 import ../display/figures
 import ../display/stacks
@@ -15,12 +14,12 @@ pub view TrendChart() {
   live read_out = @pointed_at else state.chosen.period.last
 
   <section class="panel trend" aria-label="Trend">
-    <Readout entry={state.history[@read_out - reported.first]}/>
+    <Readout entry={state.history[@read_out - state.reported.first]}/>
     <div class="charts">
       <RevenueLine/>
       <MovementBars/>
       <div class="months" on.pointerleave={@pointed_at = none}>
-        for index, month in reported.months() key month {
+        for index, month in state.reported.months() key month {
           <button
             id="trend-{index}"
             class="plain"
@@ -30,7 +29,7 @@ pub view TrendChart() {
             on.pointerenter={@pointed_at = month}
             on.focus={@pointed_at = month}
             on.blur={@pointed_at = none}
-            on.keydown={move_along(event, "trend", index, reported.length())}
+            on.keydown={move_along(event, "trend", index, state.reported.length())}
             on.click={state.set_period(months.only(month))}
           >
             if months.number_of(month) is 1 | 7 { <span>{months.label(month)}</span> }
@@ -74,12 +73,12 @@ view RevenueLine() {
   <Plot scale={@scale} class="revenue">
     <span class="caption">"Monthly recurring revenue (MRR)"</span>
     <svg
-      viewBox="0 0 {reported.length()} 100"
+      viewBox="0 0 {state.reported.length()} 100"
       preserveAspectRatio="none"
       role="img"
-      aria-label="Monthly recurring revenue, {reported.label()}"
+      aria-label="Monthly recurring revenue, {state.reported.label()}"
     >
-      <polygon points="0,100 {@line} {reported.length()},100"/>
+      <polygon points="0,100 {@line} {state.reported.length()},100"/>
       <polyline points={@line}/>
     </svg>
   </Plot>
@@ -93,7 +92,7 @@ view MovementBars() {
   <Plot scale={@scale} class="bars">
     <span class="caption">"Movements"</span>
     for index, blocks in @columns key index {
-      <div class="column" data-month={months.code(reported.first + index)}>
+      <div class="column" data-month={months.code(state.reported.first + index)}>
         for block in blocks {
           <i
             class="kind-{block.kind.name}"
@@ -134,8 +133,8 @@ view PeriodSlider() {
     aria-label="Period"
     low_label="Start of the period"
     high_label="End of the period"
-    min={reported.first}
-    max={reported.last}
+    min={state.reported.first}
+    max={state.reported.last}
     value={edit @thumbs}
     on.input={state.drag_period(Period { first: @thumbs.low, last: @thumbs.high })}
   />
