@@ -19,11 +19,10 @@ header > :global(svg) { width: 1.8rem; height: 1.8rem; color: var(--glow) }
 
 .filters { display: flex; flex: 1; flex-direction: column; gap: 1.1rem }
 section { display: grid; gap: 0.25rem }
-h2, .books { color: #a9c0ba; font-size: 0.78rem; font-weight: 600 }
+h2 { color: #a9c0ba; font-size: 0.78rem; font-weight: 600 }
 h2 { display: flex; align-items: baseline; justify-content: space-between; padding-inline: 0.25rem }
 small { color: #a9c0ba; font-size: 0.72rem; font-weight: 400 }
-.books { margin-top: auto }
-select { width: 100%; min-width: 0; background-color: #1d332f; font-size: 0.82rem }
+aside :global(select) { width: 100%; min-width: 0; background-color: #1d332f; font-size: 0.82rem }
 
 .presets, .ends { display: grid; grid-auto-flow: column; grid-auto-columns: 1fr; gap: 0.25rem }
 .presets button { padding: 0.35rem 0; font-size: 0.82rem; text-align: center }

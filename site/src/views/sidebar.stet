@@ -1,5 +1,4 @@
 import icons { Icon }
-import ../companies/company { Company }
 import ../display/figures
 import ../display/waterfall { percent }
 import ../rules/contracts { CompanySize, Customer, Plan, allows }
@@ -7,6 +6,7 @@ import ../rules/filter { Filter }
 import ../rules/months { Month, Period }
 import ../rules/retention { Kept }
 import ../state
+import ./books_menu { BooksMenu }
 
 pub view Sidebar() {
   // On a phone, the filters fold away so that the figures come first.
@@ -28,12 +28,7 @@ pub view Sidebar() {
       <PeriodPicker/>
       <PlanPicker/>
       <SizePicker/>
-      <label class="books">
-        "Invented books"
-        <select value={state.whose_books} on.change={state.open_books(value)}>
-          for books in Company.all { <option value={books.name}>{books.label}</option> }
-        </select>
-      </label>
+      <BooksMenu/>
     </div>
   </aside>
 }

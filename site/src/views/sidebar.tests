@@ -51,7 +51,7 @@ test "a new period, or other books, keep the filters" {
     1 => tab.type("First month", "Jul 2026")
     2 => tab.click("Show only Apr 2026")
     3 => tab.press_in("Start of the period", "left")
-    else => tab.type("Invented books", "Larkspur Software")
+    else => tab.type("Books", "Larkspur Software")
   }
 
   expect tab.texts(css(".choice"))
@@ -66,7 +66,7 @@ test "an end of the period that passes the other takes it along" {
   tab.type("Last month", "Feb 2024")
   expect tab.texts(css(".scope")) == ["Seven-customer example · Feb 2024"]
   tab.click("Q4")
-  tab.type("Invented books", "Larkspur Software")
+  tab.type("Books", "Larkspur Software")
   expect tab.texts(css(".scope")) == ["Larkspur Software · Oct 2026 – Dec 2026"]
 }
 

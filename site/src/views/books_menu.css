@@ -1,0 +1,2 @@
+.books { display: grid; grid-template-columns: minmax(0, 1fr); gap: 0.25rem; margin-top: auto }
+label { color: #a9c0ba; font-size: 0.78rem; font-weight: 600 }

@@ -1,0 +1,29 @@
+import csv
+import test_tabs
+import ../pages { open_example }
+
+with test_tabs
+
+test "the contracts are downloaded whole, whatever the filters" {
+  tab = open_example(query: "plans=team&sizes=small&kind=canceled&from=2026-07")
+  tab.click("Download contracts")
+  file = tab.downloads()[0]
+  expect file.name == "seven-customer-example-contracts.csv"
+  expect file.body.starts_with("\u{feff}")
+  expect csv.rows(file.text(), ',').map(cells => cells.join(",")) == [
+    "Customer,Size,Plan,Billing,Price,First,Last,Seats,Discount,Pauses",
+    "Alder Bakery,Small,Starter,monthly,100.00,2025-03,2026-03,5,,",
+    "Alder Bakery,Small,Team,monthly,250.00,2026-04,,8,,",
+    "Birch Legal,Mid-size,Business,annual,10000.00,2025-01,,20,,",
+    "Birch Legal,Mid-size,Onboarding,once,1500.00,2025-01,,,,",
+    "Birch Legal,Mid-size,Training,once,500.00,2026-02,,,,",
+    "Cedar Tours,Small,Team,monthly,200.00,2025-06,,6,,2026-02 to 2026-03",
+    "Dune Studio,Small,Team,monthly,300.00,2025-02,2026-06,9,,",
+    "Elm Clinic,Mid-size,Starter,monthly,80.00,2024-02,2024-08,4,,",
+    "Elm Clinic,Mid-size,Team,monthly,240.00,2026-09,,7,,",
+    "Fjord Freight,Large,Enterprise,annual,24000.00,2026-01,,30,25% 2026-01 to 2026-11,",
+    "Fjord Freight,Large,Onboarding,once,3000.00,2026-01,,,,",
+    "Grove Media,Mid-size,Business,monthly,600.00,2025-10,2026-07,12,,",
+    "Grove Media,Mid-size,Team,monthly,420.00,2026-08,,12,,",
+  ]
+}
