@@ -1,0 +1,52 @@
+test price {
+  "0"              => 0
+  "49.5"           => 49_50
+  "0.05"           => 5
+  "$1,234.56"      => 1_234_56
+  "10000000"       => 10_000_000_00
+  "$10,000,000.00" => 10_000_000_00
+}
+
+test "a price that's out of range, or could be misread, is refused" {
+  expect price(each("-5", "$-5", "+5", "10000000.01", "92233720368547758.08", "9".repeat(30)))
+    is none
+  expect price(each("", "$", "1.005", "1.", "1.-5", "1.2.3", "1e3", "1 000", "€5", "$$5")) is none
+  expect price(each("12,50", "0,500", ",500", "1000,000", "1,0000", "1,000,", "1.000,50")) is none
+}
+
+test seats {
+  "1"         => 1
+  "1,000,000" => 1_000_000
+  "0"         => none
+  "1000001"   => none
+  "2.5"       => none
+}
+
+test "months run from 2000-01 to 2099-12" {
+  expect month("2000-01") == months.of(2000, 1) and month("2099-12") == months.of(2099, 12)
+  expect month(each("1999-12", "2100-01", "2026-00", "2026-13", "2026-3", "2026-03-01", "Mar-26"))
+    is none
+}
+
+test "a discount is a whole percentage, and a run of months" {
+  during = Period { first: months.of(2026, 1), last: months.of(2026, 11) }
+  expect discount("100%  2026-01 TO 2026-11") == Discount { percent: 100, during }
+  expect discount("{each("101%", "2.5%", "-5%", "25", "%")} 2026-01 to 2026-11") is none
+  expect discount("25% {each("", "2026-01", "2026-02 to 2026-01", "2026-01 - 2026-02")}") is none
+}
+
+test "each pause has to be read, or none is" {
+  expect pauses("2026-02 to 2026-03;2026-08 to 2026-08")?.map(it => it.label()).join(", ")
+    == "Feb 2026 – Mar 2026, Aug 2026"
+  expect pauses(
+    "2026-02 to 2026-03{each("; 2026-08", "; 2026-09 to 2026-08", ", 2026-08 to 2026-08")}"
+  ) is none
+}
+
+test name {
+  ""              => none
+  "'=1+1"         => "=1+1"
+  "'80s Records"  => "'80s Records"
+  "''80s Records" => "'80s Records"
+  "O'Neil"        => "O'Neil"
+}
