@@ -2,11 +2,18 @@
 import ../rules/contracts { CompanySize, Contract, Customer, Fee }
 
 pub type Sale = contract(Contract) | fee(Fee)
-pub data Entry { customer: Text, size: CompanySize, sale: Sale }
+
+// `row` is as a spreadsheet numbers it.
+pub data Entry { row: Int, customer: Text, size: CompanySize, sale: Sale }
 
 pub fn of(customers: [Customer]) -> List<Entry> {
-  customers.flat_map(customer => {
+  var found = List<Entry>()
+  for customer in customers {
     sales = customer.contracts.map(it => Sale.contract(it)) + customer.fees.map(it => Sale.fee(it))
-    sales.map(sale => Entry { customer: customer.name, size: customer.size, sale })
-  })
+    for sale in sales {
+      found.push(Entry { row: found.size + 2, customer: customer.name, size: customer.size, sale })
+    }
+  }
+
+  found
 }

@@ -1,0 +1,230 @@
+// Reads a file of contracts, whole or not at all.
+import unicode
+import ../rules/contracts { Billing, CompanySize, Contract, Fee, Plan }
+import ../rules/months { Month }
+import ./cells
+import ./columns { Column, form_of }
+import ./entries { Entry, Sale }
+import ./mistakes { Mistakes, letters, quoted }
+import ./sheet { Damage, Row, Sheet }
+
+const max_entries = 10_000
+const max_plans = 8
+
+pub fn read(text: Str) -> List<Entry> fails Mistakes {
+  // That's enough for the headings, and for one row too many.
+  read_sheet(sheet.split(text, max_entries + 2))
+}
+
+fn read_sheet(file: Sheet) -> List<Entry> fails Mistakes {
+  // Either it's refused, or each filled row below the headings becomes one entry, in order.
+  claim if succeeds {
+    file.damage is none and result.size == file.rows.size - 1 <= 10_000
+  }
+
+  claim if succeeds {
+    every i, entry in result { entry.row == file.rows[i + 1].number }
+  }
+
+  claim if succeeds {
+    any entry in result { entry.sale is :contract(_) }
+  }
+
+  var reader = Reader {}, found = List<Entry>()
+  for index, row in file.rows {
+    if index == 0 {
+      reader.read_headings(row)
+    } else if index > max_entries {
+      reader.refuse(
+        row,
+        :customer,
+        "A file can have 10,000 contracts and fees together, and this is one more. {unchecked}",
+      )
+    } else if reader.entry(row) is some(entry) {
+      found.push(entry)
+    }
+  }
+
+  if file.damage is some(damage) { reader.refuse_damage(damage) }
+  if reader.mistakes.count > 0 { fail reader.mistakes }
+  if file.rows.is_empty() { fail Mistakes.of_file("It's empty.") }
+  if not found.any(entry => entry.sale is :contract(_)) {
+    fail Mistakes.of_file("It needs at least one contract, with a Billing of monthly or annual.")
+  }
+
+  found
+}
+
+const unchecked = "Nothing from here on was checked."
+
+data FirstRow { number: Int, name: Text, size: CompanySize? }
+
+// Customers and plans are kept by `unicode.name_key`, which ignores capitals.
+type Reader {
+  headings: List<Text> = [],
+  positions: Map<Column, Int> = Map(),
+  customers: Map<Text, FirstRow> = Map(),
+  plans: Map<Text, Plan> = Map(),
+  mistakes: Mistakes = Mistakes(),
+}
+
+fn Reader.refuse(edit self, row: Row, column: Column, problem: Str) {
+  @mistakes.add(row.number, column.heading, problem)
+}
+
+fn Reader.refuse_damage(edit self, damage: Damage) {
+  column = @positions.keys().first_where(it => @positions.get(it) == damage.position)
+  heading = column?.heading else "column {letters(damage.position)}"
+  @mistakes.add(
+    damage.row,
+    heading,
+    "This can't be read, since {damage.kind.message()}. {unchecked}",
+  )
+}
+
+fn Reader.read_headings(edit self, row: Row) {
+  @headings = row.cells
+  for position, heading in row.cells {
+    if heading.is_empty() { continue }
+    match Column.all.first_where(it => it.heading.equals_no_case_ascii(heading)) {
+      some(column) if @positions.has(column) =>
+        @refuse(row, column, "An earlier column has this heading too.")
+      some(column) => @positions[column] = position
+      none => @mistakes.add(
+        row.number,
+        "column {letters(position)}",
+        "{quoted(heading)} isn't one of the ten headings.",
+      )
+    }
+  }
+
+  for column in Column.all {
+    if not column.is_optional and not @positions.has(column) {
+      @refuse(row, column, "This column is missing.")
+    }
+  }
+}
+
+// Notes every mistake in the row. What it returns only counts if there are none in the file.
+fn Reader.entry(edit self, row: Row) -> Entry? {
+  name = @required(row, :customer, cells.name)
+  size = @required(row, :size, cells.size)
+  customer = if name is some(written) { @customer_named(row, written, size) } else { none }
+  sale = @sale(row)
+  for position, cell in row.cells {
+    if not cell.is_empty() and (@headings.get(position)?.is_empty() else true) {
+      @mistakes.add(
+        row.number,
+        "column {letters(position)}",
+        "{quoted(cell)} is under no heading. A cell that has a comma needs quotes around it.",
+      )
+    }
+  }
+
+  Entry { row: row.number, customer: try customer, size: try size, sale: try sale }
+}
+
+fn Reader.sale(edit self, row: Row) -> Sale? {
+  label = @required(row, :plan, cells.name)
+  if @cell(row, :billing).equals_no_case_ascii("once") { return :fee(try @fee(row, label)) }
+  :contract(try @contract(row, label))
+}
+
+fn Reader.fee(edit self, row: Row, label: Text?) -> Fee? {
+  cents = @required(row, :price, cells.price)
+  month = @required(row, :first, cells.month)
+  for column in [Column.last, :seats, :discount, :pauses] {
+    if @cell(row, column) != "" {
+      @refuse(row, column, "This has to be empty for a one-time fee.")
+    }
+  }
+
+  Fee { month: try month, label: try label, cents: try cents }
+}
+
+fn Reader.contract(edit self, row: Row, label: Text?) -> Contract? {
+  billing = @required(row, :billing, cell => Billing.from_name(cell.lower_ascii()))
+
+  // If the billing can't be read, the label may be a fee's.
+  plan = if label is some(name) and billing is not none { @plan_named(row, name) } else { none }
+  price = @required(row, :price, cells.price)
+  first = @required(row, :first, cells.month)
+  last = @last_month(row, first)
+  seats = @optional(row, :seats, cells.seats) else 1
+  discount = @optional(row, :discount, cells.discount)
+  pauses = @optional(row, :pauses, cells.pauses) else []
+  Contract {
+    plan: try plan,
+    seats,
+    billing: try billing,
+    price: try price,
+    first: try first,
+    last,
+    discount,
+    pauses,
+  }
+}
+
+fn Reader.last_month(edit self, row: Row, first: Month?) -> Month? {
+  last = try @optional(row, :last, cells.month)
+  if first is some(start) and last < start {
+    @refuse(row, :last, "It ends in {months.code(last)}, before it starts in {months.code(start)}.")
+    return none
+  }
+
+  last
+}
+
+// Gives the name as it was first written.
+fn Reader.customer_named(edit self, row: Row, name: Str, size: CompanySize?) -> Text {
+  first = copy @customers.get_or_insert(unicode.name_key(name), FirstRow {
+    number: row.number,
+    name,
+    size,
+  })
+
+  if first.size is some(earlier) and size is some(later) and later != earlier {
+    @refuse(
+      row,
+      :size,
+      "{quoted(first.name)} is {later.label} here, but {earlier.label} in row {first.number}.",
+    )
+  }
+
+  first.name
+}
+
+fn Reader.plan_named(edit self, row: Row, label: Str) -> Plan {
+  key = unicode.name_key(label)
+  if @plans.size >= max_plans and not @plans.has(key) {
+    @refuse(row, :plan, "A file can have eight plans, and {quoted(label)} is one more.")
+  }
+
+  @plans.get_or_insert(key, Plan { label })
+}
+
+// As in a spreadsheet, a row that stops short has empty cells from there on.
+fn Reader.cell(self, row: Row, column: Column) -> Text {
+  position = @positions.get(column) else return ""
+  row.cells.get(position) else ""
+}
+
+fn Reader.optional<T: Owned>(edit self, row: Row, column: Column, parse: fn(Str) -> T?) -> T? {
+  cell = @cell(row, column)
+  if cell.is_empty() { return none }
+  value = parse(cell)
+  if value is none {
+    @refuse(row, column, "{quoted(cell)} should be {form_of(column)}.")
+  }
+
+  value
+}
+
+// A missing column is one mistake, and not one for each row.
+fn Reader.required<T: Owned>(edit self, row: Row, column: Column, parse: fn(Str) -> T?) -> T? {
+  if @positions.has(column) and @cell(row, column).is_empty() {
+    @refuse(row, column, "It's empty, and should be {form_of(column)}.")
+  }
+
+  @optional(row, column, parse)
+}

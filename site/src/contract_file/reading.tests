@@ -1,0 +1,101 @@
+import csv
+import ./samples { crowd, headings, northwind, six_mistakes }
+
+fn mistakes_in(text: Str) -> Mistakes {
+  _ = read(text) catch found { return found }
+  Mistakes()
+}
+
+fn places(text: Str) -> Text { mistakes_in(text).explained.map(it => it.place).join("; ") }
+
+const ash = "Ash,Small,Solo,monthly,10,2026-01,2026-03"
+
+test "names are as first written, and a fee's label isn't a plan" {
+  found = read(
+    "{headings}\nÉcu,Small,PRO,once,1,2026-01,\n ÉCU ,small,Pro,ANNUAL,1,2026-01\nécu,SMALL,pro,annual,1,2026-01"
+  )
+  contract = Contract {
+    plan: Plan { label: "Pro" },
+    billing: :annual,
+    price: 1_00,
+    first: months.of(2026, 1),
+  }
+
+  expect found.map(it => it.customer) == ["Écu", "Écu", "Écu"]
+  expect found.map(it => it.sale) == [
+    :fee(Fee { month: contract.first, label: "PRO", cents: 1_00 }),
+    :contract(contract),
+    :contract(contract),
+  ]
+}
+
+test "a byte order mark, CR LF and the order of the columns make no difference" {
+  var reversed = csv.Writer.for_programs(',')
+  for row in csv.rows(northwind, ',') { reversed.write_row(row.reversed()) }
+  expect read("\u{feff}{reversed.take_text()}") == read(northwind)
+}
+
+test "each mistake is explained, with its row and its column" {
+  expect mistakes_in(six_mistakes).explained.map(it => "{it.place}: {it.problem}") == [
+    "Row 4, Size: “Ash” is Large here, but Small in row 2.",
+    "Row 5, Price: “12,50” should be dollars from 0 to 10,000,000, with two decimals at most, as in 49.50 or $1,200.",
+    "Row 5, Last: It ends in 2026-04, before it starts in 2026-05.",
+    "Row 6, Billing: “weekly” should be monthly, annual or once.",
+    "Row 6, First: “2026-13” should be a month from 2000-01 to 2099-12, as in 2026-03.",
+    "Row 7, Customer: It's empty, and should be a name.",
+  ]
+}
+
+test "one change to a good file has it refused" {
+  good = "{headings}\n{ash}"
+  expect read(good).size == 1
+
+  (text, expected) = each(
+    (good.replace(",Last", "").replace(",2026-03", ""), "Row 1, Last"),
+    (good.replace(",Price", "").replace(",10", ""), "Row 1, Price"),
+    ("{headings},Discounts\n{ash},", "Row 1, column H"),
+    ("{headings},PRICE\n{ash},10", "Row 1, Price"),
+    (good.replace(",10,", ",-5,"), "Row 2, Price"),
+    (good.replace(",10,", ",1.005,"), "Row 2, Price"),
+    (good.replace(",10,", ",10000000.01,"), "Row 2, Price"),
+    (good.replace("Solo", "\"Solo"), "Row 2, Plan"),
+    (good.replace("Solo", ""), "Row 2, Plan"),
+    (good.replace("monthly", "once"), "Row 2, Last"),
+    (good.replace("monthly", "once").replace("2026-03", ""), "The file"),
+    ("{good},5", "Row 2, column H"),
+    (
+      "{headings},Seats,Discount,Pauses\n{ash},0,5%,May",
+      "Row 2, Seats; Row 2, Discount; Row 2, Pauses",
+    ),
+    ("{headings}", "The file"),
+    ("", "The file"),
+  )
+  expect places(text) == expected
+}
+
+test "a fee has no seats, discount or pauses" {
+  fee = "Ash,Small,Setup,once,10,2026-01,,1,5% 2026-01 to 2026-01,2026-01 to 2026-01"
+  expect places("{headings},Seats,Discount,Pauses\n{ash}\n{fee}")
+    == "Row 3, Seats; Row 3, Discount; Row 3, Pauses"
+}
+
+test "empty rows and columns make no difference" {
+  expect read("\n,,\n,{headings},,\n\n,{ash},,").map(it => it.row) == [5]
+}
+
+test "a file has at most eight plans" {
+  expect read("{crowd(20, 8)}\nAsh,Small,Setup,once,10,2026-01,").size == 21
+  expect places(crowd(20, 9)) == "Row 10, Plan"
+}
+
+test "a file has at most 10,000 contracts and fees together" {
+  set_time_limit(120s)
+  expect read(crowd(10_000, 8)).size == 10_000
+  expect places(crowd(10_001, 8)) == "Row 10002, Customer"
+  expect places("{crowd(10_000, 8)}\n\nAsh,Small,Setup,once,10,2026-01,") == "Row 10003, Customer"
+}
+
+test "the first twenty mistakes are explained, and the rest are counted" {
+  found = mistakes_in(crowd(25, 1).replace("Large", "Huge"))
+  expect found.count == 25 and found.explained.last()?.place == "Row 21, Size"
+}
