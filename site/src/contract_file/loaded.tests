@@ -1,0 +1,139 @@
+import unicode
+import ../companies/company { Company }
+import ../rules/contracts { Billing, CompanySize, Contract, Discount, Fee, Percent, Plan }
+import ../rules/months { Period }
+import ./cells { Price, Seats }
+import ./entries { Sale }
+import ./samples { headings, northwind }
+import ./writing
+
+fn load(text: Str) -> Loaded { read("Northwind.csv", months.of(2027, 3), text) }
+
+test title {
+  "Northwind.csv" => "Northwind"
+  "Q1.final.CSV"  => "Q1.final"
+  "notes.txt"     => "notes.txt"
+  ".csv"          => ".csv"
+}
+
+test "rows are gathered by customer" {
+  expect load(northwind).books.customers.map(it => "{it.name} {it.contracts.size} {it.fees.size}")
+    == [
+      "Ames & Co., Ltd 2 0",
+      "Café Noir 1 1",
+      "Old Mill 2 0",
+      "Old-Mill 1 0",
+      "Yew #1 1 0",
+      "Zinc Works 1 0",
+    ]
+}
+
+const interleaved = """
+  {headings}
+  Cob,Small,Third,once,10,2026-01,
+  Ash,Small,First,monthly,10,2025-01,2025-06
+  Bay,Small,Second,monthly,10,2026-01,
+
+  Ash,Small,Setup,once,10,2026-01,
+  Ash,Small,Third,monthly,10,2026-01,
+  Ash,Small,Third,monthly,10,2026-04,
+  Bay,Small,First,monthly,10,2030-05,
+  """
+
+test "plans are in order of first appearance, and stay so through a download" {
+  loaded = load(interleaved)
+  expect loaded.books.plans.map(it => it.label) == ["First", "Second", "Third"]
+  expect load(writing.write(loaded.signed)).books == loaded.books
+}
+
+test "replaced contracts are listed by their rows, even after the closing month" {
+  expect load(interleaved)
+      .replacements()
+      .map(it => "{it.row} {it.customer} {months.code(it.month)}")
+    == ["4 Bay 2030-05", "7 Ash 2026-04"]
+}
+
+test "an invented company's download loads as the same customers" (company: Company) {
+  expect load(writing.write(entries.of(company.customers()))).books.customers == company.customers()
+}
+
+// These mean something to CSV or to a spreadsheet.
+const marks: List<Text> = [
+  "'",
+  "=",
+  "@",
+  "+",
+  "-",
+  ",",
+  ";",
+  "\"",
+  "\n",
+  "\r",
+  "\t",
+  " ",
+  "1",
+  "a",
+  "É",
+  "\u{feff}",
+]
+
+type Mark = Int where 0 <= it < 16
+type Offset = Int where 0 <= it < 1200
+data Run { a: Offset, b: Offset }
+
+fn Run.period(self) -> Period {
+  Period { first: months.of(2000, 1) + min(@a, @b), last: months.of(2000, 1) + max(@a, @b) }
+}
+
+test "any contract or fee reads back as it was written, whatever its names" (
+  spelling: List<Mark>,
+  ending: Text,
+  size: CompanySize,
+  billing: Billing,
+  price: Price,
+  seats: Seats,
+  term: Run,
+  renews: Bool,
+  discount: (Percent, Run)?,
+  pauses: List<Run>,
+) {
+  name = "{unicode.trim(spelling.map(it => marks[it]).join("") + ending)}"
+  if name.is_empty() { return }
+
+  contract = Contract {
+    plan: Plan { label: name },
+    seats,
+    billing,
+    price,
+    first: term.period().first,
+    last: if renews { none } else { term.period().last },
+    discount: discount.map(((percent, run)) => Discount { percent, during: run.period() }),
+    pauses: pauses.map(run => run.period()),
+  }
+
+  signed: List<Entry> = [
+    Entry { row: 2, customer: name, size, sale: :contract(contract) },
+    Entry {
+      row: 3,
+      customer: name,
+      size,
+      sale: :fee(Fee { month: contract.first, label: name, cents: price }),
+    },
+  ]
+  expect load(writing.write(signed)).signed == signed
+}
+
+test "a damaged file is loaded or refused, and nothing panics" (edits: List<(u16, Mark?)>) {
+  var text = copy northwind.bytes.list()
+  for (at, mark) in edits {
+    position = Int(at) % text.size
+    if mark is some(it) { text.insert(position, marks[it][0]) } else { text.remove(position) }
+  }
+
+  loaded = load(text.utf8_lossy()) catch mistakes {
+    expect not mistakes.explained.is_empty()
+    return
+  }
+
+  expect load(writing.write(loaded.signed)).books == loaded.books
+}
