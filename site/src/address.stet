@@ -1,6 +1,9 @@
 // The page keeps all that the reader has chosen in its address, so that Back undoes a click and a
 // link shows someone else the same figures.
+import codec
+import sha256
 import time { YearMonth }
+import unicode
 import ./companies/company { Company }
 import ./rules/books { Books }
 import ./rules/contracts { CompanySize, Plan }
@@ -8,12 +11,28 @@ import ./rules/filter { Filter }
 import ./rules/months { Month, Period }
 import ./rules/movements { Kind }
 
-// `customer` is the slug of the one whose sheet is open, or else "".
-pub data Address { company: Company, filter: Filter, customer: Text = "" }
+pub type Source = invented(Company) | loaded
 
-pub fn slug(name: Str) -> Text { name.lower_ascii().replace(" ", "-") }
+pub fn Source.word(self) -> Text {
+  if self is :invented(company) { company.name } else { "loaded" }
+}
 
-pub fn company_named(name: Str) -> Company { Company.from_name(name) else :larkspur }
+pub fn source_named(word: Str) -> Source {
+  if word == Source.loaded.word() { return :loaded }
+  :invented(Company.from_name(word) else :larkspur)
+}
+
+// What stands for a customer or a plan in an address. A browser sends an address to the page's host
+// and keeps it in its history, so a name from a file is only there as a digest.
+pub fn Source.word_for(self, name: Str) -> Text {
+  if self != :loaded { return slug(name) }
+  codec.hex(sha256.sha256(unicode.name_key(name))[..8])
+}
+
+// `customer` is the word for the one whose sheet is open, or else "".
+pub data Address { source: Source, filter: Filter, customer: Text = "" }
+
+pub fn slug(name: Str) -> Text { unicode.lower(name).replace(" ", "-") }
 
 // Anyone can edit an address, so whatever can't be read gets its usual value.
 pub fn parse(books: Books, query: fn(Str) -> Text) -> Address {
@@ -21,30 +40,27 @@ pub fn parse(books: Books, query: fn(Str) -> Text) -> Address {
   spec reported = books.reported()
   claim reported.first <= result.filter.period.first and result.filter.period.last <= reported.last
 
+  source = source_named(query("books"))
   (first, last) = (books.reported().first, books.closing)
   to = (parse_month(query("to")) else last).clamp(first, last)
   from = (parse_month(query("from")) else months.january_of(to)).clamp(first, last)
   chosen = Filter {
     period: Period { first: min(from, to), last: max(from, to) },
     kind: Kind.from_name(query("kind")),
-    plans: books.plans.filter(plan => lists(query("plans"), slug(plan.label))),
+    plans: books.plans.filter(plan => lists(query("plans"), source.word_for(plan.label))),
     sizes: CompanySize.all.filter(size => lists(query("sizes"), size.name)),
   }
 
-  Address {
-    company: company_named(query("books")),
-    filter: chosen.without_stray_transfer(),
-    customer: query("customer"),
-  }
+  Address { source, filter: chosen.without_stray_transfer(), customer: query("customer") }
 }
 
 pub fn Address.href(self) -> Href {
   parts: List<(Text, Text)> = [
-    ("books", if @company == :larkspur { "" } else { @company.name }),
+    ("books", if @source == :invented(:larkspur) { "" } else { @source.word() }),
     ("from", months.code(@filter.period.first)),
     ("to", months.code(@filter.period.last)),
     ("kind", @filter.kind?.name else ""),
-    ("plans", @filter.plans.map(plan => slug(plan.label)).join("-")),
+    ("plans", @filter.plans.map(plan => @source.word_for(plan.label)).join("-")),
     ("sizes", @filter.sizes.map(size => size.name).join("-")),
     ("customer", @customer),
   ]

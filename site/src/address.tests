@@ -14,7 +14,7 @@ type Offset = Int where 0 <= it < 36
 type Tier = Int where 0 <= it < 4
 
 test "a link opens the view that it was made from" (
-  company: Company,
+  source: Source,
   a: Offset,
   b: Offset,
   kind: Kind?,
@@ -29,7 +29,7 @@ test "a link opens the view that it was made from" (
   for size in sizes { chosen = chosen.toggle_size(size) }
 
   place = Address {
-    company,
+    source,
     filter: Filter { ..chosen, kind }.without_stray_transfer(),
     customer: "elm-clinic",
   }

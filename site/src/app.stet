@@ -7,6 +7,7 @@ import ./views/customer_sheet { CustomerSheet }
 import ./views/details { Details }
 import ./views/headline { Headline }
 import ./views/kept_panel { KeptPanel }
+import ./views/load_form { AskForFile }
 import ./views/sidebar { Sidebar }
 import ./views/trend_chart { TrendChart }
 
@@ -16,13 +17,7 @@ view Page() {
   <div class="dashboard">
     <Sidebar/>
     <main>
-      <Headline/>
-      <BridgeChart/>
-      <div class="side-by-side">
-        <TrendChart/>
-        <KeptPanel/>
-      </div>
-      <Details/>
+      if state.needs_file { <AskForFile/> } else { <Figures key={state.edition}/> }
     </main>
     if state.opened is some(customer) {
       <CustomerSheet
@@ -34,4 +29,14 @@ view Page() {
     <toasts.ToastList/>
     <tooltips.Tooltips/>
   </div>
+}
+
+view Figures() {
+  <Headline/>
+  <BridgeChart/>
+  <div class="side-by-side">
+    <TrendChart/>
+    <KeptPanel/>
+  </div>
+  <Details/>
 }

@@ -2,6 +2,7 @@
 // worked out by hand from companies/example.stet.
 import test_tabs { BrowserTab, css, open_tab }
 import ./companies/company { Accounts, Company }
+import ./contract_file/samples { northwind }
 import ./rules/contracts { Contract, Customer }
 
 pub fn open_example(query: Str = "") -> BrowserTab { open_tab("/?books=example&{query}") }
@@ -11,6 +12,25 @@ pub fn bridge_amounts(tab: BrowserTab) -> Text { tab.texts(css(".bridge .amount"
 pub fn bar_for(kind: Str) -> Text { css(".bridge .kind-{kind}") }
 
 pub fn button_for(plan_or_size: Str) -> Text { css(".segment .name", text: plan_or_size) }
+
+// With no `closing`, it's left as it's offered.
+pub fn load(tab: BrowserTab, contents: [u8], name: Str = "Northwind.csv", closing: Str? = "2027-03") {
+  tab.add_file(name, "text/csv", contents)
+  tab.click("Load contracts")
+  tab.type(css("dialog [type=file]"), name)
+  if closing is some(month) { tab.type("Closing month", month) }
+  tab.click("Load")
+}
+
+pub fn open_northwind() -> BrowserTab {
+  tab = open_example()
+  load(tab, northwind)
+  tab
+}
+
+pub const northwind_bridge = "$674.50 +$60.00 +$120.00 +$458.83 $0.00 −$100.00 $1,213.33"
+
+pub fn scope(tab: BrowserTab) -> Text { tab.texts(css(".scope")).join("") }
 
 // Gives the page one customer, Acme, in place of an invented company's.
 pub data OneCustomer { contracts: List<Contract> }

@@ -31,7 +31,7 @@ const filters: List<Filter> = [
 ]
 
 fn open_view(view: Filter) -> BrowserTab {
-  open_tab("{Address { company: :larkspur, filter: view }.href()}")
+  open_tab("{Address { source: :invented(:larkspur), filter: view }.href()}")
 }
 
 fn picked(view: Filter) -> List<Customer> { view.pick(Company.larkspur.customers()) }

@@ -1,16 +1,27 @@
 // What the reader has chosen, and the figures that several panels share.
 import router
-import ./address { Address }
+import ./address { Address, Source }
+import ./companies/company { Accounts }
+import ./rules/books { Books }
 import ./rules/bridge
-import ./companies/company { Accounts, Company }
 import ./rules/contracts { CompanySize, Plan }
 import ./rules/filter { Filter }
 import ./rules/ledger
-import ./rules/months { Period }
+import ./rules/months { Month, Period }
 import ./rules/movements { Kind }
+import ./shelf
 
-pub live whose_books = address.company_named(router.query("books") else "")
-pub live shown = @whose_books.books(Accounts.customers(@whose_books))
+pub live whose_books = address.source_named(router.query("books") else "")
+
+// A link may be to loaded books where there are none. No figures are drawn then.
+pub live needs_file = @whose_books == :loaded and shelf.own is none
+pub live shown = match @whose_books {
+  :invented(company) => company.books(Accounts.customers(company))
+  :loaded => shelf.own?.books else Books("", 0, [], [])
+}
+
+// The panels start over when this changes. The invented companies share their months and plans.
+pub live edition = if @whose_books == :loaded { shelf.files_loaded } else { 0 }
 pub live reported = @shown.reported()
 
 live place = address.parse(@shown, name => router.query(name) else "")
@@ -21,10 +32,12 @@ pub live everyone = @shown.customers
 pub live picked = @chosen.pick(@everyone)
 pub live books = bridge.of(@picked, @chosen.period, @plans)
 pub live history = ledger.of(@picked, @reported, @plans)
-pub live opened = @everyone.first_where(it => address.slug(it.name) == @place.customer)
+pub live opened = if @place.customer == "" { none } else {
+  @everyone.first_where(it => @whose_books.word_for(it.name) == @place.customer)
+}
 
 fn choose(next: Filter) {
-  router.step(Address { company: @whose_books, filter: next }.href())
+  router.step(Address { source: @whose_books, filter: next }.href())
 }
 
 pub fn toggle_kind(kind: Kind) { choose(@chosen.toggle_kind(kind)) }
@@ -40,15 +53,25 @@ pub fn set_period(period: Period) { choose(Filter { ..@chosen, period }) }
 // A whole drag is one step for Back to undo.
 pub fn drag_period(period: Period) {
   next = Filter { ..@chosen, period }
-  router.step(Address { company: @whose_books, filter: next }.href(), name: "period")
+  router.step(Address { source: @whose_books, filter: next }.href(), name: "period")
 }
 
-pub fn open_books(whose: Company) {
-  router.step(Address { company: whose, filter: @chosen }.href())
+// The period and the filters only carry over from one invented company to the other.
+pub fn open_books(source: Source) {
+  if source == :loaded or @whose_books == :loaded {
+    router.push("/?books={source.word()}")
+  } else {
+    router.step(Address { source, filter: @chosen }.href())
+  }
+}
+
+pub fn load(file_name: Str, closing: Month, text: Str) {
+  shelf.load(file_name, closing, text)
+  open_books(:loaded)
 }
 
 pub fn open_customer(name: Str) {
-  router.step(Address { ..@place, customer: address.slug(name) }.href())
+  router.step(Address { ..@place, customer: @whose_books.word_for(name) }.href())
 }
 
 pub fn close_customer() { router.return_to(Address { ..@place, customer: "" }.href()) }

@@ -1,26 +1,41 @@
 import browser
 import icons { Icon }
-import ../address { slug }
+import ../address { slug, source_named }
 import ../companies/company { Company }
 import ../contract_file/entries
 import ../contract_file/writing
+import ../shelf
 import ../state
 
-pub view BooksMenu() {
+pub view BooksMenu(on.load) {
   <section class="books">
     <label>
       "Books"
-      <select value={state.whose_books} on.change={state.open_books(value)}>
+      <select value={state.whose_books.word()} on.change={state.open_books(source_named(value))}>
         for books in Company.all { <option value={books.name}>{books.label}</option> }
+        if shelf.own is some(own) {
+          <option value="loaded">{own.books.name}</option>
+        } else if state.needs_file {
+          <option value="loaded" disabled>"None loaded"</option>
+        }
       </select>
     </label>
-    <button class="small" on.click={download_contracts()}>
+    <button class="small" on.click={on.load()}>
+      <Icon name={icons.upload}/>"Load contracts"
+    </button>
+    <button class="small" disabled={state.needs_file} on.click={download_contracts()}>
       <Icon name={icons.download}/>"Download contracts"
     </button>
   </section>
 }
 
 fn download_contracts() {
-  text = writing.write(entries.of(state.everyone))
+  // A file's rows keep their order, and so its plans do too.
+  text = if state.whose_books == :loaded and shelf.own is some(own) {
+    writing.write(own.signed)
+  } else {
+    writing.write(entries.of(state.everyone))
+  }
+
   Files.download(File([text], "{slug(state.shown.name)}-contracts.csv"))
 }

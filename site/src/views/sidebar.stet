@@ -7,10 +7,12 @@ import ../rules/months { Month, Period }
 import ../rules/retention { Kept }
 import ../state
 import ./books_menu { BooksMenu }
+import ./load_form { LoadDialog }
 
 pub view Sidebar() {
   // On a phone, the filters fold away so that the figures come first.
   var is_unfolded = false
+  var is_loading = false
 
   <aside class="dark" aria-label="Filters">
     <header>
@@ -25,12 +27,15 @@ pub view Sidebar() {
       </button>
     </header>
     <div class="filters" class.unfolded={@is_unfolded}>
-      <PeriodPicker/>
-      <PlanPicker/>
-      <SizePicker/>
-      <BooksMenu/>
+      if not state.needs_file {
+        <PeriodPicker/>
+        <PlanPicker/>
+        <SizePicker/>
+      }
+      <BooksMenu on.load={@is_loading = true}/>
     </div>
   </aside>
+  if @is_loading { <LoadDialog on.close={@is_loading = false; @is_unfolded = false}/> }
 }
 
 view PeriodPicker() {

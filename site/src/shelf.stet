@@ -1,0 +1,12 @@
+// The founder's own books.
+import ./contract_file/loaded { Loaded }
+import ./contract_file/mistakes { Mistakes }
+import ./rules/months { Month }
+
+pub var own: Loaded? = none
+pub var files_loaded = 0
+
+pub fn load(file_name: Str, closing: Month, text: Str) fails Mistakes {
+  @own = loaded.read(file_name, closing, text)
+  @files_loaded += 1
+}
