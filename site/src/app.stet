@@ -1,6 +1,7 @@
 import widgets/toasts
 import widgets/tooltips
 import ./companies/company { Accounts, InventedAccounts }
+import ./shelf
 import ./state
 import ./views/bridge_chart { BridgeChart }
 import ./views/customer_sheet { CustomerSheet }
@@ -8,6 +9,7 @@ import ./views/details { Details }
 import ./views/headline { Headline }
 import ./views/kept_panel { KeptPanel }
 import ./views/load_form { AskForFile }
+import ./views/receipt { Receipt }
 import ./views/sidebar { Sidebar }
 import ./views/trend_chart { TrendChart }
 
@@ -32,6 +34,9 @@ view Page() {
 }
 
 view Figures() {
+  if state.whose_books == :loaded and shelf.shows_receipt and shelf.own is some(own) {
+    <Receipt own={own} on.dismiss={shelf.dismiss_receipt()}/>
+  }
   <Headline/>
   <BridgeChart/>
   <div class="side-by-side">
