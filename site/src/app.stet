@@ -35,7 +35,7 @@ view Page() {
 
 view Figures() {
   if state.whose_books == :loaded and shelf.shows_receipt and shelf.own is some(own) {
-    <Receipt own={own} on.dismiss={shelf.dismiss_receipt()}/>
+    <Receipt own={own} is_kept={shelf.is_kept} on.dismiss={shelf.dismiss_receipt()}/>
   }
   <Headline/>
   <BridgeChart/>

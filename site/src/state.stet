@@ -21,7 +21,7 @@ pub live shown = match @whose_books {
 }
 
 // The panels start over when this changes. The invented companies share their months and plans.
-pub live edition = if @whose_books == :loaded { shelf.files_loaded } else { 0 }
+pub live edition = if @whose_books == :loaded { shelf.edition } else { 0 }
 pub live reported = @shown.reported()
 
 live place = address.parse(@shown, name => router.query(name) else "")
@@ -66,8 +66,13 @@ pub fn open_books(source: Source) {
 }
 
 pub fn load(file_name: Str, closing: Month, text: Str) {
-  shelf.load(file_name, closing, text)
+  shelf.put(file_name, closing, text)
   open_books(:loaded)
+}
+
+pub fn forget() {
+  shelf.forget()
+  if @whose_books == :loaded { open_books(:invented(:larkspur)) }
 }
 
 pub fn open_customer(name: Str) {

@@ -26,6 +26,15 @@ pub view BooksMenu(on.load) {
     <button class="small" disabled={state.needs_file} on.click={download_contracts()}>
       <Icon name={icons.download}/>"Download contracts"
     </button>
+    if shelf.own is some(own) {
+      <p class="keeping">
+        <b>{own.books.name}</b>
+        if shelf.is_kept { " is kept in this browser." } else { " isn't kept, and goes at a reload." }
+      </p>
+      <button class="small" on.click={state.forget()}>
+        <Icon name={icons.trash}/>"Forget these books"
+      </button>
+    }
   </section>
 }
 

@@ -61,6 +61,8 @@ test "a refused file leaves the books as they were" {
     == "Row 4, Size; Row 5, Price; Row 5, Last; Row 6, Billing; Row 6, First; Row 7, Customer"
   tab.click("Close")
   expect bridge_amounts(tab) == northwind_bridge
+  tab.reload()
+  expect bridge_amounts(tab) == northwind_bridge
 }
 
 test "mistakes after the twentieth are counted" {

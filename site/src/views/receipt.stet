@@ -5,7 +5,7 @@ import ../rules/months
 const max_listed = 20
 
 // Says what was read from a file that has just been loaded.
-pub view Receipt(own: Loaded, on.dismiss) {
+pub view Receipt(own: Loaded, is_kept: Bool, on.dismiss) {
   live customers = own.books.customers
   live replaced = own.replacements()
 
@@ -37,6 +37,11 @@ pub view Receipt(own: Loaded, on.dismiss) {
     }
     if @replaced.size > max_listed {
       <p>"And {(@replaced.size - max_listed).with_commas()} more."</p>
+    }
+    if not is_kept {
+      <p class="alert warning">
+        "This browser couldn't keep these books, so after a reload you'll have to load the file again."
+      </p>
     }
   </section>
 }
