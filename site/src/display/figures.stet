@@ -17,9 +17,15 @@ pub fn rough(cents: Int) -> Text {
   dollars = (cents.abs() + 50) / 100
   if dollars < 1000 { return "{sign(cents)}${dollars}" }
 
-  tenths = (cents.abs() + 50_00) / 100_00
+  (tenth, letter) = match dollars {
+    0..999_950 => (100_00, "k")
+    999_950..999_950_000 => (100_000_00, "M")
+    else => (100_000_000_00, "B")
+  }
+
+  tenths = (cents.abs() + tenth / 2) / tenth
   fraction = if tenths % 10 == 0 { "" } else { ".{tenths % 10}" }
-  "{sign(cents)}${(tenths / 10).with_commas()}{fraction}k"
+  "{sign(cents)}${(tenths / 10).with_commas()}{fraction}{letter}"
 }
 
 // A share of nothing is a dash, since neither 0% nor 100% would be true.
@@ -34,4 +40,9 @@ pub fn share(part: Int, whole: Int) -> Text {
 expect exact(1_234_567_05) == "$1,234,567.05" and exact(-5) == "−$0.05"
 expect signed(150) == "+$1.50" and signed(0) == "$0.00" and signed(-150) == "−$1.50"
 expect rough(999_49) == "$999" and rough(999_50) == "$1k" and rough(-12_350_00) == "−$12.4k"
+
+expect rough(999_949_00) == "$999.9k"
+  and rough(999_950_00) == "$1M"
+  and rough(2_500_000_000_00) == "$2.5B"
+
 expect share(2, 3) == "66.7%" and share(5, 2) == "250.0%" and share(0, 0) == "–"

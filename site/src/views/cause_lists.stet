@@ -15,7 +15,7 @@ pub view CauseLists() {
           <span class="keyed">{kind.label}</span><span>{signed(state.books.total(kind))}</span>
         </h3>
         <ul>
-          for tally in @tallies.filter(it => it.kind == kind) key tally.cause.label() {
+          for index, tally in @tallies.filter(it => it.kind == kind) key index {
             <li style.--filled="{percent(tally.cents.abs(), @largest)}%">
               <span>"{tally.cause.label()} " <small>"×{tally.count}"</small></span>
               <span class="cents">{signed(tally.cents)}</span>
