@@ -85,7 +85,8 @@ main {
 .panel h2 { margin: 0; font-family: var(--font-heading); font-size: 1.25rem }
 .panel hgroup p, .note { color: var(--muted-foreground); font-size: 0.8rem }
 
-dialog header { display: flex; align-items: start; justify-content: space-between; gap: 1rem }
+dialog { overflow-wrap: anywhere }
+dialog header { display: flex; flex-wrap: nowrap; align-items: start; justify-content: space-between; gap: 1rem }
 dialog h2 { font-family: var(--font-heading); font-size: 1.6rem }
 dialog hgroup p { font-size: 0.85rem }
 

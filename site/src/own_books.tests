@@ -1,6 +1,6 @@
 // Every panel, filter, link, sheet and download has to work on loaded books.
 import csv
-import test_tabs { BrowserTab, css, open_tab }
+import test_tabs { BrowserTab, css, open_tab, role }
 import ./contract_file/samples { crowd, headings }
 import ./pages { bar_for, bridge_amounts, button_for, load, open_example, open_northwind, scope }
 
@@ -154,5 +154,27 @@ test "so do the causes, the summary and the downloads" {
     written = csv.rows(file.text(), ',')[1..].map(cells => cells[column])
     expect written.map(csv.unescape_formula).sorted() == (odd_names + odd_names).sorted()
     expect not written.any(cell => cell.starts_with("="))
+  }
+}
+
+test "long names, large amounts and a long history fit the page" {
+  set_time_limit(120s)
+  long = "Unbroken".repeat(20)
+  tab = open_example()
+  text = "{crowd(300, 2)}\n{long},Small,{long},monthly,10000000,2000-01,2026-12"
+  load(tab, text, name: "{long}.csv", closing: "2027-01")
+  tab.click(button_for(long))
+  tab.click(button_for("Plan 1"))
+  tab.resize(each(360, 1280), 800)
+  for detail in ["Why it moved", "Customers"] {
+    tab.click(role(:tab, name: detail))
+    parts: List<Text> = ["html", "aside", ".panel", ".amount"]
+    expect parts.filter(part => tab.overflows_horizontally(css(part))) == []
+  }
+
+  for opener in ["Board summary", css(".who button", text: long)] {
+    tab.click(opener)
+    expect not tab.overflows_horizontally(css("dialog, .life"))
+    tab.press("escape")
   }
 }

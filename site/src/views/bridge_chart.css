@@ -23,7 +23,8 @@ button.step[aria-pressed="true"] {
 }
 
 .name { margin-top: 0.5rem; font-size: 0.8rem }
-.amount { font-size: clamp(0.78rem, 1.65cqi, 1.05rem) }
+/* Amounts shrink until the longest fits its step. */
+.amount { font-size: min(clamp(0.78rem, 1.65cqi, 1.05rem), 180cqi / var(--steps) / var(--longest)); white-space: nowrap }
 small { color: var(--muted-foreground); font-size: 0.72rem }
 
 /* A track draws its bar before it, and after it the line that leads to the next bar. */
@@ -43,7 +44,7 @@ small { color: var(--muted-foreground); font-size: 0.72rem }
 
 @container (width < 46rem) {
   .steps { grid-auto-flow: row }
-  .step { grid-template-columns: 6.2rem 1fr 6.4rem; align-items: center; padding: 0.3rem 0.5rem; text-align: start }
+  .step { grid-template-columns: 6.2rem 1fr max(6.4rem, var(--longest) * 0.48rem); align-items: center; padding: 0.3rem 0.5rem; text-align: start }
   .name { grid-area: 1 / 1; margin: 0 }
   small { grid-area: 2 / 1 }
   .amount { grid-area: 1 / 3 / 3; font-size: 0.85rem; text-align: end }

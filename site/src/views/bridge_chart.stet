@@ -7,6 +7,8 @@ import ../state
 pub view BridgeChart() {
   live layout = waterfall.of(state.books)
   live moved = @layout.steps.sum(step => step.cents)
+  live amounts = @layout.steps.map(step => figures.signed(step.cents))
+    + [figures.exact(state.books.opening), figures.exact(state.books.closing)]
   live fees = state.chosen.fees_of(state.picked)
 
   <section class="panel bridge" aria-label="How revenue moved">
@@ -24,7 +26,12 @@ pub view BridgeChart() {
         "{figures.exact(@moved.abs())} = {figures.exact(state.books.closing)}"
       </p>
     </header>
-    <div class="steps" class.has-choice={state.chosen.kind is not none}>
+    <div
+      class="steps"
+      class.has-choice={state.chosen.kind is not none}
+      style.--steps={@amounts.size}
+      style.--longest={@amounts.map(amount => amount.char_count()).max() else 1}
+    >
       <Level
         label="Opening"
         cents={state.books.opening}

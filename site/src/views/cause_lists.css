@@ -10,4 +10,6 @@ li {
   background: linear-gradient(var(--kind) 0 0) bottom left / max(1px, var(--filled)) 4px no-repeat;
   font-size: 0.85rem;
 }
+li span { overflow-wrap: anywhere }
+.cents { white-space: nowrap }
 small { color: var(--muted-foreground) }

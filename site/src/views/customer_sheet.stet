@@ -44,7 +44,7 @@ view RevenueBars(customer: Customer, lifetime: Period) {
   live levels = lifetime.months().map(month => customer.revenue(month, []))
   live scale = axis.covering(0, @levels.max() else 0, 100)
 
-  <Plot scale={@scale} class="life">
+  <Plot scale={@scale} class="life" style.--months={@levels.size}>
     for index, cents in @levels key index {
       month = lifetime.first + index
       <i

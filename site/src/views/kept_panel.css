@@ -2,7 +2,7 @@
 .net { --kind: var(--primary-text) }
 .gross { --kind: light-dark(#b0895a, #cfae84) }
 
-dl { display: flex; justify-content: space-between; gap: 0.5rem; margin: 0 }
+dl { display: flex; flex-wrap: wrap; justify-content: space-between; gap: 0.5rem; margin: 0 }
 dt { color: var(--foreground); font-size: 0.8rem }
 dd { display: grid; margin: 0 }
 dd b { font: 700 1.6rem/1.15 var(--font-heading) }

@@ -33,12 +33,13 @@ aside :global(select) { width: 100%; min-width: 0; background-color: #1d332f; fo
 
 .segment {
   display: grid;
-  grid-template-columns: 1fr 6.2rem;
+  grid-template-columns: minmax(0, 1fr) minmax(6.2rem, auto);
   align-items: center;
   gap: 0 0.25rem;
   padding: 0.45rem 0.7rem;
   font-size: 0.85rem;
 }
+.segment .name { overflow-wrap: anywhere }
 .segment b, .segment small { text-align: end }
 .meter { height: 4px; border-radius: 2px; background: linear-gradient(90deg, var(--glow) var(--filled), #ffffff1f 0) }
 

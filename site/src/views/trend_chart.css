@@ -4,6 +4,7 @@
 
 .legend { display: grid; grid-template-columns: repeat(auto-fit, minmax(6.6rem, 1fr)); gap: 0.1rem; margin-inline: -0.4rem }
 .legend button { display: grid; justify-content: start; gap: 0; padding: 0.2rem 0 0.2rem 0.4rem; border-radius: 0.4rem; font-size: 0.8rem; text-align: start }
+.legend b { overflow-wrap: anywhere }
 .legend small { color: var(--muted-foreground); font-size: 0.72rem }
 .legend button:hover, .legend [aria-pressed="true"] { background: color-mix(in srgb, var(--kind) 14%, transparent) }
 
@@ -40,6 +41,13 @@ polygon { fill: var(--level); opacity: 0.12 }
   font-size: clamp(0.58rem, 1.5vw, 0.7rem);
   white-space: nowrap;
   pointer-events: none;
+}
+
+/* A label runs on to the right of its month, so the last few have no room for one. */
+.months button:nth-last-child(-n + 2) span { display: none }
+
+@media (width < 40rem) {
+  .months button:nth-last-child(-n + 4) span { display: none }
 }
 
 /* The thumbs' inner edges point at the months, so the slider overhangs the chart by a thumb. */
