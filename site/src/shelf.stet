@@ -3,12 +3,13 @@ import json { Json }
 import storage
 import ./contract_file/loaded { Loaded }
 import ./contract_file/mistakes { Mistakes }
+import ./contract_file/writing
 import ./rules/months { Month }
 
 // This isn't a `storage.slot`, which may keep spare copies that forgetting would miss.
 const key = "loaded-books"
 
-// The file is kept as it came, and is checked again each time that it's read back.
+// The text is as a download has it, without the empty rows, and is checked as it's read back.
 data KeptFile { name: Text, closing: Month, text: Text }
   where months.of(2000, 1) <= closing <= months.of(2099, 12)
 
@@ -28,7 +29,7 @@ pub fn put(name: Str, closing: Month, text: Str) fails Mistakes {
   claim if fails { show never called and Storage.set never called }
 
   books = loaded.read(name, closing, text)
-  stored = json.encode(KeptFile { name, closing, text })
+  stored = json.encode(KeptFile { name, closing, text: writing.write(books.signed) })
   if Storage.set(:local, key, stored) {
     show(books, stored)
   } else {

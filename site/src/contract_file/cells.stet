@@ -67,9 +67,16 @@ pub fn discount(cell: Str) -> Discount? {
   Discount { percent: try Percent.of(try number.parse_digits(10)), during: try period(rest) }
 }
 
+// A pause that's within another changes nothing, and is dropped. So however long the cell is, a
+// contract has no more pauses to search than there are months.
 pub fn pauses(cell: Str) -> List<Period>? {
-  var found = List<Period>()
-  for part in cell.split(';') { found.push(try period(part)) }
+  var written = List<Period>(), found = List<Period>()
+  for part in cell.split(';') { written.push(try period(part)) }
+  for pause in written.sorted_by(it => (it.first, -it.last)) {
+    if found.last() is some(earlier) and pause.last <= earlier.last { continue }
+    found.push(pause)
+  }
+
   found
 }
 

@@ -43,6 +43,21 @@ test "each pause has to be read, or none is" {
   ) is none
 }
 
+type Digit = Int where 1 <= it <= 9
+
+test "dropping the pauses that are within others leaves the same months paused" (
+  ends: List<(Digit, Digit)>,
+) {
+  if ends.is_empty() { return }
+  cell = ends.map(((a, b)) => "2026-0{min(a, b)} to 2026-0{max(a, b)}").join("; ")
+  found = pauses(cell) else panic("each is in order")
+  expect found.size <= 9
+  for number in 1..=9 {
+    expect found.any(it => it.has(months.of(2026, number)))
+      == ends.any(((a, b)) => min(a, b) <= number <= max(a, b))
+  }
+}
+
 test name {
   ""              => none
   "'=1+1"         => "=1+1"

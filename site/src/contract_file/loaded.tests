@@ -85,6 +85,13 @@ fn Run.period(self) -> Period {
   Period { first: months.of(2000, 1) + min(@a, @b), last: months.of(2000, 1) + max(@a, @b) }
 }
 
+// A file's pauses are put in order, and those within others are dropped.
+fn outermost(pauses: [Period]) -> List<Period> {
+  pauses
+    .filter(it => pauses.count(other => other.has(it.first) and other.has(it.last)) == 1)
+    .sorted_by(it => it.first)
+}
+
 test "any contract or fee reads back as it was written, whatever its names" (
   spelling: List<Mark>,
   ending: Text,
@@ -108,7 +115,7 @@ test "any contract or fee reads back as it was written, whatever its names" (
     first: term.period().first,
     last: if renews { none } else { term.period().last },
     discount: discount.map(((percent, run)) => Discount { percent, during: run.period() }),
-    pauses: pauses.map(run => run.period()),
+    pauses: outermost(pauses.map(run => run.period())),
   }
 
   signed: List<Entry> = [

@@ -16,8 +16,16 @@ pub data Sheet { rows: List<Row>, damage: Damage? = none }
 
 // Gives up after `max_rows` filled rows.
 pub fn split(text: Str, max_rows: Int) -> Sheet {
-  strict = csv.repair(text, ',', csv.Leniency { quotes: :allow_bare, trim_around_quotes: true })
-  var reader = csv.reader(strict, ','), rows = List<Row>()
+  found = split_strictly(text, max_rows)
+  if found.damage is none { return found }
+
+  // A repair goes through the whole text, which takes seconds if that's far too long.
+  leniency = csv.Leniency { quotes: :allow_bare, trim_around_quotes: true }
+  split_strictly(csv.repair(text, ',', leniency), max_rows)
+}
+
+fn split_strictly(text: Str, max_rows: Int) -> Sheet {
+  var reader = csv.reader(text, ','), rows = List<Row>()
   reader.max_cells = max_cells
   while rows.size < max_rows {
     before = copy reader
