@@ -14,7 +14,12 @@ pub fn bar_for(kind: Str) -> Text { css(".bridge .kind-{kind}") }
 pub fn button_for(plan_or_size: Str) -> Text { css(".segment .name", text: plan_or_size) }
 
 // With no `closing`, it's left as it's offered.
-pub fn load(tab: BrowserTab, contents: [u8], name: Str = "Northwind.csv", closing: Str? = "2027-03") {
+pub fn load(
+  tab: BrowserTab,
+  contents: [u8],
+  name: Str = "Northwind.csv",
+  closing: Str? = "2027-03",
+) {
   tab.add_file(name, "text/csv", contents)
   tab.click("Load contracts")
   tab.type(css("dialog [type=file]"), name)

@@ -15,6 +15,7 @@ pub live whose_books = address.source_named(router.query("books") else "")
 
 // A link may be to loaded books where there are none. No figures are drawn then.
 pub live needs_file = @whose_books == :loaded and shelf.own is none
+
 pub live shown = match @whose_books {
   :invented(company) => company.books(Accounts.customers(company))
   :loaded => shelf.own?.books else Books("", 0, [], [])
@@ -32,7 +33,10 @@ pub live everyone = @shown.customers
 pub live picked = @chosen.pick(@everyone)
 pub live books = bridge.of(@picked, @chosen.period, @plans)
 pub live history = ledger.of(@picked, @reported, @plans)
-pub live opened = if @place.customer == "" { none } else {
+
+pub live opened = if @place.customer == "" {
+  none
+} else {
   @everyone.first_where(it => @whose_books.word_for(it.name) == @place.customer)
 }
 

@@ -18,9 +18,13 @@ pub fn of(customers: [Customer]) -> List<Entry> {
   found
 }
 
-pub fn Entry.contract(self) -> Contract? { if @sale is :contract(it) { it } else { none } }
+pub fn Entry.contract(self) -> Contract? {
+  if @sale is :contract(it) { it } else { none }
+}
 
-pub fn Entry.fee(self) -> Fee? { if @sale is :fee(it) { it } else { none } }
+pub fn Entry.fee(self) -> Fee? {
+  if @sale is :fee(it) { it } else { none }
+}
 
 // They're in order of first appearance.
 pub fn customers(signed: [Entry]) -> List<Customer> {
@@ -32,7 +36,11 @@ pub fn customers(signed: [Entry]) -> List<Customer> {
   claim every customer in result { has_own_rows(customer, signed) }
 
   var found = Map<Text, Customer>()
-  for entry in signed {
+  for done, entry in signed {
+    invariant every key, it in found { it.name == key and has_own_rows(it, signed[..done]) }
+    invariant every it in signed[..done] { found.has(it.customer) }
+    invariant found.values().sum(it => it.contracts.size + it.fees.size) == done
+
     name = entry.customer
     edit customer = found.get_or_insert(name, Customer { name, size: entry.size, contracts: [] })
     match entry.sale {
@@ -46,5 +54,6 @@ pub fn customers(signed: [Entry]) -> List<Customer> {
 
 spec fn has_own_rows(customer: Customer, signed: [Entry]) -> Bool {
   own = signed.filter(it => it.customer == customer.name)
-  customer.contracts == own.filter_map(it => it.contract()) and customer.fees == own.filter_map(it => it.fee())
+  customer.contracts == own.filter_map(it => it.contract())
+    and customer.fees == own.filter_map(it => it.fee())
 }

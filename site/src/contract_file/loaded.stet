@@ -9,6 +9,10 @@ import ./reading
 pub type Loaded { pub readonly books: Books, pub readonly signed: List<Entry> }
 
 pub fn read(file_name: Str, closing: Month, text: Str) -> Loaded fails Mistakes {
+  claim if succeeds {
+    result.books.customers.sum(it => it.contracts.size + it.fees.size) == result.signed.size
+  }
+
   signed = reading.read(text)
   plans = signed.filter_map(entry => entry.contract()?.plan)
   Loaded { books: Books(title(file_name), closing, plans, entries.customers(signed)), signed }

@@ -18,7 +18,10 @@ pub fn Mistakes.of_file(problem: Str) -> Mistakes {
 pub fn Mistakes.add(edit self, row: Int, column: Str, problem: Str) {
   claim @count == old @count + 1
 
-  if @count < max_explained { @explained.push(Mistake { place: "Row {row}, {column}", problem }) }
+  if @count < max_explained {
+    @explained.push(Mistake { place: "Row {row}, {column}", problem })
+  }
+
   @count += 1
 }
 

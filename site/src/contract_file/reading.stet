@@ -32,6 +32,12 @@ fn read_sheet(file: Sheet) -> List<Entry> fails Mistakes {
 
   var reader = Reader {}, found = List<Entry>()
   for index, row in file.rows {
+    invariant index == 0 or reader.has_checked_headings()
+    invariant if reader.mistakes.count == 0 {
+      found.size == max(index - 1, 0) <= max_entries
+        and every i, it in found { it.row == file.rows[i + 1].number }
+    }
+
     if index == 0 {
       reader.read_headings(row)
     } else if index > max_entries {
@@ -68,6 +74,10 @@ type Reader {
   mistakes: Mistakes = Mistakes(),
 }
 
+spec fn Reader.has_checked_headings(self) -> Bool {
+  @mistakes.count > 0 or every column: Column { column.is_optional or @positions.has(column) }
+}
+
 fn Reader.refuse(edit self, row: Row, column: Column, problem: Str) {
   @mistakes.add(row.number, column.heading, problem)
 }
@@ -83,6 +93,8 @@ fn Reader.refuse_damage(edit self, damage: Damage) {
 }
 
 fn Reader.read_headings(edit self, row: Row) {
+  claim @has_checked_headings()
+
   @headings = row.cells
   for position, heading in row.cells {
     if heading.is_empty() { continue }
@@ -107,6 +119,12 @@ fn Reader.read_headings(edit self, row: Row) {
 
 // Notes every mistake in the row. What it returns only counts if there are none in the file.
 fn Reader.entry(edit self, row: Row) -> Entry? {
+  claim identical(@positions, old @positions) and @mistakes.count >= old @mistakes.count
+
+  // No row is passed over without a mistake.
+  claim if result is some(found) { found.row == row.number }
+  claim if result is none and (old self).has_checked_headings() { @mistakes.count > 0 }
+
   name = @required(row, :customer, cells.name)
   size = @required(row, :size, cells.size)
   customer = if name is some(written) { @customer_named(row, written, size) } else { none }

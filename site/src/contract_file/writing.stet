@@ -9,7 +9,9 @@ type Usd = Decimal(2)
 pub fn write(signed: [Entry]) -> Text {
   var sheet = csv.Writer.for_people(',')
   sheet.write_row(Column.all.map(column => "{column.heading}"))
-  for entry in signed { sheet.write_row(Column.all.map(column => cell(entry, column))) }
+  for entry in signed {
+    sheet.write_row(Column.all.map(column => cell(entry, column)))
+  }
 
   // Without this mark, Excel garbles accents.
   "\u{feff}{sheet.take_text()}"
@@ -25,7 +27,8 @@ fn cell(entry: Entry, column: Column) -> Text {
     (:first, :contract(it)) => months.code(it.first)
     (:last, :contract(it)) => it.last.map(months.code) else ""
     (:seats, :contract(it)) => "{it.seats}"
-    (:discount, :contract(it)) => it.discount.map(off => "{off.percent}% {span(off.during)}") else ""
+    (:discount, :contract(it)) =>
+      it.discount.map(off => "{off.percent}% {span(off.during)}") else ""
     (:pauses, :contract(it)) => it.pauses.map(span).join("; ")
     (:plan, :fee(it)) => it.label
     (:billing, :fee(_)) => "once"

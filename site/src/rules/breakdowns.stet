@@ -2,7 +2,8 @@
 // `line_of`, which `bridge.of` is proved to give as its two ends and its lines.
 import ./contracts { CompanySize, Customer, Plan }
 import ./definitions {
-  has_had, is_shown, line_of, lists_plans, moved, moved_in, months_of, paid_on, revenue_of,
+  happens, has_had, is_shown, line_of, lists_plans, moved, moved_in, months_of, paid, paid_on,
+  plan_booked, plan_held, revenue_of, size_of,
 }
 import ./filter { Filter, fits }
 import ./months { Period }
@@ -25,6 +26,19 @@ pub proof fn revenue_adds_up_by_plan(
   require lists_plans(all, customers)
   claim revenue_of(customers, month, plans)
     == plans_shown(plans, all).sum(plan => revenue_of(customers, month, [plan]))
+
+  prove every customer in customers {
+    paid_on(customer, month, plans)
+      == plans_shown(plans, all).sum(plan => paid_on(customer, month, [plan]))
+  } by {
+    counts_once(
+      plans,
+      all,
+      plan_held(customer, month),
+      paid(customer, month),
+      plan => paid_on(customer, month, [plan]),
+    )
+  }
 
   sum_by_rows_or_columns(
     customers,
@@ -86,6 +100,49 @@ proof fn a_month_adds_up_by_plan(
   require lists_plans(all, [customer]) and has_line(plans, kind)
   claim moved_in(customer, month, kind, plans)
     == plans_shown(plans, all).sum(plan => moved_in(customer, month, kind, [plan]))
+
+  cents = if happens(customer, month, kind) { size_of(customer, month, kind) } else { 0 }
+  counts_once(
+    plans,
+    all,
+    plan_booked(customer, month, kind),
+    cents,
+    plan => moved_in(customer, month, kind, [plan]),
+  )
+}
+
+// An amount that's on just one plan is in the sum once, if that plan is shown.
+proof fn counts_once(
+  plans: [Plan],
+  all: [Plan],
+  booked: Plan?,
+  cents: Int,
+  amount: fn(Plan) -> Int,
+) {
+  require if booked is some(plan) { all.count_of(plan) <= 1 }
+  require every plan in all {
+    amount(plan) == if plan == booked { cents } else { 0 }
+  }
+
+  claim plans_shown(plans, all).sum(amount)
+    == if booked is some(plan) and all.has(plan) and is_shown(plan, plans) { cents } else { 0 }
+
+  filter_sum(all, plan => is_shown(plan, plans), amount)
+  shown = if is_shown(booked, plans) { cents } else { 0 }
+  sum_same(
+    all,
+    plan => if is_shown(plan, plans) { amount(plan) } else { 0 },
+    plan => if plan == booked { shown } else { 0 },
+  )
+  if booked is some(held) { one_plan_counts(all, held, shown) }
+}
+
+proof fn one_plan_counts(all: [Plan], held: Plan, cents: Int) {
+  require all.count_of(held) <= 1
+  claim all.sum(plan => if plan == held { cents } else { 0 })
+    == if all.has(held) { cents } else { 0 }
+
+  if all.size > 0 { one_plan_counts(all[..all.size - 1], held, cents) }
 }
 
 // Every cent that's transferred out of one plan is transferred into another.

@@ -29,7 +29,11 @@ pub view BooksMenu(on.load) {
     if shelf.own is some(own) {
       <p class="keeping">
         <b>{own.books.name}</b>
-        if shelf.is_kept { " is kept in this browser." } else { " isn't kept, and goes at a reload." }
+        if shelf.is_kept {
+          " is kept in this browser."
+        } else {
+          " isn't kept, and goes at a reload."
+        }
       </p>
       <button class="small" on.click={state.forget()}>
         <Icon name={icons.trash}/>"Forget these books"

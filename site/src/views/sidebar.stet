@@ -35,7 +35,14 @@ pub view Sidebar() {
       <BooksMenu on.load={@is_loading = true}/>
     </div>
   </aside>
-  if @is_loading { <LoadDialog on.close={@is_loading = false; @is_unfolded = false}/> }
+  if @is_loading {
+    <LoadDialog
+      on.close={
+        @is_loading = false
+        @is_unfolded = false
+      }
+    />
+  }
 }
 
 view PeriodPicker() {
