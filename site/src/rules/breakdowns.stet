@@ -127,13 +127,7 @@ proof fn counts_once(
   claim plans_shown(plans, all).sum(amount)
     == if booked is some(plan) and all.has(plan) and is_shown(plan, plans) { cents } else { 0 }
 
-  filter_sum(all, plan => is_shown(plan, plans), amount)
   shown = if is_shown(booked, plans) { cents } else { 0 }
-  sum_same(
-    all,
-    plan => if is_shown(plan, plans) { amount(plan) } else { 0 },
-    plan => if plan == booked { shown } else { 0 },
-  )
   if booked is some(held) { one_plan_counts(all, held, shown) }
 }
 
