@@ -178,3 +178,8 @@ test "long names, large amounts and a long history fit the page" {
     tab.press("escape")
   }
 }
+
+test "random use never breaks the page with loaded books" {
+  set_time_limit(120s)
+  open_northwind().run_random_steps(80)
+}

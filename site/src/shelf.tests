@@ -31,7 +31,10 @@ test "switching to loaded books resets the view, and forgetting them there shows
   tab.visit("/?books=example&from=2026-04&kind=new&sizes=small")
   tab.type("Books", "Northwind")
   expect scope(tab) == "Northwind · Jan 2027 – Mar 2027"
-  expect tab.attribute("End of the period", "aria-valuetext") == "Mar 2027"
+  for control in ["Last month", "End of the period"] {
+    expect tab.value(control) == "{months.of(2027, 3)}"
+  }
+
   tab.click("Forget these books")
   expect scope(tab) == "Larkspur Software · Jan 2026 – Dec 2026"
 }

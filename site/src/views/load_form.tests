@@ -94,4 +94,5 @@ test "where no books are loaded, a link to them asks for the file, and explains 
   tab.type("Closing month", "2027-03")
   tab.click("Load")
   expect bridge_amounts(tab) == northwind_bridge
+  expect tab.value("Books") == "loaded"
 }
