@@ -16,8 +16,22 @@ pub fn file_name(company: Str, filter: Filter) -> Text {
   if filter.kind is some(kind) { parts.push(kind.label) }
   for plan in filter.plans { parts.push(plan.label) }
   for size in filter.sizes { parts.push(size.label) }
-  "{slug(parts.join(" "))}.csv"
+  csv_name(parts.join(" "))
 }
+
+// A disk takes 255 bytes for a name, and a browser may add to it.
+const max_name_bytes = 220
+
+pub fn csv_name(words: Str) -> Text {
+  name = slug(words)
+  if name.size > max_name_bytes {
+    "{name.first_bytes(max_name_bytes)}-etc.csv"
+  } else {
+    "{name}.csv"
+  }
+}
+
+expect csv_name("É".repeat(111)) == "{"é".repeat(110)}-etc.csv"
 
 pub fn of(picked: [Customer], filter: Filter) -> Text {
   var sheet = csv.Writer.for_people(',')

@@ -1,9 +1,10 @@
 import browser
 import icons { Icon }
-import ../address { slug, source_named }
+import ../address { source_named }
 import ../companies/company { Company }
 import ../contract_file/entries
 import ../contract_file/writing
+import ../display/journal
 import ../shelf
 import ../state
 
@@ -50,5 +51,5 @@ fn download_contracts() {
     writing.write(entries.of(state.everyone))
   }
 
-  Files.download(File([text], "{slug(state.shown.name)}-contracts.csv"))
+  Files.download(File([text], journal.csv_name("{state.shown.name} contracts")))
 }
