@@ -33,7 +33,7 @@ pub fn size(cell: Str) -> CompanySize? {
 
 pub fn price(cell: Str) -> Price? {
   (whole, fraction) = (cell.strip_prefix("$") else cell).cut('.')
-  dollars = try count(whole)
+  dollars = if whole.is_empty() and fraction is not none { 0 } else { try count(whole) }
   decimals = fraction else "0"
   if decimals.size is not 1 | 2 { return none }
   cents = try decimals.pad_end(2, fill: '0').parse_digits(10)

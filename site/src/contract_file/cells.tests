@@ -1,5 +1,6 @@
 test price {
   "0"              => 0
+  "$.50"           => 50
   "49.5"           => 49_50
   "0.05"           => 5
   "$1,234.56"      => 1_234_56
@@ -10,7 +11,8 @@ test price {
 test "a price that's out of range, or could be misread, is refused" {
   expect price(each("-5", "$-5", "+5", "10000000.01", "92233720368547758.08", "9".repeat(30)))
     is none
-  expect price(each("", "$", "1.005", "1.", "1.-5", "1.2.3", "1e3", "1 000", "€5", "$$5")) is none
+  expect price(each("", "$", "1.005", "1.", ".", "1.-5", "1.2.3", "1e3", "1 000", "€5", "$$5"))
+    is none
   expect price(each("12,50", "0,500", ",500", "1000,000", "1,0000", "1,000,", "1.000,50")) is none
 }
 
