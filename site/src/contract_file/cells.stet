@@ -2,6 +2,7 @@
 import csv
 import unicode
 import ../rules/contracts { CompanySize, Discount, Percent }
+import ../rules/dates { Date, Day }
 import ../rules/months { Month, Period }
 
 pub type Price = Int where 0 <= it <= 10_000_000_00
@@ -60,6 +61,17 @@ pub fn month(cell: Str) -> Month? {
   if before.size != 4 or after.size != 2 { return none }
   (year, number) = (try before.parse_digits(10), try after.parse_digits(10))
   if year is 2000..=2099 and number is 1..=12 { months.of(year, number) } else { none }
+}
+
+// It may be only a month.
+pub fn date(cell: Str) -> Date? {
+  claim if result is some(found) { months.of(2000, 1) <= found.month <= months.of(2099, 12) }
+
+  if month(cell) is some(whole) { return Date { month: whole } }
+  (before, some(after)) = cell.cut_last('-') else return none
+  if after.size != 2 { return none }
+  (within, day) = (try month(before), try Day.of(try after.parse_digits(10)))
+  if dates.is_real(within, day) { Date { month: within, day } } else { none }
 }
 
 pub fn discount(cell: Str) -> Discount? {

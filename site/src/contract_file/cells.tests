@@ -1,3 +1,5 @@
+import time
+
 test price {
   "0"              => 0
   "$.50"           => 50
@@ -28,6 +30,33 @@ test "months run from 2000-01 to 2099-12" {
   expect month("2000-01") == months.of(2000, 1) and month("2099-12") == months.of(2099, 12)
   expect month(each("1999-12", "2100-01", "2026-00", "2026-13", "2026-3", "2026-03-01", "Mar-26"))
     is none
+}
+
+test "a date is a real day from 2000-01-01 to 2099-12-31, or a month" {
+  expect date("2026-03-15") == Date { month: months.of(2026, 3), day: 15 }
+  expect date("2026-03") == Date { month: months.of(2026, 3) }
+
+  year = each(1999, 2000, 2024, 2026, 2099, 2100)
+  for number in 0..=13 {
+    for day in 0..=32 {
+      cell = "{year}-{number.zero_pad(2)}-{day.zero_pad(2)}"
+      is_allowed = 2000 <= year <= 2099 and time.Date.of(year, number, day) is not none
+      expect date(cell)?.code() == if is_allowed { some(cell) } else { none }
+    }
+  }
+}
+
+test "a date in any other form is refused" {
+  expect date(each("2026-1-15", "2026-01-5", "2026-01-015", "26-01-15", "2026-01-+5", "2026-01-"))
+    is none
+  expect date(each("01/15/2026", "15-01-2026", "20260115", "2026", "2026-01-15-01", "2026-01--5"))
+    is none
+  expect date("2026-01-15{each(" 09:00", "T09:00:00Z", "Z")}") is none
+}
+
+test "discounts and pauses take no dates" {
+  during = each("2026-01-01 to 2026-11", "2026-01 to 2026-11-30")
+  expect discount("25% {during}") is none and pauses(during) is none
 }
 
 test "a discount is a whole percentage, and a run of months" {
