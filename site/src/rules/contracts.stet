@@ -1,5 +1,6 @@
 // What customers have signed, and the monthly recurring revenue (MRR) that follows from it.
 // All money is in whole cents.
+import ./dates { Day }
 import ./definitions {
   contract_held, is_in_term, is_shared, is_under_contract, monthly_share, paid, paid_on, plan_held,
 }
@@ -23,17 +24,24 @@ pub type Percent = Int where 0 <= it <= 100
 
 pub data Discount { percent: Percent, during: Period }
 
-// Its dates span at least a month. Otherwise someone could "return" who was never a customer.
+// It's in force from its first day through its last. Where a day is none, it has the whole month.
 pub data Contract {
   plan: Plan,
   seats: Int = 1,
   billing: Billing = :monthly,
   price: Amount,  // This is one bill for all the seats, before any discount.
   first: Month,
+  first_day: Day? = none,
   last: Month? = none,  // This is none while the contract goes on renewing.
+  last_day: Day? = none,
   discount: Discount? = none,
   pauses: List<Period> = [],
-} where first <= (last else first)
+}
+  where dates.is_real(first, first_day) and match last {
+    some(month) =>
+      dates.is_real(month, last_day) and (first, first_day else 1) <= (month, last_day else 31)
+    none => last_day is none
+  }
 
 // A charge that's made once, such as for onboarding.
 pub data Fee { month: Month, label: Text, cents: Amount }
@@ -45,10 +53,19 @@ pub data Customer {
   fees: List<Fee> = [],
 }
 
+// Whether it's in force on the month's last day, which is when a board sees revenue.
 pub fn Contract.covers(self, month: Month) -> Bool {
   claim result == is_in_term(self, month)
 
+  if month == @last and @last_day is some(day) and day < dates.days_in(month) { return false }
   @first <= month and month <= (@last else month)
+}
+
+// A short trial may see no month's end. It's then left out of the figures.
+pub fn Contract.ever_counts(self) -> Bool {
+  claim result == any month: Month { is_in_term(self, month) }
+
+  @covers(@first)
 }
 
 pub fn Contract.is_paused(self, month: Month) -> Bool { @pauses.any(pause => pause.has(month)) }
@@ -156,6 +173,7 @@ pub proof fn a_replaced_contract_never_comes_back(
 
   require a.contracts[earlier].first == b.contracts[earlier].first
   require a.contracts[earlier].last == b.contracts[earlier].last
+  require a.contracts[earlier].last_day == b.contracts[earlier].last_day
   require a.contracts[earlier].covers(taken) and a.contracts[later].covers(taken) and taken <= month
   claim a.subscription(month) == b.subscription(month)
 }

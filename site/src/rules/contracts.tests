@@ -1,3 +1,4 @@
+import time
 import ../companies/tiers
 
 const team = Contract { plan: tiers.team, price: 100_00, first: 10 }
@@ -13,6 +14,31 @@ fn revenue_from_9_to_14(customer: Customer) -> List<Int> {
 test "a contract counts from its first month through its last" {
   customer = holding([Contract { ..team, last: 12 }])
   expect revenue_from_9_to_14(customer) == [0, 100_00, 100_00, 100_00, 0, 0]
+}
+
+// Month 10 is a November, and 12 is a January.
+test "a contract with days counts in the months whose last day it sees, in full" {
+  from_30th = Contract { ..team, first_day: 30, last: 12, last_day: 31 }
+  expect revenue_from_9_to_14(holding([from_30th])) == [0, 100_00, 100_00, 100_00, 0, 0]
+  expect revenue_from_9_to_14(holding([Contract { ..from_30th, last_day: 30 }]))
+    == [0, 100_00, 100_00, 0, 0, 0]
+}
+
+test "a renewal only replaces a contract if both see the month's end" {
+  (day, replaced) = each((30, none), (31, some(12)))
+  customer = holding([
+    Contract { ..team, last: 12, last_day: day },
+    Contract { ..team, price: 250_00, first: 12, first_day: 14 },
+  ])
+  expect revenue_from_9_to_14(customer) == [0, 100_00, 100_00, 250_00, 250_00, 250_00]
+  expect customer.replaced_in(0) == replaced
+}
+
+test "a contract that sees no month's end neither replaces another nor is replaced" {
+  trial = Contract { ..team, price: 20_00, first: 12, first_day: 4, last: 12, last_day: 17 }
+  customer = holding([trial, team, trial])
+  expect revenue_from_9_to_14(customer) == [0, 100_00, 100_00, 100_00, 100_00, 100_00]
+  expect customer.replaced_in(each(0..3)) is none
 }
 
 test "an annual bill is spread over twelve months, to the nearest cent" {
@@ -62,18 +88,35 @@ test "a contract replaces by the dates that it was signed with, even if it's rep
 
 type Early = Int where 0 <= it <= 5
 
-// Each contract's price is its index, which tells which one applies.
-test "contracts apply as they do in a walk through the months" (terms: List<(Early, Early?)>) {
+// The standard calendar has the year 0 too.
+fn calendar(month: Month) -> time.YearMonth { time.YearMonth { year: 0, month: month + 1 } }
+
+fn is_in_force_on(contract: Contract, date: time.Date) -> Bool {
+  start = calendar(contract.first).first_day().with_day(contract.first_day else 1)
+  last = calendar(contract.last else return start <= date).last_day()
+  start <= date <= last.with_day(contract.last_day else last.day)
+}
+
+// Each contract's price is its index, which tells which one applies. Its days are counted back from
+// the ends of their months, since that's where a slip would show.
+test "contracts apply as they do in a walk through the months" (
+  terms: List<(Early, Early?, Early?, Early?)>,
+) {
   signed = List.filled_by(terms.size, index => {
-    (first, more) = terms[index]
-    Contract { plan: tiers.team, price: index, first, last: more.map(it => first + it) }
+    (first, more, starts, ends) = terms[index]
+    first_day = starts.map(back => Day(calendar(first).last_day().day - back))
+    open = Contract { plan: tiers.team, price: index, first, first_day }
+    last = first + (more else return open)
+    earliest = if last == first { first_day else 1 } else { 1 }
+    last_day = ends.map(back => Day(max(calendar(last).last_day().day - back, earliest)))
+    Contract { ..open, last, last_day }
   })
 
   var replaced = Map<Int, Month>()
   for month in 0..=11 {
     in_term = List
       .filled_by(signed.size, index => index)
-      .filter(index => signed[index].first <= month <= (signed[index].last else month))
+      .filter(index => is_in_force_on(signed[index], calendar(month).last_day()))
     for index in in_term {
       if index != in_term.last() { _ = replaced.get_or_insert(index, month) }
     }

@@ -8,9 +8,18 @@ import ./movements { Kind, Movement }
 
 pub spec fn is_during(period: Period, month: Int) -> Bool { period.first <= month <= period.last }
 
+// The number of a month's last day.
+pub spec fn end_of(month: Int) -> Int {
+  (year, index) = (month.floor_div(12), month.floor_mod(12))
+  is_leap = year % 400 == 0 or (year % 4 == 0 and year % 100 != 0)
+  [31, if is_leap { 29 } else { 28 }, 31, 30, 31, 30, 31, 31, 30, 31, 30, 31][index]
+}
+
+// The contract is in force on the month's last day.
 pub spec fn is_in_term(contract: Contract, month: Int) -> Bool {
-  has_ended = contract.last is some(last) and last < month
-  contract.first <= month and not has_ended
+  day = (month, end_of(month))
+  has_ended = contract.last is some(last) and (last, contract.last_day else end_of(last)) < day
+  (contract.first, contract.first_day else 1) <= day and not has_ended
 }
 
 // The contract at `index` shares this month with one that was signed later, by their own dates.
@@ -91,8 +100,9 @@ pub spec fn paid_on(customer: Customer, month: Int, plans: [Plan]) -> Int {
   if is_shown(plan_held(customer, month), plans) { paid(customer, month) } else { 0 }
 }
 
-spec fn had_signed(customer: Customer, month: Int) -> Bool {
-  any contract in customer.contracts { contract.first < month }
+// A contract that saw no month's end doesn't make someone a former customer.
+pub spec fn had_signed(customer: Customer, month: Int) -> Bool {
+  any contract in customer.contracts { contract.first < month and is_in_term(contract, contract.first) }
 }
 
 // Whether a customer has a movement of this kind in a month.

@@ -3,7 +3,7 @@
 // Every movement is booked to a single plan, as in double-entry bookkeeping. So filtering by plan
 // only picks out movements, and each plan's books balance by themselves.
 import ./contracts { Customer, Plan, Subscription, allows }
-import ./definitions { is_in_view, is_real, is_under_contract, moved_in }
+import ./definitions { had_signed, is_in_view, is_real, is_under_contract, moved_in }
 import ./months { Month }
 
 pub table Kind    | label: Str        | is_gain: Bool | is_transfer: Bool {
@@ -24,10 +24,10 @@ pub fn change(customer: Customer, month: Month) -> Movement? {
 
   spec had_contract = is_under_contract(customer, month - 1)
   spec has_contract = is_under_contract(customer, month)
-  spec had_signed = any contract in customer.contracts { contract.first < month }
+  spec was_customer = had_signed(customer, month)
   spec rise = customer.revenue(month, []) - customer.revenue(month - 1, [])
-  claim (result?.kind == :new) == (has_contract and not had_signed)
-  claim (result?.kind == :returned) == (has_contract and had_signed and not had_contract)
+  claim (result?.kind == :new) == (has_contract and not was_customer)
+  claim (result?.kind == :returned) == (has_contract and was_customer and not had_contract)
   claim (result?.kind == :canceled) == (had_contract and not has_contract)
   claim (result?.kind == :upgraded) == (had_contract and has_contract and rise > 0)
   claim (result?.kind == :downgraded) == (had_contract and has_contract and rise < 0)
@@ -35,7 +35,8 @@ pub fn change(customer: Customer, month: Month) -> Movement? {
   match (customer.subscription(month - 1), customer.subscription(month)) {
     (none, none) => none
     (none, some(after)) => {
-      is_back = customer.contracts.any(contract => contract.first < month)
+      is_back =
+        customer.contracts.any(contract => contract.first < month and contract.ever_counts())
       kind = if is_back { Kind.returned } else { Kind.new }
       Movement { month, kind, plan: after.plan, cents: after.cents }
     }
@@ -133,7 +134,7 @@ pub fn in_month(customer: Customer, month: Month, plans: [Plan]) -> List<Movemen
 
 // A contract may never apply, but one does in the first month that any covers.
 proof fn whoever_signed_was_a_customer(customer: Customer, month: Int) {
-  claim if any contract in customer.contracts { contract.first < month } {
+  claim if had_signed(customer, month) {
     any contract in customer.contracts {
       contract.first < month and is_under_contract(customer, contract.first)
     }

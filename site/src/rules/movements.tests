@@ -81,3 +81,22 @@ test "a contract that's signed later and starts sooner replaces only one that it
   expect story([from_april, Contract { ..left_open, last: 3 }]) == ["1 new 100", "4 upgraded 150"]
   expect story([from_april, Contract { ..left_open, last: 4 }]) == ["1 new 100", "5 canceled -100"]
 }
+
+const trial = Contract {
+  plan: tiers.starter,
+  price: 20,
+  first: 2,
+  first_day: 4,
+  last: 2,
+  last_day: 17,
+}
+
+test "a trial that sees no month's end is no movement, and leaves its customer new" {
+  expect story([trial], plans: [tiers.starter]) == []
+  expect story([trial, Contract { ..team, first: 6 }]) == ["6 new 100"]
+}
+
+test "nor does it keep a customer from canceling, or from returning" {
+  expect story([Contract { ..team, last: 1 }, trial, Contract { ..team, first: 3 }])
+    == ["1 new 100", "2 canceled -100", "3 returned 100"]
+}
