@@ -1,10 +1,11 @@
 import unicode
 import ../companies/company { Company }
 import ../rules/contracts { Billing, CompanySize, Contract, Discount, Fee, Percent, Plan }
+import ../rules/dates { Date, Day }
 import ../rules/months { Period }
 import ./cells { Price, Seats }
 import ./entries { Sale }
-import ./samples { headings, northwind }
+import ./samples { dated, headings, northwind }
 import ./writing
 
 fn load(text: Str) -> Loaded { read("Northwind.csv", months.of(2027, 3), text) }
@@ -92,6 +93,10 @@ fn outermost(pauses: [Period]) -> List<Period> {
     .sorted_by(it => it.first)
 }
 
+fn date_in(month: Month, day: Day?) -> Date {
+  Date { month, day: day.map(it => min(it, dates.days_in(month))) }
+}
+
 test "any contract or fee reads back as it was written, whatever its names" (
   spelling: List<Mark>,
   ending: Text,
@@ -100,6 +105,7 @@ test "any contract or fee reads back as it was written, whatever its names" (
   price: Price,
   seats: Seats,
   term: Run,
+  days: (Day?, Day?),
   renews: Bool,
   discount: (Percent, Run)?,
   pauses: List<Run>,
@@ -107,13 +113,18 @@ test "any contract or fee reads back as it was written, whatever its names" (
   name = "{unicode.trim(spelling.map(it => marks[it]).join("") + ending)}"
   if name.is_empty() { return }
 
+  start = date_in(term.period().first, days.0)
+  drawn = date_in(term.period().last, days.1)
+  end = if dates.are_in_order(start, drawn) { drawn } else { start }
   contract = Contract {
     plan: Plan { label: name },
     seats,
     billing,
     price,
-    first: term.period().first,
-    last: if renews { none } else { term.period().last },
+    first: start.month,
+    first_day: start.day,
+    last: if renews { none } else { end.month },
+    last_day: if renews { none } else { end.day },
     discount: discount.map(((percent, run)) => Discount { percent, during: run.period() }),
     pauses: outermost(pauses.map(run => run.period())),
   }
@@ -124,14 +135,15 @@ test "any contract or fee reads back as it was written, whatever its names" (
       row: 3,
       customer: name,
       size,
-      sale: :fee(Fee { month: contract.first, label: name, cents: price }),
+      sale: :fee(Fee { month: start.month, day: start.day, label: name, cents: price }),
     },
   ]
   expect load(writing.write(signed)).signed == signed
 }
 
 test "a damaged file is loaded or refused, and nothing panics" (edits: List<(u16, Mark?)>) {
-  var text = copy northwind.bytes.list()
+  sample = each(northwind, dated)
+  var text = copy sample.bytes.list()
   for (at, mark) in edits {
     position = Int(at) % text.size
     if mark is some(it) { text.insert(position, marks[it][0]) } else { text.remove(position) }

@@ -1,7 +1,7 @@
 // Reads a file of contracts, whole or not at all.
 import unicode
 import ../rules/contracts { Billing, CompanySize, Contract, Fee, Plan }
-import ../rules/months { Month }
+import ../rules/dates { Date }
 import ./cells
 import ./columns { Column, form_of }
 import ./entries { Entry, Sale }
@@ -150,14 +150,14 @@ fn Reader.sale(edit self, row: Row) -> Sale? {
 
 fn Reader.fee(edit self, row: Row, label: Text?) -> Fee? {
   cents = @required(row, :price, cells.price)
-  month = @required(row, :first, cells.month)
+  date = @required(row, :first, cells.date)
   for column in [Column.last, :seats, :discount, :pauses] {
     if @cell(row, column) != "" {
       @refuse(row, column, "This has to be empty for a one-time fee.")
     }
   }
 
-  Fee { month: try month, label: try label, cents: try cents }
+  Fee { month: try date?.month, day: date?.day, label: try label, cents: try cents }
 }
 
 fn Reader.contract(edit self, row: Row, label: Text?) -> Contract? {
@@ -166,8 +166,8 @@ fn Reader.contract(edit self, row: Row, label: Text?) -> Contract? {
   // If the billing can't be read, the label may be a fee's.
   plan = if label is some(name) and billing is not none { @plan_named(row, name) } else { none }
   price = @required(row, :price, cells.price)
-  first = @required(row, :first, cells.month)
-  last = @last_month(row, first)
+  first = @required(row, :first, cells.date)
+  last = @last_date(row, first)
   seats = @optional(row, :seats, cells.seats) else 1
   discount = @optional(row, :discount, cells.discount)
   pauses = @optional(row, :pauses, cells.pauses) else []
@@ -176,22 +176,26 @@ fn Reader.contract(edit self, row: Row, label: Text?) -> Contract? {
     seats,
     billing: try billing,
     price: try price,
-    first: try first,
-    last,
+    first: try first?.month,
+    first_day: first?.day,
+    last: last?.month,
+    last_day: last?.day,
     discount,
     pauses,
   }
 }
 
-fn Reader.last_month(edit self, row: Row, first: Month?) -> Month? {
-  last = try @optional(row, :last, cells.month)
-  if first is some(start) and last < start {
-    @refuse(row, :last, "It ends in {months.code(last)}, before it starts in {months.code(start)}.")
+fn Reader.last_date(edit self, row: Row, first: Date?) -> Date? {
+  last = try @optional(row, :last, cells.date)
+  if first is some(start) and not dates.are_in_order(start, last) {
+    @refuse(row, :last, "It ends {on_or_in(last)}, before it starts {on_or_in(start)}.")
     return none
   }
 
   last
 }
+
+fn on_or_in(date: Date) -> Text { "{if date.day is none { "in" } else { "on" }} {date.code()}" }
 
 // Gives the name as it was first written.
 fn Reader.customer_named(edit self, row: Row, name: Str, size: CompanySize?) -> Text {

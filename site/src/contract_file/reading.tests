@@ -1,5 +1,6 @@
 import csv
-import ./samples { crowd, headings, northwind, six_mistakes }
+import ./samples { crowd, dated, headings, northwind, six_mistakes }
+import ../rules/months
 
 fn mistakes_in(text: Str) -> Mistakes {
   _ = read(text) catch found { return found }
@@ -41,7 +42,7 @@ test "each mistake is explained, with its row and its column" {
     "Row 5, Price: “12,50” should be dollars from 0 to 10,000,000, with two decimals at most, as in 49.50 or $1,200.",
     "Row 5, Last: It ends in 2026-04, before it starts in 2026-05.",
     "Row 6, Billing: “weekly” should be monthly, annual or once.",
-    "Row 6, First: “2026-13” should be a month from 2000-01 to 2099-12, as in 2026-03.",
+    "Row 6, First: “2026-13” should be a real day from 2000-01-01 to 2099-12-31, as in 2026-03-15, or a month, as in 2026-03.",
     "Row 7, Customer: It's empty, and should be a name.",
   ]
 }
@@ -71,6 +72,22 @@ test "one change to a good file has it refused" {
     ("", "The file"),
   )
   expect places(text) == expected
+}
+
+test "a date that isn't real, or isn't in its form, is one mistake" {
+  cell =
+    each("2026-02-29", "2026-01-00", "1999-12-31", "2026-1-15", "01/15/2026", "2026-01-15 09:00")
+  expect places(dated.replace("2026-01-15", cell)) == "Row 2, First"
+  expect places(dated.replace("2026-06-09", cell)) == "Row 4, Last"
+  expect places(dated.replace("2026-05-20", cell)) == "Row 8, First"
+}
+
+test "Last can't be before First, even by a day" {
+  (last, ends) = each(("2026-01-14", "on 2026-01-14"), ("2025-12", "in 2025-12"))
+  expect mistakes_in(dated.replace("15,2026-04-14", "15,{last}")).explained
+      .map(it => "{it.place}: {it.problem}")
+    == ["Row 2, Last: It ends {ends}, before it starts on 2026-01-15."]
+  expect read(dated.replace("15,2026-04-14", "15,{each("2026-01-15", "2026-01")}")).size == 9
 }
 
 test "a fee has no seats, discount or pauses" {

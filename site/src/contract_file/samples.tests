@@ -15,6 +15,19 @@ pub const northwind = """
 
 pub const headings = "Customer,Size,Plan,Billing,Price,First,Last"
 
+pub const dated = """
+  {headings}
+  Ash,Small,Solo,monthly,100,2026-01-15,2026-04-14
+  Ash,Small,Pro,monthly,250,2026-04-14,
+  Bay,Large,Pro,annual,6000,2025-06-10,2026-06-09
+  Cob,Small,Solo,monthly,40,2025-11,2026-02-28
+  Dell,Mid-size,Trial,monthly,20,2026-05-04,2026-05-17
+  Dell,Mid-size,Pro,monthly,300,2026-05-18,2026-12
+  Dell,Mid-size,Setup,once,500,2026-05-20,
+  Elm,Small,Trial,monthly,20,2026-07-01,2026-07-30
+  Fir,Small,Solo,monthly,70,2026-09-30,2026-09-30
+  """
+
 pub const six_mistakes = """
   {headings}
   Ash,Small,Solo,monthly,10,2026-01,2026-03

@@ -1,6 +1,6 @@
 // What customers have signed, and the monthly recurring revenue (MRR) that follows from it.
 // All money is in whole cents.
-import ./dates { Day }
+import ./dates { Date, Day }
 import ./definitions {
   contract_held, is_in_term, is_shared, is_under_contract, monthly_share, paid, paid_on, plan_held,
 }
@@ -43,8 +43,11 @@ pub data Contract {
     none => last_day is none
   }
 
-// A charge that's made once, such as for onboarding.
-pub data Fee { month: Month, label: Text, cents: Amount }
+// A charge that's made once, such as for onboarding. Its day changes no figure.
+pub data Fee { month: Month, day: Day? = none, label: Text, cents: Amount }
+  where dates.is_real(month, day)
+
+pub fn Fee.date(self) -> Date { Date { month: @month, day: @day } }
 
 pub data Customer {
   name: Text,
@@ -52,6 +55,10 @@ pub data Customer {
   contracts: List<Contract>,  // These are in the order that they were signed.
   fees: List<Fee> = [],
 }
+
+pub fn Contract.start(self) -> Date { Date { month: @first, day: @first_day } }
+
+pub fn Contract.end(self) -> Date? { Date { month: try @last, day: @last_day } }
 
 // Whether it's in force on the month's last day, which is when a board sees revenue.
 pub fn Contract.covers(self, month: Month) -> Bool {

@@ -92,7 +92,7 @@ view LoadForm(on.load) {
         if cells.month(@closing) is some(month) {
           "The books will cover the 36 months up to {months.label(month)}."
         } else {
-          "This should be {form_of(:last)}."
+          "This should be a month from 2000-01 to 2099-12, as in 2026-03."
         }
       </p>
       <button class="primary" disabled={@chosen is none or cells.month(@closing) is none}>

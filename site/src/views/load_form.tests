@@ -91,6 +91,7 @@ test "where no books are loaded, a link to them asks for the file, and explains 
   tab.drop_files(css(".zone"), ["Northwind.csv"])
   tab.type("Closing month", "2100-01")
   expect tab.is_disabled("Load")
+  expect tab.is_visible("This should be a month from 2000-01 to 2099-12, as in 2026-03.")
   tab.type("Closing month", "2027-03")
   tab.click("Load")
   expect bridge_amounts(tab) == northwind_bridge
