@@ -65,6 +65,23 @@ test "a renewal in mid-month is a transfer, and a plan of short trials has nothi
   expect movements(tab) == [] and tab.count(css(".who button")) == 0
 }
 
+test "a sheet lists each contract with its days, and says which isn't counted" {
+  set_time_limit(120s)
+  tab = open_file(dated)
+  tab.click("Dell")
+  for _ in 0..2 {
+    expect tab.texts(css(".contracts span, .contracts small")) == [
+      "Pro, 1 seat · 18 May 2026 – Dec 2026",
+      "$300.00 billed monthly",
+      "Trial, 1 seat · 4 May 2026 – 17 May 2026",
+      "$20.00 billed monthly",
+      "Not counted, since it sees no month's end",
+    ]
+    expect tab.texts(css(".events small")) == ["May 2026 · Setup", "May 2026 · Joined Pro"]
+    tab.reload()
+  }
+}
+
 test "a download has each First and Last as the file had it, even after a reload" {
   set_time_limit(120s)
   tab = open_file(dated)

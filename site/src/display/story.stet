@@ -39,8 +39,9 @@ pub fn events(customer: Customer, lifetime: Period) -> List<Event> {
 }
 
 pub fn dates(contract: Contract) -> Text {
-  last = contract.last else return "Since {months.label(contract.first)}"
-  Period { first: contract.first, last }.label()
+  start = contract.start()
+  end = contract.end() else return "Since {start.label()}"
+  if start == end { start.label() } else { "{start.label()} – {end.label()}" }
 }
 
 // Shows how a contract's bill becomes monthly revenue.
@@ -60,5 +61,6 @@ pub fn working(contract: Contract) -> List<Text> {
   }
 
   for pause in contract.pauses { lines.push("Paused in {pause.label()}") }
+  if not contract.ever_counts() { lines.push("Not counted, since it sees no month's end") }
   lines
 }
