@@ -127,8 +127,8 @@ table remark(column: Column) -> Str {
   :plan                => "A file can have up to eight plans. For a fee, this is only a label."
   :billing             => "“Once” is a one-time fee, whose Last, Seats, Discount and Pauses stay empty."
   :price               => "It's for one bill, before any discount."
-  :first               => "A contract starts then, or a fee is charged."
-  :last                => "Leave it empty for a contract that goes on renewing."
+  :first               => "It's a contract's first day in force, and a month means its first day. A fee belongs to the month of its date."
+  :last                => "It's a contract's last day in force, and a month means its last day. Leave it empty for one that goes on renewing."
   :seats               => "It's 1 if empty."
   :discount or :pauses => ""
 }
@@ -149,6 +149,11 @@ view FileForm() {
         <dd>"Write {form_of(column)}. {remark(column)}"</dd>
       }
     </dl>
-    <p>"If your spreadsheet turns months into dates, format First and Last as yyyy-mm."</p>
+    <p>
+      "A contract counts in just the months on whose last day it's in force, and nothing is "
+      "prorated. One that sees no month's end, such as a two-week trial, is left out of the figures. "
+      "In a spreadsheet, format dates as yyyy-mm-dd and months as yyyy-mm. If it turns a Last of "
+      "2026-03 into 2026-03-01, March no longer counts."
+    </p>
   </section>
 }

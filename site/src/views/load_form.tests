@@ -86,6 +86,8 @@ test "where no books are loaded, a link to them asks for the file, and explains 
   expect tab.count(css(".amount, .segment, .presets")) == 0
     and tab.is_disabled("Download contracts")
   expect tab.count(css(".form dt")) == 10
+  expect tab.texts(css(".form dd")).count(it => it.contains("as in 2026-03-15")) == 2
+  expect tab.has_text(css(".form"), "counts in just the months on whose last day it's in force")
 
   tab.add_file("Northwind.csv", "text/csv", northwind)
   tab.drop_files(css(".zone"), ["Northwind.csv"])

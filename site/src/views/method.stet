@@ -1,7 +1,7 @@
 import ../rules/movements { Kind }
 
 table meaning(kind: Kind) -> Str {
-  :new             => "A customer's first contract ever."
+  :new             => "A customer's first contract ever to see a month's end."
   :returned        => "A former customer signs again, on any plan, after a month or more away."
   :upgraded        => "A customer pays more: for a higher plan or more seats, or as a discount or pause ends."
   :transferred_in  => "Revenue that a customer brings into a chosen plan from another plan."
@@ -23,6 +23,14 @@ pub view Method() {
       <dd>
         "A contract's bill, less its discount, spread over the months that it pays for and "
         "rounded once to the cent. One-time fees are never part of it."
+      </dd>
+      <dt>"Dates"</dt>
+      <dd>
+        "First and Last are the first and the last day that a contract is in force. A month means "
+        "its first day in First, and its last day in Last. A contract counts in just the months on "
+        "whose last day it's in force, and nothing is prorated. Whether it replaces another goes by "
+        "those months too. One that sees no month's end, such as a two-week trial, has no revenue "
+        "and no movement. A fee belongs to the month of its date."
       </dd>
       <dt>"A change of plan"</dt>
       <dd>
