@@ -13,11 +13,12 @@
   display: grid;
   flex: 1;
   grid-template-rows: minmax(5.5rem, 4fr) minmax(7.5rem, 5fr);
-  gap: 1.6rem;
-  margin-block: 0.6rem 1rem;
+  gap: 1.9rem;
+  margin-block: 1.5rem 1rem;
 }
 
-.caption { position: absolute; top: 0.2rem; left: 0.3rem; z-index: 1; font-size: 0.72rem; font-weight: 600; pointer-events: none }
+/* A line or a bar can reach the top of its chart, so the caption stands above that. */
+.caption { position: absolute; bottom: calc(100% + 0.25rem); left: 0.3rem; z-index: 1; font-size: 0.72rem; font-weight: 600; pointer-events: none }
 
 polyline { stroke: var(--level) }
 polygon { fill: var(--level); opacity: 0.12 }

@@ -1,5 +1,6 @@
 import test_tabs { BrowserTab, css, open_tab }
-import ../pages { bridge_amounts, open_example }
+import ../contract_file/samples { headings }
+import ../pages { bridge_amounts, load, open_example }
 
 with test_tabs
 
@@ -25,6 +26,27 @@ test "the line and the bars are drawn from the filtered books" {
   tab.click(css(".legend .kind-canceled"))
   expect last_13_points(tab) == "0.0 0.0 0.0 0.0 0.0 0.0 0.0 100.0 100.0 100.0 100.0 100.0 100.0"
   expect tab.count(css(".column i")) == 2 and tab.count(css(".column .kind-new.faint")) == 1
+}
+
+// At $100 the line is at the very top of its chart, and at $0 it's at the very bottom.
+test "a level line touches no words, however high it is" {
+  set_time_limit(120s)
+  (price, depth) = each((85, "15.0"), (100, "0.0"), (0, "100.0"))
+  tab = open_example()
+  load(tab, "{headings}\nAsh,Small,Solo,monthly,{price},2020-01,", closing: "2026-12")
+  expect tab.attribute(css(".revenue polyline"), "points")
+    == List.filled_by(37, index => "{index},{depth}").join(" ")
+
+  for width in [390, 1440] {
+    tab.resize(width, 900)
+    chart = tab.bounding_box(css(".revenue svg"))
+    line = chart.y + chart.height * F64(100 - price) / 100.0
+    for words in tab.bounding_boxes(css(".trend .caption, .trend .legend button, .tick span")) {
+      is_beside = words.x + words.width < chart.x or words.x > chart.x + chart.width
+      is_clear = words.y + words.height < line - 2.0 or words.y > line + 2.0
+      expect is_beside or is_clear
+    }
+  }
 }
 
 test "pointing at a month reads it out, and clicking it makes it the period" {
