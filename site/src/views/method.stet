@@ -2,7 +2,7 @@ import ../rules/movements { Kind }
 
 table meaning(kind: Kind) -> Str {
   :new             => "A customer's first contract ever to see a month's end."
-  :returned        => "A former customer signs again, on any plan, after a month or more away."
+  :returned        => "A former customer signs again, on any plan, after being away at a month's end."
   :upgraded        => "A customer pays more: for a higher plan or more seats, or as a discount or pause ends."
   :transferred_in  => "Revenue that a customer brings into a chosen plan from another plan."
   :transferred_out => "Revenue that a customer takes from a chosen plan to another plan."
