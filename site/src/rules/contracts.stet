@@ -2,7 +2,8 @@
 // All money is in whole cents.
 import ./dates { Date, Day }
 import ./definitions {
-  contract_held, is_in_term, is_shared, is_under_contract, monthly_share, paid, paid_on, plan_held,
+  applies, contract_held, is_in_term, is_shared, is_under_contract, monthly_share, paid, paid_on,
+  plan_held,
 }
 import ./months { Month, Period }
 
@@ -63,6 +64,11 @@ pub fn Contract.end(self) -> Date? { Date { month: try @last, day: @last_day } }
 // Whether it's in force on the month's last day, which is when a board sees revenue.
 pub fn Contract.covers(self, month: Month) -> Bool {
   claim result == is_in_term(self, month)
+
+  // One that gives only months counts in all of them, and in no others.
+  claim if @first_day is none and @last_day is none {
+    result == (@first <= month <= (@last else month))
+  }
 
   if month == @last and @last_day is some(day) and day < dates.days_in(month) { return false }
   @first <= month and month <= (@last else month)
@@ -125,7 +131,14 @@ pub fn Customer.contract_in(self, month: Month) -> read Contract? {
   claim identical(result, contract_held(self, month))
 
   index = try @contracts.find_last_where(contract => contract.covers(month))
-  if @replaced_in(index) is some(replaced) and replaced <= month { return none }
+  prove every earlier in 0..index { not applies(@contracts, earlier, month) }
+  prove every later in index + 1..@contracts.size { not applies(@contracts, later, month) }
+  if @replaced_in(index) is some(replaced) and replaced <= month {
+    prove not applies(@contracts, index, month)
+    return none
+  }
+
+  prove applies(@contracts, index, month)
   @contracts[index]
 }
 
@@ -151,6 +164,11 @@ pub fn revenue_on(subscription: Subscription?, plans: [Plan]) -> Amount {
 // The customer's MRR in a month, if they're on one of `plans`. Pass [] for any plan.
 pub fn Customer.revenue(self, month: Month, plans: [Plan]) -> Int {
   claim result == paid_on(self, month, plans)
+
+  // No revenue is shown that isn't from a contract in force on the month's last day.
+  claim result == 0 or any contract in @contracts {
+    is_in_term(contract, month) and result == monthly_share(contract, month)
+  }
 
   revenue_on(@subscription(month), plans)
 }
@@ -189,7 +207,7 @@ pub proof fn a_replaced_contract_never_comes_back(
 pub proof fn a_contract_pays_until_replaced(customer: Customer, index: Int, month: Month) {
   require 0 <= index < customer.contracts.size and customer.contracts[index].covers(month)
   require every later in customer.contracts[index + 1..] {
-    later.first > month or (later.last is some(last) and last < customer.contracts[index].first)
+    every earlier in customer.contracts[index].first..=month { not is_in_term(later, earlier) }
   }
 
   claim customer.revenue(month, []) == monthly_share(customer.contracts[index], month)

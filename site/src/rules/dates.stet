@@ -1,9 +1,12 @@
 // A First or a Last as it was written, which is a day or only a month.
+import ./definitions { end_of }
 import ./months { Month }
 
 pub type Day = Int where 1 <= it <= 31
 
 pub fn days_in(month: Month) -> Day {
+  claim result == end_of(month)
+
   year = months.year_of(month)
   match months.number_of(month) {
     2 => if year % 4 == 0 and (year % 100 != 0 or year % 400 == 0) { 29 } else { 28 }

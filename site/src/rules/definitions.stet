@@ -17,6 +17,10 @@ pub spec fn end_of(month: Int) -> Int {
 
 // The contract is in force on the month's last day.
 pub spec fn is_in_term(contract: Contract, month: Int) -> Bool {
+  opaque
+
+  claim if result { contract.first <= month }
+
   day = (month, end_of(month))
   has_ended = contract.last is some(last) and (last, contract.last_day else end_of(last)) < day
   (contract.first, contract.first_day else 1) <= day and not has_ended
@@ -32,6 +36,9 @@ pub spec fn is_shared(signed: [Contract], index: Int, month: Int) -> Bool {
 // A contract ends for good just before the first month that it shares.
 pub spec fn applies(signed: [Contract], index: Int, month: Int) -> Bool {
   require 0 <= index < signed.size
+  claim if result {
+    every later in index + 1..signed.size { not is_in_term(signed[later], month) }
+  }
 
   is_in_term(signed[index], month)
     and every earlier in signed[index].first..=month { not is_shared(signed, index, earlier) }
@@ -59,6 +66,11 @@ pub spec fn monthly_share(contract: Contract, month: Int) -> Int {
 
 // No two contracts apply at once, since they'd share the month.
 pub spec fn contract_held(customer: Customer, month: Int) -> Contract? {
+  claim (result is none) == not is_under_contract(customer, month)
+  claim every index, contract in customer.contracts {
+    if applies(customer.contracts, index, month) { identical(result, some(contract)) }
+  }
+
   signed = customer.contracts
   index = try range_list(0, signed.size).last_where(it => applies(signed, it, month))
   signed[index]
@@ -102,7 +114,9 @@ pub spec fn paid_on(customer: Customer, month: Int, plans: [Plan]) -> Int {
 
 // A contract that saw no month's end doesn't make someone a former customer.
 pub spec fn had_signed(customer: Customer, month: Int) -> Bool {
-  any contract in customer.contracts { contract.first < month and is_in_term(contract, contract.first) }
+  any contract in customer.contracts {
+    contract.first < month and is_in_term(contract, contract.first)
+  }
 }
 
 // Whether a customer has a movement of this kind in a month.
