@@ -2,8 +2,7 @@
 // All money is in whole cents.
 import ./dates { Date, Day }
 import ./definitions {
-  applies, contract_held, is_in_term, is_shared, is_under_contract, monthly_share, paid, paid_on,
-  plan_held,
+  contract_held, is_in_term, is_shared, is_under_contract, monthly_share, paid, paid_on, plan_held,
 }
 import ./months { Month, Period }
 
@@ -131,14 +130,7 @@ pub fn Customer.contract_in(self, month: Month) -> read Contract? {
   claim identical(result, contract_held(self, month))
 
   index = try @contracts.find_last_where(contract => contract.covers(month))
-  prove every earlier in 0..index { not applies(@contracts, earlier, month) }
-  prove every later in index + 1..@contracts.size { not applies(@contracts, later, month) }
-  if @replaced_in(index) is some(replaced) and replaced <= month {
-    prove not applies(@contracts, index, month)
-    return none
-  }
-
-  prove applies(@contracts, index, month)
+  if @replaced_in(index) is some(replaced) and replaced <= month { return none }
   @contracts[index]
 }
 

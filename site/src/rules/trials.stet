@@ -1,9 +1,7 @@
 // A contract that sees no month's end is left out of every view. These claims are about the
 // definitions, which the bridge, the ledger, the filter and revenue kept are each proved to follow.
 import ./contracts { Contract, Customer, Plan }
-import ./definitions {
-  applies, contract_held, had_signed, is_in_term, is_in_view, is_shared, moved_in, paid, plan_held,
-}
+import ./definitions { applies, contract_held, is_in_term, is_in_view, moved_in, paid, plan_held }
 import ./movements { Kind }
 
 // `a` is `b` with one more contract, at `at`, which is in force on no month's last day.
@@ -29,21 +27,13 @@ pub proof fn change_no_customer(
   claim moved_in(a, month, kind, plans) == moved_in(b, month, kind, plans)
 
   hold_the_same(a, b, at, month)
-  hold_the_same(a, b, at, month - 1)
-  had_signed_alike(a, b, at, month)
-}
-
-proof fn had_signed_alike(a: Customer, b: Customer, at: Int, month: Int) {
-  require has_extra_trial(a.contracts, b.contracts, at)
-  claim had_signed(a, month) == had_signed(b, month)
-
-  prove every i in at + 1..a.contracts.size { identical(a.contracts[i], b.contracts[i - 1]) }
 }
 
 proof fn hold_the_same(a: Customer, b: Customer, at: Int, month: Int) {
   require has_extra_trial(a.contracts, b.contracts, at)
   claim identical(contract_held(a, month), contract_held(b, month))
 
+  // Those before the trial keep their places, and those after it are one further on in `a`.
   prove every i in 0..at {
     applies(a.contracts, i, month) == applies(b.contracts, i, month)
   } by {
@@ -55,17 +45,10 @@ proof fn hold_the_same(a: Customer, b: Customer, at: Int, month: Int) {
   } by {
     apply_alike(a.contracts, b.contracts, at, i + 1, i, month)
   }
-
-  prove every i in at + 1..a.contracts.size {
-    applies(a.contracts, i, month) == applies(b.contracts, i - 1, month)
-  }
 }
 
 proof fn apply_alike(a: [Contract], b: [Contract], at: Int, in_a: Int, in_b: Int, month: Int) {
   require has_extra_trial(a, b, at)
   require 0 <= in_b < b.size and in_a == if in_b < at { in_b } else { in_b + 1 }
   claim applies(a, in_a, month) == applies(b, in_b, month)
-
-  prove every i in at + 1..a.size { identical(a[i], b[i - 1]) }
-  prove every earlier: Int { is_shared(a, in_a, earlier) == is_shared(b, in_b, earlier) }
 }
