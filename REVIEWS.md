@@ -58,3 +58,59 @@ These follow the written rules, or fall where those are silent, but could hurt a
    a Pro contract from 2026-03-05, is "$500.00 left out" in all, and $0.00 with Pro, the only plan.
 8. **Someone who has had only short trials can't be found in the list,** even by searching, so
    there's no way to the sheet that says why they aren't counted.
+
+## 2027-01-08, of 3af836f
+
+A second look at the same code, where the first review didn't go. It found one more bug, which needs
+plans named in Hebrew or Arabic, and no wrong amount. The browser, the closing month and the heading
+are as above. The bug and the cases above are still open.
+
+### What was tried
+
+- **Stale figures.** 309 views were reached by random clicks, Back, Forward, and loads in this tab
+  and another. The sidebar, the charts, the causes, the ledger and the sheet were each time the same
+  as in a fresh page at that address.
+- **What's only tested:** single causes and the board summary, against sums done by hand, where a
+  discount or a pause ends as the plan, the seats or the billing changes.
+- **Names:** 18,000 rows with names made of quotes, formula signs and control characters gave the
+  same download after a reload. Also names that are very long, look like HTML, or run right to left.
+- **Choosing a file:** a million empty rows (about 1 s), two exports joined, the row numbers of
+  mistakes, a file edited after it's chosen, and dropping two files or a folder.
+- **The browser:** dragging the slider, touch, dark mode, widths from 320, printing, blocked storage,
+  seven time zones, and going Back to a cached page after Forget.
+
+### Bug
+
+**1. A change of plan is shown backwards if both plans are named in Hebrew or Arabic.** Here Ash
+moves from בסיסי (Basic), at $100, to the plan in the second row, מתקדם (Advanced), at $250.
+
+    Ash,Small,בסיסי,monthly,100,2025-01,2026-03
+    Ash,Small,מתקדם,monthly,250,2026-04,
+
+- **Right answer:** the arrow points from Basic to Advanced, as it does in "Solo → Pro". README.md
+  allows any names for plans.
+- **What it did:** it drew Advanced on the left, then →, then Basic, so the arrow points at the plan
+  that Ash left. That's so in the customer list, in "Why it moved" and on Ash's sheet, and for the
+  Arabic أساسي and متقدم too. The amounts are right. It shows only on the screen, since the page's
+  text has the names in the right order.
+
+### For the owner to decide
+
+1. **The summary's "Largest losses" can miss the largest cancellation.** It goes by each customer's
+   net change, and doesn't say so. With `Big,Large,Pro,monthly,9000,2026-02,2026-10` and
+   `Cob,Small,Pro,monthly,10,2025-01,2026-05`, the summary has Canceled −$9,010.00, and its only loss
+   is Cob's −$10.00. Big isn't named anywhere in it, even with Canceled chosen.
+2. **Whether a sale is New depends on the day that its free trial began.** After a $0 trial from
+   2026-03-06 to 2026-03-20, a $250 contract is New +$250.00. After one from 2026-03-20 to
+   2026-04-03, it's New $0.00 and Upgraded +$250.00. Someone who takes that second trial and doesn't
+   buy counts as Canceled, and lowers the monthly share of customers kept.
+3. **A discount or a pause outside its contract's months is accepted without a word.** On a $100
+   contract from 2026-01, a mistyped `25% 2025-01 to 2025-06` changes no figure, yet the sheet says
+   "25% off in Jan 2025 – Jun 2025, so $75.00 a month".
+4. **A link to loaded books can show another view, with no warning.** Copy one with Pro chosen, load
+   a file that has no Pro, and go back to it: it shows all of the new books. README.md names the gap.
+5. **A change of plan at the same price is "Unchanged"** in the list with no plan chosen, beside
+   "Solo → Pro". It's not among the movements on the sheet, which says it's "their whole history".
+6. **A file that's edited between choosing it and Load is blamed on its encoding:** "It can't be read
+   as text. Save it as “CSV UTF-8”". Choosing it again is all that it needs.
+7. **Printing Larkspur's board summary gives two blank pages** after its one page.
