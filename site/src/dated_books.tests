@@ -2,7 +2,7 @@
 import csv
 import test_tabs { BrowserTab, css }
 import ./contract_file/samples { dated, headings }
-import ./pages { bridge_amounts, button_for, load, open_example }
+import ./pages { bar_for, bridge_amounts, button_for, load, open_example }
 
 with test_tabs
 
@@ -119,4 +119,31 @@ test "a bad date leaves the books as they were" {
   expect tab.texts(css(".refusal li b")) == ["Row 2, First"]
   tab.click("Close")
   expect bridge_amounts(tab) == dated_bridge
+}
+
+const short_contracts = """
+  Gum,Small,Solo,monthly,100,2026-03-01,2026-03-30
+  Gum,Small,Solo,monthly,100,2026-06-10,
+  Hay,Small,Solo,monthly,0,2026-03-06,2026-03-20
+  Hay,Small,Solo,monthly,200,2026-06-10,
+  Dell,Small,Solo,monthly,20,2026-05-04,2026-05-17
+  Dell,Small,Solo,monthly,300,2026-05-18,
+  Ivy,Small,Setup,once,500,2026-02-25,
+  Ivy,Small,Solo,monthly,50,2026-06-10,
+  """
+
+test "someone who paid for a short contract returns in a later month, in any order of rows" {
+  set_time_limit(120s)
+  rows = each(short_contracts, short_contracts.lines().reversed().join("\n"))
+  tab = open_file("{headings}\n{rows}")
+  expect bridge_amounts(tab) == "$0.00 +$550.00 +$100.00 $0.00 $0.00 $0.00 $650.00"
+  expect movements(tab).sorted() == [
+    "2026-05 Dell New 300.00",
+    "2026-06 Gum Returned 100.00",
+    "2026-06 Hay New 200.00",
+    "2026-06 Ivy New 50.00",
+  ]
+
+  tab.click(bar_for("returned"))
+  expect tab.texts(css(".who button")) == ["Gum"]
 }
