@@ -1,7 +1,8 @@
 // The books for a period: opening revenue, every movement, and closing revenue.
 import ./contracts { Customer, Plan }
 import ./definitions {
-  is_in_view, is_real, is_under_contract, line_of, moved, moved_in, revenue_of, times_moved,
+  is_free_trial, is_in_view, is_real, is_under_contract, line_of, moved, moved_in, revenue_of,
+  times_moved,
 }
 import ./months { Month, Period }
 import ./movements { Kind, Movement, count, has_no_repeats, has_no_transfers, line }
@@ -46,6 +47,12 @@ pub fn of_customer(customer: Customer, period: Period, plans: [Plan]) -> Bridge 
       if movement.kind == :new and earlier < movement.month {
         not is_under_contract(customer, earlier)
       }
+    }
+  }
+
+  claim every movement in result.movements {
+    every contract in customer.contracts {
+      if movement.kind == :new and contract.first < movement.month { is_free_trial(contract) }
     }
   }
 

@@ -112,6 +112,11 @@ pub spec fn paid_on(customer: Customer, month: Int, plans: [Plan]) -> Int {
   if is_shown(plan_held(customer, month), plans) { paid(customer, month) } else { 0 }
 }
 
+// It had no price, and was over before a month's end.
+pub spec fn is_free_trial(contract: Contract) -> Bool {
+  contract.price == 0 and every month: Int { not is_in_term(contract, month) }
+}
+
 // A contract that saw no month's end doesn't make someone a former customer.
 pub spec fn had_signed(customer: Customer, month: Int) -> Bool {
   any contract in customer.contracts {

@@ -3,7 +3,7 @@
 // Every movement is booked to a single plan, as in double-entry bookkeeping. So filtering by plan
 // only picks out movements, and each plan's books balance by themselves.
 import ./contracts { Customer, Plan, Subscription, allows }
-import ./definitions { had_signed, is_in_view, is_real, is_under_contract, moved_in }
+import ./definitions { had_signed, is_free_trial, is_in_view, is_real, is_under_contract, moved_in }
 import ./months { Month }
 
 pub table Kind    | label: Str        | is_gain: Bool | is_transfer: Bool {
@@ -107,6 +107,13 @@ pub fn in_month(customer: Customer, month: Month, plans: [Plan]) -> List<Movemen
   claim every movement in result {
     every earlier: Month {
       if movement.kind == :new and earlier < month { not is_under_contract(customer, earlier) }
+    }
+  }
+
+  // However short an earlier contract was, only a free trial leaves someone new.
+  claim every movement in result {
+    every contract in customer.contracts {
+      if movement.kind == :new and contract.first < month { is_free_trial(contract) }
     }
   }
 
