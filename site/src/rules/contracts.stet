@@ -73,12 +73,15 @@ pub fn Contract.covers(self, month: Month) -> Bool {
   @first <= month and month <= (@last else month)
 }
 
-// A short trial may see no month's end. It's then left out of the figures.
+// A short trial may see no month's end. It then has no revenue, and no movement of its own.
 pub fn Contract.ever_counts(self) -> Bool {
   claim result == any month: Month { is_in_term(self, month) }
 
   @covers(@first)
 }
+
+// Whether someone who signs again in a later month has returned.
+pub fn Contract.makes_a_customer(self) -> Bool { @price > 0 or @ever_counts() }
 
 pub fn Contract.is_paused(self, month: Month) -> Bool { @pauses.any(pause => pause.has(month)) }
 

@@ -117,10 +117,10 @@ pub spec fn is_free_trial(contract: Contract) -> Bool {
   contract.price == 0 and every month: Int { not is_in_term(contract, month) }
 }
 
-// A contract that saw no month's end doesn't make someone a former customer.
+// A contract makes someone a former customer if it had a price, or saw a month's end.
 pub spec fn had_signed(customer: Customer, month: Int) -> Bool {
   any contract in customer.contracts {
-    contract.first < month and is_in_term(contract, contract.first)
+    contract.first < month and (contract.price > 0 or is_in_term(contract, contract.first))
   }
 }
 

@@ -35,8 +35,7 @@ pub fn change(customer: Customer, month: Month) -> Movement? {
   match (customer.subscription(month - 1), customer.subscription(month)) {
     (none, none) => none
     (none, some(after)) => {
-      is_back =
-        customer.contracts.any(contract => contract.first < month and contract.ever_counts())
+      is_back = customer.contracts.any(it => it.first < month and it.makes_a_customer())
       kind = if is_back { Kind.returned } else { Kind.new }
       Movement { month, kind, plan: after.plan, cents: after.cents }
     }
@@ -121,7 +120,8 @@ pub fn in_month(customer: Customer, month: Month, plans: [Plan]) -> List<Movemen
   claim every movement in result {
     if movement.kind == :returned {
       any contract in customer.contracts {
-        contract.first < month and is_under_contract(customer, contract.first)
+        contract.first < month
+          and (contract.price > 0 or is_under_contract(customer, contract.first))
       }
     }
   }
@@ -143,7 +143,7 @@ pub fn in_month(customer: Customer, month: Month, plans: [Plan]) -> List<Movemen
 proof fn whoever_signed_was_a_customer(customer: Customer, month: Int) {
   claim if had_signed(customer, month) {
     any contract in customer.contracts {
-      contract.first < month and is_under_contract(customer, contract.first)
+      contract.first < month and (contract.price > 0 or is_under_contract(customer, contract.first))
     }
   }
 }

@@ -91,12 +91,24 @@ const trial = Contract {
   last_day: 17,
 }
 
-test "a trial that sees no month's end is no movement, and leaves its customer new" {
+test "a trial that sees no month's end is no movement, and leaves its customer new if it's free" {
   expect story([trial], plans: [tiers.starter]) == []
-  expect story([trial, Contract { ..team, first: 6 }]) == ["6 new 100"]
+  expect story([Contract { ..trial, price: 0 }, Contract { ..team, first: 6 }]) == ["6 new 100"]
 }
 
-test "nor does it keep a customer from canceling, or from returning" {
+test "one with a price makes a start in a later month a return, even if nothing was paid" {
+  during = months.only(2)
+  priced = each(
+    trial,
+    Contract { ..trial, discount: Discount { percent: 100, during } },
+    Contract { ..trial, pauses: [during] },
+  )
+  expect story([priced, Contract { ..team, first: 2 }]) == ["2 new 100"]
+  expect story([priced, Contract { ..team, first: 3 }], plans: [tiers.team]) == ["3 returned 100"]
+  expect story([Contract { ..team, first: 6 }, priced]) == ["6 returned 100"]
+}
+
+test "a trial doesn't keep a customer from canceling, or from returning" {
   expect story([Contract { ..team, last: 1 }, trial, Contract { ..team, first: 3 }])
     == ["1 new 100", "2 canceled -100", "3 returned 100"]
 }

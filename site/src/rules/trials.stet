@@ -1,5 +1,6 @@
-// A contract that sees no month's end is left out of every view. These claims are about the
-// definitions, which the bridge, the ledger, the filter and revenue kept are each proved to follow.
+// A contract that sees no month's end has no revenue, and no movement of its own. These claims are
+// about the definitions, which the bridge, the ledger, the filter and revenue kept are each proved
+// to follow.
 import ./contracts { Contract, Customer, Plan }
 import ./definitions { applies, contract_held, is_in_term, is_in_view, moved_in, paid, plan_held }
 import ./movements { Kind }
@@ -13,7 +14,7 @@ spec fn has_extra_trial(a: [Contract], b: [Contract], at: Int) -> Bool {
     and (every i in at..b.size { identical(a[i + 1], b[i]) })
 }
 
-pub proof fn change_no_customer(
+pub proof fn only_make_a_former_customer(
   a: Customer,
   b: Customer,
   at: Int,
@@ -23,8 +24,18 @@ pub proof fn change_no_customer(
 ) {
   require has_extra_trial(a.contracts, b.contracts, at)
   claim paid(a, month) == paid(b, month) and plan_held(a, month) == plan_held(b, month)
-  claim is_in_view(a, month, kind, plans) == is_in_view(b, month, kind, plans)
-  claim moved_in(a, month, kind, plans) == moved_in(b, month, kind, plans)
+
+  // All that it does, if it has a price, is to make a start in a later month a return.
+  spec is_former = a.contracts[at].price > 0 and a.contracts[at].first < month
+  claim match kind {
+    :new if is_former => not is_in_view(a, month, :new, plans)
+    :returned if is_former => is_in_view(a, month, :returned, plans)
+        == (is_in_view(b, month, :new, plans) or is_in_view(b, month, :returned, plans))
+      and moved_in(a, month, :returned, plans)
+        == moved_in(b, month, :new, plans) + moved_in(b, month, :returned, plans)
+    else => is_in_view(a, month, kind, plans) == is_in_view(b, month, kind, plans)
+      and moved_in(a, month, kind, plans) == moved_in(b, month, kind, plans)
+  }
 
   hold_the_same(a, b, at, month)
 }

@@ -40,6 +40,7 @@ test "the page explains how it counts" {
   tab.click("Definitions")
   expect tab.is_visible("A contract ends, and the customer has no other.")
   expect tab.has_text(css(".method"), "counts in just the months on whose last day it's in force")
+  expect tab.has_text(css(".method"), "Price is above $0, a start in any later month is Returned")
 }
 
 test "the page explains why a plan's figure can change when it's clicked" {

@@ -151,7 +151,8 @@ view FileForm() {
     </dl>
     <p>
       "A contract counts in just the months on whose last day it's in force, and nothing is "
-      "prorated. One that sees no month's end, such as a two-week trial, is left out of the figures. "
+      "prorated. One that sees no month's end, such as a two-week trial, has no revenue and no "
+      "movement of its own. But if its Price is above $0, a start in any later month is Returned. "
       "In a spreadsheet, format dates as yyyy-mm-dd and months as yyyy-mm. If it turns a Last of "
       "2026-03 into 2026-03-01, March no longer counts."
     </p>

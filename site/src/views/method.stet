@@ -1,8 +1,8 @@
 import ../rules/movements { Kind }
 
 table meaning(kind: Kind) -> Str {
-  :new             => "A customer's first contract ever to see a month's end."
-  :returned        => "A former customer signs again, on any plan, after being away at a month's end."
+  :new             => "A customer signs who had no contract in any earlier month, apart from free ones that saw no month's end."
+  :returned        => "A former customer signs again, on any plan, after being away at a month's end. A contract that had a price makes a former customer, however short it was."
   :upgraded        => "A customer pays more: for a higher plan or more seats, or as a discount or pause ends."
   :transferred_in  => "Revenue that a customer brings into a chosen plan from another plan."
   :transferred_out => "Revenue that a customer takes from a chosen plan to another plan."
@@ -30,7 +30,8 @@ pub view Method() {
         "its first day in First, and its last day in Last. A contract counts in just the months on "
         "whose last day it's in force, and nothing is prorated. Whether it replaces another goes by "
         "those months too. One that sees no month's end, such as a two-week trial, has no revenue "
-        "and no movement. A fee belongs to the month of its date."
+        "and no movement of its own. But if its Price is above $0, a start in any later month is "
+        "Returned. A fee belongs to the month of its date, and makes nobody a former customer."
       </dd>
       <dt>"A change of plan"</dt>
       <dd>
