@@ -2,17 +2,11 @@
 import csv
 import test_tabs { BrowserTab, css }
 import ./contract_file/samples { dated, headings }
-import ./pages { bar_for, bridge_amounts, button_for, load, open_example }
+import ./pages { bar_for, bridge_amounts, button_for, load, open_file }
 
 with test_tabs
 
 const dated_bridge = "$540.00 +$470.00 $0.00 +$150.00 $0.00 −$610.00 $550.00"
-
-fn open_file(text: Str) -> BrowserTab {
-  tab = open_example()
-  load(tab, text, name: "Dated.csv", closing: "2026-12")
-  tab
-}
 
 // The rows of the latest download, under its headings.
 fn downloaded(tab: BrowserTab) -> List<List<Text>> {

@@ -27,6 +27,13 @@ pub fn load(
   tab.click("Load")
 }
 
+// It closes in Dec 2026.
+pub fn open_file(text: Str) -> BrowserTab {
+  tab = open_example()
+  load(tab, text, name: "Contracts.csv", closing: "2026-12")
+  tab
+}
+
 pub fn open_northwind() -> BrowserTab {
   tab = open_example()
   load(tab, northwind)
