@@ -5,6 +5,7 @@ import sha256
 import time { YearMonth }
 import unicode
 import ./companies/company { Company }
+import ./contract_file/names
 import ./rules/books { Books }
 import ./rules/contracts { CompanySize, Plan }
 import ./rules/filter { Filter }
@@ -25,9 +26,18 @@ pub fn source_named(word: Str) -> Source {
 // What stands for a customer or a plan in an address. A browser sends an address to the page's host
 // and keeps it in its history, so a name from a file is only there as a digest.
 pub fn Source.word_for(self, name: Str) -> Text {
-  if self != :loaded { return slug(name) }
-  codec.hex(sha256.sha256(unicode.name_key(name))[..8])
+  if self == :loaded { digest(names.key(name)) } else { slug(name) }
 }
+
+// The words that a link may have for a name. An older one has the digest of a key that tells ı from
+// i, and one kind of space from another.
+pub fn Source.words_for(self, name: Str) -> List<Text> {
+  if self != :loaded { return [slug(name)] }
+  (key, older) = (names.key(name), unicode.name_key(name))
+  if key == older { [digest(key)] } else { [digest(key), digest(older)] }
+}
+
+fn digest(key: Str) -> Text { codec.hex(sha256.sha256(key)[..8]) }
 
 // `customer` is the word for the one whose sheet is open, or else "".
 pub data Address { source: Source, filter: Filter, customer: Text = "" }
@@ -47,7 +57,9 @@ pub fn parse(books: Books, query: fn(Str) -> Text) -> Address {
   chosen = Filter {
     period: Period { first: min(from, to), last: max(from, to) },
     kind: Kind.from_name(query("kind")),
-    plans: books.plans.filter(plan => lists(query("plans"), source.word_for(plan.label))),
+    plans: books.plans.filter(
+      plan => source.words_for(plan.label).any(word => lists(query("plans"), word))
+    ),
     sizes: CompanySize.all.filter(size => lists(query("sizes"), size.name)),
   }
 

@@ -13,14 +13,12 @@ const turkish = """
   ipek,Small,Solo,monthly,40,2026-06,
   """
 
-const turkish_bridge = "$140.00 $0.00 +$40.00 +$100.00 $0.00 −$40.00 $240.00"
-
 test "Turkish capitals don't split a customer" {
   set_time_limit(120s)
   tab = open_file(turkish)
   expect tab.has_text(css(".receipt"), "Read 2 customers,")
   expect tab.texts(css(".who button")) == ["Işık Ltd", "İpek"]
-  expect bridge_amounts(tab) == turkish_bridge
+  expect bridge_amounts(tab) == "$140.00 $0.00 +$40.00 +$100.00 $0.00 −$40.00 $240.00"
 }
 
 const spaced = """
@@ -41,4 +39,23 @@ test "nor does the kind or the number of spaces split a customer or a plan" {
 
   load(tab, spaced.replace("Ash\u{a0}Co,Small", "Ash\u{a0}Co,Large"))
   expect tab.texts(css(".refusal li b")) == ["Row 3, Size"]
+}
+
+test "a link finds its customer and its plan, however a later file spells them" {
+  set_time_limit(120s)
+  tab = open_file("{headings}\nIşık Ltd,Small,Pro\u{a0}Plus,monthly,100,2025-01,")
+  tab.click(css(".plans button"))
+  tab.click("Işık Ltd")
+  link = tab.address()
+  tab.click("Close")
+  load(tab, "{headings}\nIŞIK LTD,Small,Pro Plus,monthly,100,2025-01,")
+  tab.visit(link)
+  expect tab.texts(css(".choice, .customer h2")) == ["Pro Plus plan", "IŞIK LTD"]
+}
+
+test "a link that was made when fewer names matched still opens its view" {
+  set_time_limit(120s)
+  tab = open_file("{headings}\nIşık Ltd,Small,Pro\u{a0}Plus,monthly,100,2025-01,")
+  tab.visit("/?books=loaded&plans=49ef199c395cb58d&customer=aa5ceb23805d7038")
+  expect tab.count(css(".choice")) == 1 and tab.texts(css(".customer h2")) == ["Işık Ltd"]
 }

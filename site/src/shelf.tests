@@ -1,5 +1,5 @@
 import test_tabs { BrowserTab, TabStorageArea, css, open_tab }
-import ./contract_file/samples { crowd, northwind }
+import ./contract_file/samples { crowd, headings, northwind }
 import ./pages { bridge_amounts, button_for, load, northwind_bridge, open_northwind, scope }
 
 with test_tabs
@@ -78,6 +78,24 @@ test "if what's kept has been damaged, the page asks for the file" {
     key,
     each(good.first_bytes(99), good.replace("49.5", "x"), good.replace("24326", "-7")),
   )
+  tab.reload()
+  expect asks_for_file(tab)
+}
+
+test "kept books are read by today's rules, and the page asks for the file if those refuse them" {
+  text = """
+    {headings}
+    Işık Ltd,Small,Solo,monthly,100,2026-03-01,2026-03-30
+    IŞIK  LTD,Small,Pro,monthly,200,2026-06,
+    """
+  kept = KeptFile { name: "Old.csv", closing: months.of(2026, 12), text }
+  tab = open_tab("/?books=loaded")
+  tab.store(:local, key, json.encode(kept))
+  tab.reload()
+  expect bridge_amounts(tab) == "$0.00 $0.00 +$200.00 $0.00 $0.00 $0.00 $200.00"
+
+  refused = text.replace("LTD,Small", "LTD,Large")
+  tab.store(:local, key, json.encode(KeptFile { ..kept, text: refused }))
   tab.reload()
   expect asks_for_file(tab)
 }

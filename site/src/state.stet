@@ -37,7 +37,7 @@ pub live history = ledger.of(@picked, @reported, @plans)
 pub live opened = if @place.customer == "" {
   none
 } else {
-  @everyone.first_where(it => @whose_books.word_for(it.name) == @place.customer)
+  @everyone.first_where(it => @whose_books.words_for(it.name).has(@place.customer))
 }
 
 fn choose(next: Filter) {

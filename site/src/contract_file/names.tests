@@ -1,4 +1,3 @@
-import unicode
 import ../rules/bridge
 import ../rules/books { Books }
 import ../rules/months

@@ -1,11 +1,11 @@
 // Reads a file of contracts, whole or not at all.
-import unicode
 import ../rules/contracts { Billing, CompanySize, Contract, Fee, Plan }
 import ../rules/dates { Date }
 import ./cells
 import ./columns { Column, form_of }
 import ./entries { Entry, Sale }
 import ./mistakes { Mistakes, letters, quoted }
+import ./names
 import ./sheet { Damage, Row, Sheet }
 
 const max_entries = 10_000
@@ -65,7 +65,7 @@ const unchecked = "Nothing from here on was checked."
 
 data FirstRow { number: Int, name: Text, size: CompanySize? }
 
-// Customers and plans are kept by `unicode.name_key`, which ignores capitals.
+// Customers and plans are kept by `names.key`.
 type Reader {
   headings: List<Text> = [],
   positions: Map<Column, Int> = Map(),
@@ -199,11 +199,8 @@ fn on_or_in(date: Date) -> Text { "{if date.day is none { "in" } else { "on" }} 
 
 // Gives the name as it was first written.
 fn Reader.customer_named(edit self, row: Row, name: Str, size: CompanySize?) -> Text {
-  first = copy @customers.get_or_insert(unicode.name_key(name), FirstRow {
-    number: row.number,
-    name,
-    size,
-  })
+  first =
+    copy @customers.get_or_insert(names.key(name), FirstRow { number: row.number, name, size })
 
   if first.size is some(earlier) and size is some(later) and later != earlier {
     @refuse(
@@ -217,7 +214,7 @@ fn Reader.customer_named(edit self, row: Row, name: Str, size: CompanySize?) -> 
 }
 
 fn Reader.plan_named(edit self, row: Row, label: Str) -> Plan {
-  key = unicode.name_key(label)
+  key = names.key(label)
   if @plans.size >= max_plans and not @plans.has(key) {
     @refuse(row, :plan, "A file can have eight plans, and {quoted(label)} is one more.")
   }
