@@ -59,3 +59,27 @@ test "a link that was made when fewer names matched still opens its view" {
   tab.visit("/?books=loaded&plans=49ef199c395cb58d&customer=aa5ceb23805d7038")
   expect tab.count(css(".choice")) == 1 and tab.texts(css(".customer h2")) == ["Işık Ltd"]
 }
+
+const three_rows = """
+  {headings}
+  Ash,Small,Pro,monthly,100,2025-01,
+  Bay,Small,Pro,monthly,200,2025-01,
+  Cob 12,Small,Pro,monthly,300,2025-01,
+  """
+
+test "a file whose stray quotes would swallow rows is refused, and the books stay" {
+  set_time_limit(120s)
+  tab = open_file(three_rows)
+  expect tab.has_text(css(".receipt"), "Read 3 customers,")
+
+  in_names = three_rows.replace("Ash", "\"Ash").replace("Cob 12", "Cob 12\"")
+  in_plans =
+    three_rows.replace("Pro,monthly,1", "\"Pro,monthly,1").replace(",monthly,3", "\",monthly,3")
+  for (text, place) in [(in_names, "Row 2, Customer"), (in_plans, "Row 2, Plan")] {
+    load(tab, text)
+    expect tab.texts(css(".refusal li b")) == [place]
+    expect tab.has_text(css(".refusal li"), "quote may be astray")
+    tab.click("Close")
+    expect bridge_amounts(tab) == "$600.00 $0.00 $0.00 $0.00 $0.00 $0.00 $600.00"
+  }
+}
