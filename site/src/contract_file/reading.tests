@@ -116,3 +116,32 @@ test "the first twenty mistakes are explained, and the rest are counted" {
   found = mistakes_in(crowd(25, 1).replace("Large", "Huge"))
   expect found.count == 25 and found.explained.last()?.place == "Row 21, Size"
 }
+
+const every_column = """
+  {headings},Seats,Discount,Pauses
+  Ash,Small,Solo,monthly,10,2026-01,2026-03,2,5% 2026-01 to 2026-02,2026-03 to 2026-03
+  Bay,Large,Setup,once,20,2026-01,,,,
+  Cob,Small,Pro,annual,30,2026-01,,,,
+  """
+
+test "wherever two stray quotes are, a file is refused or has an entry for each line" {
+  set_time_limit(120s)
+
+  // These put Customer first, Customer last and Plan last.
+  (turn, line_break) = each((0, "\n"), (1, "\r\n"), (3, "\r"))
+  text = csv.rows(every_column, ',')
+    .map(cells => (cells[turn..] + cells[..turn]).join(","))
+    .join(line_break)
+  expect read(text).size == 3
+
+  is_separator = List.filled_by(text.size, at => text[at] is ',' | '\r' | '\n')
+  cell_ends = List
+    .filled_by(text.size + 1, at => at)
+    .filter(at => at == 0 or at == text.size or is_separator[at - 1] or is_separator[at])
+  for index, from in cell_ends {
+    for to in cell_ends[index..] {
+      found = read("{text[..from]}\"{text[from..to]}\"{text[to..]}") catch _ { continue }
+      expect found.size == 3
+    }
+  }
+}
