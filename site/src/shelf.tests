@@ -94,7 +94,7 @@ test "kept books are read by today's rules, and the page asks for the file if th
   tab.reload()
   expect bridge_amounts(tab) == "$0.00 $0.00 +$200.00 $0.00 $0.00 $0.00 $200.00"
 
-  refused = text.replace("LTD,Small", "LTD,Large")
+  refused = each(text.replace("LTD,Small", "LTD,Large"), text.replace("Pro", "\"Pro\nPlus\""))
   tab.store(:local, key, json.encode(KeptFile { ..kept, text: refused }))
   tab.reload()
   expect asks_for_file(tab)

@@ -23,3 +23,7 @@ pub fn key(name: Str) -> Text {
 
   unicode.nfc(plain)
 }
+
+pub fn has_line_break(name: Str) -> Bool {
+  name.chars.any(c => c is '\n' | '\r' | '\u{c}' | '\u{85}' | '\u{2028}' | '\u{2029}')
+}

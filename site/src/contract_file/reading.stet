@@ -125,7 +125,7 @@ fn Reader.entry(edit self, row: Row) -> Entry? {
   claim if result is some(found) { found.row == row.number }
   claim if result is none and (old self).has_checked_headings() { @mistakes.count > 0 }
 
-  name = @required(row, :customer, cells.name)
+  name = @name(row, :customer)
   size = @required(row, :size, cells.size)
   customer = if name is some(written) { @customer_named(row, written, size) } else { none }
   sale = @sale(row)
@@ -143,7 +143,7 @@ fn Reader.entry(edit self, row: Row) -> Entry? {
 }
 
 fn Reader.sale(edit self, row: Row) -> Sale? {
-  label = @required(row, :plan, cells.name)
+  label = @name(row, :plan)
   if @cell(row, :billing).equals_no_case_ascii("once") { return :fee(try @fee(row, label)) }
   :contract(try @contract(row, label))
 }
@@ -183,6 +183,17 @@ fn Reader.contract(edit self, row: Row, label: Text?) -> Contract? {
     discount,
     pauses,
   }
+}
+
+// Two stray quotes make one cell of all the rows between them, and that's still valid CSV.
+fn Reader.name(edit self, row: Row, column: Column) -> Text? {
+  found = try @required(row, column, cells.name)
+  if names.has_line_break(found) {
+    @refuse(row, column, "{quoted(found)} has a line break inside it. A quote may be astray.")
+    return none
+  }
+
+  found
 }
 
 fn Reader.last_date(edit self, row: Row, first: Date?) -> Date? {

@@ -117,6 +117,25 @@ test "the first twenty mistakes are explained, and the rest are counted" {
   expect found.count == 25 and found.explained.last()?.place == "Row 21, Size"
 }
 
+test "a line break is a mistake inside a Customer or a Plan, even a fee's, but not around one" {
+  gap = each("\n", "\r\n", "\r", "\u{c}", "\u{85}", "\u{2028}", "\u{2029}")
+  (name, place) = each(
+    ("Ash", "Row 2, Customer"),
+    ("Solo", "Row 2, Plan"),
+    ("Bay", "Row 3, Customer"),
+    ("Setup", "Row 3, Plan"),
+  )
+  good = "{headings}\n{ash}\nBay,Small,Setup,once,10,2026-01,"
+  expect places(good.replace(name, "\"{name}{gap}Co\"")) == place
+  expect read(good.replace(name, "\"{gap}{name} {gap}\"")) == read(good)
+}
+
+test "its explanation shows what the quotes took in" {
+  expect mistakes_in("{headings}\n\"{ash}\nBay\",Small,Solo,monthly,10,2026-01,").explained
+      .map(it => it.problem)
+    == ["“{ash}\nBay” has a line break inside it. A quote may be astray."]
+}
+
 const every_column = """
   {headings},Seats,Discount,Pauses
   Ash,Small,Solo,monthly,10,2026-01,2026-03,2,5% 2026-01 to 2026-02,2026-03 to 2026-03
