@@ -1,6 +1,7 @@
 import csv
 import test_tabs { BrowserTab, TestFile, css, open_tab }
-import ../pages { bar_for, button_for, open_example }
+import ../contract_file/samples { headings }
+import ../pages { bar_for, button_for, open_example, open_file }
 
 with test_tabs
 
@@ -107,6 +108,57 @@ test "only the three largest gains are named" {
   tab.click("Board summary")
   expect tab.texts(css(".summary section:nth-child(2) dt"))
     == ["Fjord Freight", "Birch Legal", "Grove Media"]
+}
+
+// Opens the summary, and gives the lines under a title. The copied text has to have the same.
+fn listed(tab: BrowserTab, title: Str) -> List<Text> {
+  tab.click("Board summary")
+  tab.click("Copy summary")
+  index = tab.texts(css(".summary h3")).find(title) else panic("there's no {title}")
+  lines = tab.texts(css(".summary section:nth-child({index + 1}) :is(dt, dd)"))
+    .chunks(2)
+    .map(line => line.join(": "))
+  expect (tab.copied() else "").contains("\n{title}\n- {lines.join("\n- ")}\n\n")
+  tab.click("Close")
+  lines
+}
+
+const leavers = """
+  {headings}
+  Big,Large,Pro,monthly,9000,2026-02,2026-10
+  Cob,Small,Solo,monthly,10,2025-01,2026-05
+  Elm,Small,Solo,monthly,60,2025-01,2026-07
+  Fir,Small,Solo,monthly,60,2025-01,2026-02
+  """
+
+test "the largest cancellations are named, even of someone who joined within the period" {
+  set_time_limit(120s)
+  tab = open_file(leavers)
+  expect listed(tab, "Monthly recurring revenue").has("Canceled: −$9,130.00")
+  expect listed(tab, "Largest cancellations")
+    == ["Big in Nov 2026: −$9,000.00", "Fir in Mar 2026: −$60.00", "Elm in Aug 2026: −$60.00"]
+  expect listed(tab, "Largest net losses") == ["Elm: −$60.00", "Fir: −$60.00", "Cob: −$10.00"]
+
+  tab.click(button_for("Solo"))
+  expect listed(tab, "Largest cancellations")
+    == ["Fir in Mar 2026: −$60.00", "Elm in Aug 2026: −$60.00", "Cob in Jun 2026: −$10.00"]
+
+  tab.click("Clear filters")
+  tab.click("Show only Dec 2026")
+  tab.click("Board summary")
+  expect tab.texts(css(".summary h3")) == ["Monthly recurring revenue", "Background"]
+}
+
+test "Larkspur's largest cancellations aren't its largest net losses" {
+  set_time_limit(120s)
+  tab = open_tab("/?from=2024-01&to=2026-12")
+  expect listed(tab, "Largest cancellations") == [
+    "Fable Architects in Aug 2026: −$3,950.00",
+    "Nimbus Energy in Feb 2024: −$1,185.00",
+    "Indigo Energy in Apr 2026: −$1,176.00",
+  ]
+  expect listed(tab, "Largest net losses")
+    == ["Nimbus Energy: −$1,185.00", "Fable Architects: −$1,124.55", "Amber Health: −$992.00"]
 }
 
 test "a paused customer is counted in the summary, but has no opening line in the CSV" {
