@@ -3,6 +3,7 @@ import ../rules/bridge { Bridge }
 import ../rules/causes
 import ../rules/contracts { Customer }
 import ../rules/filter { Filter }
+import ../rules/months
 import ../rules/retention
 import ./figures { exact, share, signed }
 import ./wording
@@ -17,8 +18,9 @@ pub fn of(company: Str, picked: [Customer], filter: Filter) -> Summary {
   parts: List<Part> = [
     Part { title: "Monthly recurring revenue", lines: bridge_lines(books) },
     Part { title: "Revenue kept", lines: kept_lines(picked, filter) },
-    Part { title: "Largest gains", lines: top_three(movers.filter(it => it.cents > 0)) },
-    Part { title: "Largest losses", lines: top_three(movers.filter(it => it.cents < 0)) },
+    Part { title: "Largest net gains", lines: top_three(movers.filter(it => it.cents > 0)) },
+    Part { title: "Largest net losses", lines: top_three(movers.filter(it => it.cents < 0)) },
+    Part { title: "Largest cancellations", lines: cancellation_lines(picked, filter) },
     Part { title: "Background", lines: background_lines(books, picked, filter) },
   ]
 
@@ -81,6 +83,19 @@ fn mover(customer: Customer, filter: Filter) -> Mover {
 
 fn top_three(movers: [Mover]) -> List<Line> {
   movers[..min(3, movers.size)].map(it => line(it.name, signed(it.cents)))
+}
+
+// A net change can hide these, as it does for someone who joined and left within the period.
+fn cancellation_lines(picked: [Customer], filter: Filter) -> List<Line> {
+  var found = picked.flat_map(customer => {
+    moves = bridge.of_customer(customer, filter.period, filter.plans).movements
+    moves.filter(it => it.kind == :canceled).map(it => (it.cents, it.month, copy customer.name))
+  })
+
+  // The sort is stable, so those that still tie stay in the order of the books.
+  found.sort_by(((cents, month, _)) => (cents, month))
+  found.truncate(3)
+  found.map(((cents, month, name)) => line("{name} in {months.label(month)}", signed(cents)))
 }
 
 fn background_lines(books: Bridge, picked: [Customer], filter: Filter) -> List<Line> {

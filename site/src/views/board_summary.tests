@@ -28,14 +28,17 @@ test "the summary that's copied has the view's figures" {
     - Gross: 76.4%
     - Customers: 4 of 5
 
-    Largest gains
+    Largest net gains
     - Fjord Freight: +$2,000.00
     - Elm Clinic: +$240.00
     - Alder Bakery: +$150.00
 
-    Largest losses
+    Largest net losses
     - Dune Studio: −$300.00
     - Grove Media: −$180.00
+
+    Largest cancellations
+    - Dune Studio in Jul 2026: −$300.00
 
     Background
     - Annual run rate at closing: $47,319.96
@@ -147,6 +150,18 @@ test "the largest cancellations are named, even of someone who joined within the
   tab.click("Show only Dec 2026")
   tab.click("Board summary")
   expect tab.texts(css(".summary h3")) == ["Monthly recurring revenue", "Background"]
+}
+
+test "someone who leaves twice has two lines, and one who leaves while paused has one for $0" {
+  set_time_limit(120s)
+  tab = open_file("""
+    {headings},Pauses
+    Bay,Small,Solo,monthly,90,2025-01,2026-01,2026-01 to 2026-01
+    Ash,Small,Solo,monthly,10,2025-01,2026-02
+    Ash,Small,Solo,monthly,10,2026-05,2026-06
+    """)
+  expect listed(tab, "Largest cancellations")
+    == ["Ash in Mar 2026: −$10.00", "Ash in Jul 2026: −$10.00", "Bay in Feb 2026: $0.00"]
 }
 
 test "Larkspur's largest cancellations aren't its largest net losses" {
