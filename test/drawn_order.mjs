@@ -1,0 +1,63 @@
+#!/usr/bin/env node
+// A browser reorders a line that has right-to-left text, though the page's text stays as it was. A
+// page test can only measure whole elements, so this one measures where each character is drawn.
+import assert from "node:assert/strict";
+import { withPage } from "./helpers/page.mjs";
+
+// Runs in the page. Gives the text of each match from left to right, without its spaces. Each of
+// `names` is read as one piece, whichever way its own letters run.
+function readAsDrawn(selector, names) {
+  return [...document.querySelectorAll(selector)].map((element) => {
+    const marks = [];
+    const nodes = document.createTreeWalker(element, NodeFilter.SHOW_TEXT);
+    while (nodes.nextNode()) {
+      const node = nodes.currentNode;
+      for (let at = 0; at < node.length;) {
+        const piece = { text: names.find((name) => node.data.startsWith(name, at)) ?? node.data[at] };
+        for (const end = at + piece.text.length; at < end; at++) {
+          const range = new Range();
+          range.setStart(node, at);
+          range.setEnd(node, at + 1);
+          const box = range.getBoundingClientRect();
+          if (box.width > 0 && node.data[at] !== " ") marks.push({ piece, box });
+        }
+      }
+    }
+
+    const isAbove = (a, b) => a.bottom < b.top + b.height / 2;
+    marks.sort(({ box: a }, { box: b }) => isAbove(b, a) - isAbove(a, b) || a.left - b.left);
+    return marks
+      .filter((mark, index) => mark.piece !== marks[index - 1]?.piece)
+      .map((mark) => mark.piece.text.replaceAll(" ", ""))
+      .join("");
+  });
+}
+
+const headings = "Customer,Size,Plan,Billing,Price,First,Last";
+
+async function checkChangeOfPlan(page, from, to) {
+  async function expectDrawn(selector, lines) {
+    const drawn = await page.run(readAsDrawn, selector, [from, to]);
+    assert.deepEqual(drawn, lines.map((line) => line.replaceAll(" ", "")));
+  }
+
+  await page.show("Plans.csv", `${headings}
+    Ash,Small,${from},monthly,100,2025-01,2026-03
+    Ash,Small,${to},monthly,250,2026-04,`);
+  await expectDrawn(".who small", [`Small · ${from} → ${to}`]);
+  await page.click(".who button", ".events");
+  await expectDrawn(".events small", [`Apr 2026 · ${from} → ${to}`, `Jan 2025 · Joined ${from}`]);
+  await expectDrawn(".contracts span", [
+    `${to}, 1 seat · Since Apr 2026`,
+    `${from}, 1 seat · Jan 2025 – Mar 2026`,
+  ]);
+  await page.click("[aria-label=Close]", "body:not(:has(.events))");
+  await page.click("[role=tab]:nth-of-type(2)", ".causes");
+  await expectDrawn(".causes li > :first-child", [`${from} → ${to} ×1`]);
+}
+
+await withPage(async (page) => {
+  await checkChangeOfPlan(page, "Solo", "Pro");
+  await checkChangeOfPlan(page, "בסיסי", "מתקדם");
+  await checkChangeOfPlan(page, "أساسي", "متقدم");
+});
