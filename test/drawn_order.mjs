@@ -56,8 +56,63 @@ async function checkChangeOfPlan(page, from, to) {
   await expectDrawn(".causes li > :first-child", [`${from} → ${to} ×1`]);
 }
 
+// Runs in the page. Marks each block of text that has one of the names, and gives what it says.
+function markLines(names) {
+  for (const block of document.querySelectorAll("[data-named]")) delete block.dataset.named;
+  const nodes = document.createTreeWalker(document.body, NodeFilter.SHOW_TEXT);
+  while (nodes.nextNode()) {
+    if (!names.some((name) => nodes.currentNode.data.includes(name))) continue;
+    let block = nodes.currentNode.parentElement;
+    while (getComputedStyle(block).display === "inline") block = block.parentElement;
+    if (block.checkVisibility()) block.dataset.named = "";
+  }
+
+  return [...document.querySelectorAll("[data-named]")].map((it) => it.textContent.replaceAll(" ", ""));
+}
+
+// Wherever a file's names are shown, and however that's marked up, the line reads as it's written.
+async function checkEveryLine(page, [a, b, c]) {
+  const [company, customer, fee] = ["חברה", "شركة", "התקנה"];
+  const names = [a, b, c, company, customer, fee];
+  async function expectAllInOrder() {
+    const written = await page.run(markLines, names);
+    assert.ok(written.length > 0);
+    assert.deepEqual(await page.run(readAsDrawn, "[data-named]", names), written);
+  }
+
+  await page.show(`${company}.csv`, `${headings},Seats,Discount
+    ${customer},Small,${a},monthly,100,2026-01,2026-02,2,10% 2026-01 to 2026-02
+    ${customer},Small,${b},monthly,250,2026-03,2026-04
+    ${customer},Small,${c},monthly,50,2026-05,2026-06
+    ${customer},Small,${a},monthly,70,2026-09,
+    ${customer},Small,${fee},once,5,2026-09,`);
+  await page.click(".plans button:nth-of-type(1)", ".choice");
+  await page.click(".plans button:nth-of-type(3)", ".choice + .choice");
+  for (const opener of [".who button", ".opener"]) {
+    await page.click(opener, "dialog");
+    await expectAllInOrder();
+    await page.click("[aria-label=Close]", "body:not(:has(dialog))");
+  }
+
+  await page.click("[role=tab]:nth-of-type(2)", ".causes");
+  await expectAllInOrder();
+}
+
+const plans = [
+  ["Solo", "Pro", "Max"],
+  ["בסיסי", "Pro", "متقدم"],
+  ["בסיסי 1", "2 מתקדם", "(עסקי)+"],
+  ["١٠", "٢٠", "۳۰ ویژه"],
+  ["ދިވެހި", "ܣܘܪܝܝܐ", "500"],
+
+  // Pasted text may bring marks that set a direction, and lose those that end it.
+  ["Solo\u200f", "\u202bPro", "\u202eMax"],
+  ["\u2067בסיסי", "\u2069מתקדם", "עסקי\u2069\u2067"],
+];
+
 await withPage(async (page) => {
   await checkChangeOfPlan(page, "Solo", "Pro");
   await checkChangeOfPlan(page, "בסיסי", "מתקדם");
   await checkChangeOfPlan(page, "أساسي", "متقدم");
+  for (const three of plans) await checkEveryLine(page, three);
 });
