@@ -87,8 +87,9 @@ export async function withPage(steps) {
 
     await steps({ run, click, show });
   } finally {
-    chromium.kill();
+    // If it were killed, its other processes would go on writing to the profile.
+    await Promise.race([send("Browser.close"), exited]);
     await exited;
-    fs.rmSync(profile, { recursive: true, force: true, maxRetries: 10 });
+    await fs.promises.rm(profile, { recursive: true, force: true, maxRetries: 10 });
   }
 }
