@@ -73,7 +73,11 @@ function markLines(names) {
 // Wherever a file's names are shown, and however that's marked up, the line reads as it's written.
 async function checkEveryLine(page, [a, b, c]) {
   const [company, customer, fee] = ["חברה", "شركة", "התקנה"];
-  const names = [a, b, c, company, customer, fee];
+
+  // A plan may be drawn without its invisible marks.
+  const names = [a, b, c].flatMap((plan) => [plan, plan.replace(/\p{C}/gu, "")]);
+  names.push(company, customer, fee);
+
   async function expectAllInOrder() {
     const written = await page.run(markLines, names);
     assert.ok(written.length > 0);
@@ -108,6 +112,7 @@ const plans = [
   // Pasted text may bring marks that set a direction, and lose those that end it.
   ["Solo\u200f", "\u202bPro", "\u202eMax"],
   ["\u2067בסיסי", "\u2069מתקדם", "עסקי\u2069\u2067"],
+  ["\u001cבסיסי", "\u001dמתקדם", "\u001eעסקי"],
 ];
 
 await withPage(async (page) => {

@@ -1,7 +1,8 @@
 // What the page makes of the names in a file.
+import csv
 import test_tabs { css }
 import ./contract_file/samples { headings }
-import ./pages { bridge_amounts, load, open_file }
+import ./pages { bridge_amounts, button_for, load, open_file }
 
 with test_tabs
 
@@ -82,4 +83,28 @@ test "a file whose stray quotes would swallow rows is refused, and the books sta
     tab.click("Close")
     expect bridge_amounts(tab) == "$600.00 $0.00 $0.00 $0.00 $0.00 $0.00 $600.00"
   }
+}
+
+test "nothing is added to right-to-left names in what's searched, copied or downloaded" {
+  set_time_limit(120s)
+  (from, to) = each(("בסיסי", "מתקדם"), ("أساسي", "متقدم"))
+  tab = open_file("""
+    {headings}
+    Ash,Small,{from},monthly,100,2025-01,2026-03
+    Ash,Small,{to},monthly,250,2026-04,
+    Bay,Small,{from},monthly,100,2025-01,
+    """)
+  tab.type("Search customers", "{from} → {to}")
+  expect tab.texts(css(".who small")) == ["Small · {from} → {to}"]
+
+  tab.click(button_for(to))
+  tab.click("Download contracts")
+  tab.click("Board summary")
+  tab.click("Copy summary")
+  expect (tab.copied() else "").lines()[1] == "Contracts · Jan 2026 – Dec 2026 · {to} plan"
+
+  tab.click("Download movements (CSV)")
+  [contracts, movements] = tab.downloads() else panic("there were two downloads")
+  expect csv.rows(contracts.text(), ',')[1..].map(cells => cells[2]) == [from, to, from]
+  expect csv.rows(movements.text(), ',')[1][3..6] == [to, "Transferred in", "{from} → {to}"]
 }

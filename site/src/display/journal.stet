@@ -6,6 +6,7 @@ import ../rules/causes
 import ../rules/contracts { Customer }
 import ../rules/filter { Filter }
 import ../rules/months
+import ../rules/phrases
 
 type Usd = Decimal(2)
 
@@ -60,7 +61,7 @@ fn lines_for(customer: Customer, filter: Filter) -> List<List<Text>> {
   }
 
   for it in books.movements {
-    cause = causes.describe(customer, it)
+    cause = phrases.text(causes.describe(customer, it))
     lines.push([
       months.code(it.month),
       customer.name,

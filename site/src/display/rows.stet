@@ -8,12 +8,14 @@ import ../rules/definitions {
 import ../rules/filter { Filter }
 import ../rules/months { Period }
 import ../rules/movements { Kind, line }
+import ../rules/phrases { Phrase }
 
 // `chosen` is the total of the chosen kind of movement, and `moved` is that of all the others.
 pub data Row {
   name: Text,
   size: Text,
-  plans: Text,
+  plans: Phrase,
+  searched_plans: Text,
   kinds: List<Kind>,
   opening: Int,
   chosen: Int,
@@ -122,10 +124,12 @@ fn row(customer: Customer, books: Bridge, filter: Filter) -> Row {
 
   chosen = if filter.kind is some(kind) { books.total(kind) } else { 0 }
   close = filter.period.last
+  plans = plans_held(customer, filter.period)
   Row {
     name: customer.name,
     size: customer.size.label,
-    plans: plans_held(customer, filter.period),
+    searched_plans: phrases.text(plans),
+    plans,
     kinds: kinds_in_order(books),
     opening: books.opening,
     chosen,
@@ -146,12 +150,12 @@ fn kinds_in_order(books: Bridge) -> List<Kind> {
 }
 
 // As in "Starter → Team". It begins with the plan that was held at the opening.
-fn plans_held(customer: Customer, period: Period) -> Text {
+fn plans_held(customer: Customer, period: Period) -> Phrase {
   var labels = List<Text>()
   for month in period.first - 1..=period.last {
     held = customer.subscription(month) else continue
     if labels.last() != held.plan.label { labels.push(held.plan.label) }
   }
 
-  labels.join(" → ")
+  phrases.join(labels.map(it => phrases.name(it)), " → ")
 }

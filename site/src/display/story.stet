@@ -5,6 +5,7 @@ import ../rules/contracts { Contract, Customer }
 import ../rules/definitions { is_under_contract }
 import ../rules/months { Month, Period }
 import ../rules/movements { Kind }
+import ../rules/phrases { Phrase }
 import ./figures { exact }
 
 // The months that a customer's sheet covers.
@@ -20,7 +21,7 @@ pub fn span(customer: Customer, last: Month) -> Period {
 }
 
 // An event with no kind is a one-time fee.
-pub data Event { month: Month, kind: Kind?, detail: Text, cents: Int }
+pub data Event { month: Month, kind: Kind?, detail: Phrase, cents: Int }
 
 // The newest comes first.
 pub fn events(customer: Customer, lifetime: Period) -> List<Event> {
@@ -31,7 +32,7 @@ pub fn events(customer: Customer, lifetime: Period) -> List<Event> {
   fees = customer.fees.map(it => Event {
     month: it.month,
     kind: none,
-    detail: it.label,
+    detail: phrases.name(it.label),
     cents: it.cents,
   })
 

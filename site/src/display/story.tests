@@ -10,7 +10,7 @@ test "a history begins with the contract that starts first, even if it was signe
     ],
   }
 
-  expect events(customer, span(customer, 12)).map(it => (it.detail, it.cents))
+  expect events(customer, span(customer, 12)).map(it => (phrases.text(it.detail), it.cents))
     == [("Left Starter", -30_00), ("Joined Starter", 30_00)]
 }
 

@@ -4,13 +4,14 @@ import ../rules/causes
 import ../rules/contracts { Customer }
 import ../rules/filter { Filter }
 import ../rules/months
+import ../rules/phrases { Phrase, words }
 import ../rules/retention
 import ./figures { exact, share, signed }
 import ./wording
 
 pub data Line { key label: Text, figure: Text }
 pub data Part { key title: Text, lines: List<Line> }
-pub data Summary { headline: Text, scope: Text, parts: List<Part> }
+pub data Summary { headline: Text, scope: Phrase, parts: List<Part> }
 
 pub fn of(company: Str, picked: [Customer], filter: Filter) -> Summary {
   books = bridge.of(picked, filter.period, filter.plans)
@@ -26,13 +27,13 @@ pub fn of(company: Str, picked: [Customer], filter: Filter) -> Summary {
 
   Summary {
     headline: wording.headline(books, filter),
-    scope: scope_text(company, filter),
+    scope: scope_of(company, filter),
     parts: parts.filter(part => not part.lines.is_empty()),
   }
 }
 
 pub fn Summary.plain_text(self) -> Text {
-  var text = "{@headline}\n{@scope}"
+  var text = "{@headline}\n{phrases.text(@scope)}"
   for part in @parts {
     text.add("\n\n{part.title}")
     for it in part.lines { text.add("\n- {it.label}: {it.figure}") }
@@ -43,10 +44,12 @@ pub fn Summary.plain_text(self) -> Text {
 
 fn line(label: Str, figure: Str) -> Line { Line { label, figure } }
 
-fn scope_text(company: Str, filter: Filter) -> Text {
-  var parts: List<Text> = [company, filter.period.label()]
-  if filter.kind is some(kind) { parts.push(wording.customers_with(kind)) }
-  (parts + filter.plans.map(wording.on_plan) + filter.sizes.map(wording.of_size)).join(" · ")
+fn scope_of(company: Str, filter: Filter) -> Phrase {
+  var parts: List<Phrase> = [words(company), words(filter.period.label())]
+  if filter.kind is some(kind) { parts.push(words(wording.customers_with(kind))) }
+  for plan in filter.plans { parts.push(wording.on_plan(plan)) }
+  for size in filter.sizes { parts.push(words(wording.of_size(size))) }
+  phrases.join(parts, " · ")
 }
 
 fn bridge_lines(books: Bridge) -> List<Line> {

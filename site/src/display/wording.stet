@@ -3,6 +3,7 @@ import ../rules/bridge { Bridge }
 import ../rules/contracts { CompanySize, Plan }
 import ../rules/filter { Filter }
 import ../rules/movements { Kind }
+import ../rules/phrases { Phrase, name, words }
 import ./figures { exact, share }
 
 // A filtered headline mustn't read as if it were about the whole company.
@@ -38,6 +39,6 @@ pub table customers_with(kind: Kind) -> Str {
   :canceled        => "Customers who canceled"
 }
 
-pub fn on_plan(plan: Plan) -> Text { "{plan.label} plan" }
+pub fn on_plan(plan: Plan) -> Phrase { name(plan.label) + words(" plan") }
 
 pub fn of_size(size: CompanySize) -> Text { "{size.label} companies" }

@@ -4,6 +4,7 @@ import ./contracts { Contract, Customer, Plan }
 import ./definitions { line_of }
 import ./months { Period }
 import ./movements { Kind, Movement, line }
+import ./phrases { Phrase, name, words }
 
 pub type Cause =
   | joined(Plan)
@@ -19,26 +20,26 @@ pub type Cause =
   | changed_billing
   | changed_price
 
-pub fn Cause.label(self) -> Text {
+pub fn Cause.label(self) -> Phrase {
   match self {
-    :joined(plan) => "Joined {plan.label}"
-    :came_back(plan) => "Came back to {plan.label}"
-    :left(plan) => "Left {plan.label}"
-    :changed_plan(from, to) => "{from.label} → {to.label}"
-    :paused => "Paused"
-    :resumed => "Resumed after a pause"
-    :added_seats => "Added seats"
-    :removed_seats => "Removed seats"
-    :discount_began => "Discount began"
-    :discount_ended => "Discount ended"
-    :changed_billing => "Changed billing period"
-    :changed_price => "Price changed"
+    :joined(plan) => words("Joined ") + name(plan.label)
+    :came_back(plan) => words("Came back to ") + name(plan.label)
+    :left(plan) => words("Left ") + name(plan.label)
+    :changed_plan(from, to) => name(from.label) + words(" → ") + name(to.label)
+    :paused => words("Paused")
+    :resumed => words("Resumed after a pause")
+    :added_seats => words("Added seats")
+    :removed_seats => words("Removed seats")
+    :discount_began => words("Discount began")
+    :discount_ended => words("Discount ended")
+    :changed_billing => words("Changed billing period")
+    :changed_price => words("Price changed")
   }
 }
 
 // As in "Discount ended + Added seats". `movement` has to be one of this customer's.
-pub fn describe(customer: Customer, movement: Movement) -> Text {
-  parts_of(customer, movement).map(part => part.cause.label()).join(" + ")
+pub fn describe(customer: Customer, movement: Movement) -> Phrase {
+  phrases.join(parts_of(customer, movement).map(part => part.cause.label()), " + ")
 }
 
 // What one cause adds to a movement.

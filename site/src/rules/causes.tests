@@ -89,5 +89,6 @@ test "each cause gets as much whether new terms come with a discount or a pause,
 
 fn tally_of(signed: List<Contract>) -> List<Tally> {
   customer = Customer { name: "Acme", size: :small, contracts: signed }
-  tally([customer], Period { first: 3, last: 4 }, []).sorted_by(it => it.cause.label())
+  tally([customer], Period { first: 3, last: 4 }, [])
+    .sorted_by(it => phrases.text(it.cause.label()))
 }

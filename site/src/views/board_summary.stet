@@ -5,6 +5,7 @@ import widgets/toasts
 import ../display/journal
 import ../display/summary
 import ../state
+import ./phrase_text { PhraseText }
 
 pub view BoardSummary() {
   var is_open = false
@@ -20,7 +21,7 @@ view SummaryDialog(on.close) {
 
   <dialog.Dialog class="summary" aria-label="Board summary" on.close={on.close()}>
     <header>
-      <hgroup><h2>{@brief.headline}</h2><p>{@brief.scope}</p></hgroup>
+      <hgroup><h2>{@brief.headline}</h2><p><PhraseText phrase={@brief.scope}/></p></hgroup>
       <button class="ghost icon" aria-label="Close" on.click={on.close()}>
         <Icon name={icons.x}/>
       </button>

@@ -2,6 +2,7 @@ import ../display/figures { signed }
 import ../display/waterfall { percent }
 import ../rules/causes
 import ../state
+import ./phrase_text { PhraseText }
 
 pub view CauseLists() {
   live tallies = causes.tally(state.picked, state.chosen.period, state.plans)
@@ -17,7 +18,9 @@ pub view CauseLists() {
         <ul>
           for index, tally in @tallies.filter(it => it.kind == kind) key index {
             <li style.--filled="{percent(tally.cents.abs(), @largest)}%">
-              <span>"{tally.cause.label()} " <small>"×{tally.count}"</small></span>
+              <span>
+                <PhraseText phrase={tally.cause.label()}/>" " <small>"×{tally.count}"</small>
+              </span>
               <span class="cents">{signed(tally.cents)}</span>
             </li>
           }

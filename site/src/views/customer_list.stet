@@ -3,10 +3,11 @@ import ../display/figures { exact, signed }
 import ../display/rows { Row }
 import ../rules/movements { Kind }
 import ../state
+import ./phrase_text { PhraseText }
 
 fn columns_for(kind: Kind?) -> List<Column> {
   var columns: List<Column> = [
-    column("name", "Customer", also_shows: ["size", "plans"]),
+    column("name", "Customer", also_shows: ["size", "searched_plans"]),
     column("kinds", "Movements", cell_class: "wrap", has_data: false),
     amounts("opening", "Opening"),
   ]
@@ -53,7 +54,7 @@ view Cell(row: Row, field: Str) {
     "name" => {
       <div class="who">
         <button class="plain row-link" on.click={state.open_customer(row.name)}>{row.name}</button>
-        <small>"{row.size} · {row.plans}"</small>
+        <small>"{row.size} · "<PhraseText phrase={row.plans}/></small>
       </div>
     }
     "kinds" => {

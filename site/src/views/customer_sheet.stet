@@ -7,6 +7,7 @@ import ../rules/contracts { Contract, Customer }
 import ../rules/months { Month, Period }
 import ../rules/movements
 import ./plot { Plot }
+import ./phrase_text { Name, PhraseText }
 
 pub view CustomerSheet(customer: Customer, closing: Month, on.close) {
   live lifetime = story.span(customer, closing)
@@ -65,7 +66,7 @@ view EventRow(entry: Event) {
       } else {
         <span class="muted">"One-time fee, not counted"</span>
       }
-      <small>"{months.label(entry.month)} · {entry.detail}"</small>
+      <small>"{months.label(entry.month)} · "<PhraseText phrase={entry.detail}/></small>
     </div>
     if entry.kind is none {
       <span class="muted">{exact(entry.cents)}</span>
@@ -79,7 +80,8 @@ view ContractRow(contract: Contract, replaced: Month?) {
   <li>
     <div>
       <span>
-        "{contract.plan.label}, {contract.seats.with_noun("seat", "seats")} · {story.dates(contract)}"
+        <Name text={contract.plan.label}/>
+        ", {contract.seats.with_noun("seat", "seats")} · {story.dates(contract)}"
       </span>
       if replaced is some(month) { <small>"Replaced in {months.label(month)}"</small> }
       for line in story.working(contract) { <small>{line}</small> }

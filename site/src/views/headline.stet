@@ -1,7 +1,9 @@
 import icons { Icon }
 import ../display/wording
+import ../rules/phrases { Phrase, words }
 import ../state
 import ./board_summary { BoardSummary }
+import ./phrase_text { PhraseText }
 
 pub view Headline() {
   <header class="headline">
@@ -10,13 +12,13 @@ pub view Headline() {
     <div class="scope" tabindex="-1">
       <span>"{state.shown.name} · {state.chosen.period.label()}"</span>
       if state.chosen.kind is some(kind) {
-        <Chip label={wording.customers_with(kind)} on.remove={state.toggle_kind(kind)}/>
+        <Chip label={words(wording.customers_with(kind))} on.remove={state.toggle_kind(kind)}/>
       }
       for plan in state.chosen.plans {
         <Chip label={wording.on_plan(plan)} on.remove={state.toggle_plan(plan)}/>
       }
       for size in state.chosen.sizes {
-        <Chip label={wording.of_size(size)} on.remove={state.toggle_size(size)}/>
+        <Chip label={words(wording.of_size(size))} on.remove={state.toggle_size(size)}/>
       }
       if state.chosen.is_narrowed() {
         <button class="link" on.click={state.clear_filters()}>"Clear filters"</button>
@@ -25,8 +27,12 @@ pub view Headline() {
   </header>
 }
 
-view Chip(label: Str, on.remove) {
-  <button class="plain choice" aria-label="Remove filter: {label}" on.click={on.remove()}>
-    {label} <Icon name={icons.x}/>
+view Chip(label: Phrase, on.remove) {
+  <button
+    class="plain choice"
+    aria-label="Remove filter: {phrases.text(label)}"
+    on.click={on.remove()}
+  >
+    <span><PhraseText phrase={label}/></span> <Icon name={icons.x}/>
   </button>
 }

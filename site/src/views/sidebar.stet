@@ -8,6 +8,7 @@ import ../rules/retention { Kept }
 import ../state
 import ./books_menu { BooksMenu }
 import ./load_form { LoadDialog }
+import ./phrase_text { Name }
 
 pub view Sidebar() {
   // On a phone, the filters fold away so that the figures come first.
@@ -145,7 +146,7 @@ view SizePicker() {
 view SegmentButton(label: Str, all: List<Segment>, index: Int, ...button) {
   own = all[index]
   <button class="plain segment" ...>
-    <span class="name">{label}</span>
+    <span class="name"><Name text={label}/></span>
     <b>{figures.exact(own.closing)}</b>
     <span class="meter" style.--filled="{percent(own.closing, all.sum(it => it.closing))}%"></span>
     <small>
