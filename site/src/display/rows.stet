@@ -15,7 +15,7 @@ pub data Row {
   name: Text,
   size: Text,
   plans: Phrase,
-  searched_plans: Text,
+  searched_plans: Text,  // The table can't search a phrase.
   kinds: List<Kind>,
   opening: Int,
   chosen: Int,
