@@ -99,3 +99,19 @@ test "kept books are read by today's rules, and the page asks for the file if th
   tab.reload()
   expect asks_for_file(tab)
 }
+
+test "kept books that the rules refuse count as none, and stay until another file is loaded" {
+  text = "{headings}\n\"Ash\nCo\",Small,Solo,monthly,100,2026-01,"
+  stored = json.encode(KeptFile { name: "Old.csv", closing: months.of(2026, 12), text })
+  tab = open_tab("/")
+  tab.store(:local, key, stored)
+  tab.reload()
+  expect scope(tab) == "Larkspur Software · Jan 2026 – Dec 2026"
+  expect menu(tab) == ["Larkspur Software", "Seven-customer example"]
+  expect not tab.is_visible("Forget these books")
+  expect tab.stored(:local, key) == stored
+
+  load(tab, northwind)
+  expect tab.is_visible("Forget these books")
+  expect tab.stored(:local, key)?.contains("Old.csv") == false
+}

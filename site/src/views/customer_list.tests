@@ -1,7 +1,8 @@
 import test_tabs { BrowserTab, css, open_tab }
 import ../companies/company { Accounts }
 import ../companies/tiers
-import ../pages { OneCustomer, bar_for, button_for, open_example }
+import ../contract_file/samples { headings }
+import ../pages { OneCustomer, bar_for, bridge_amounts, button_for, open_example, open_file }
 import ../rules/contracts { Contract, Discount }
 import ../rules/months
 
@@ -89,4 +90,26 @@ test "someone who pays nothing is only called paused if they are at the close"
     ("from=2026-05&to=2026-05", "Unchanged"),
   )
   expect open_tab("/?{query}").texts(css(".who button, .kinds")) == ["Acme", caption]
+}
+
+test "a change of plan at the same price is Unchanged, until one of the plans is chosen" {
+  set_time_limit(120s)
+  tab = open_file("""
+    {headings}
+    Ash,Small,Solo,monthly,100,2025-01,2026-03
+    Ash,Small,Pro,monthly,100,2026-04,
+    """)
+  expect tab.texts(css("h1")) == ["Recurring revenue held at $100.00 a month"]
+  expect tab.texts(css(".who small, .kinds")) == ["Small · Solo → Pro", "Unchanged"]
+
+  tab.click(button_for("Pro"))
+  expect bridge_amounts(tab) == "$0.00 $0.00 $0.00 $0.00 +$100.00 $0.00 $0.00 $0.00 $100.00"
+  expect tab.texts(css(".kinds")) == ["Transferred in"]
+}
+
+test "a search finds a company size, and leaves the bridge alone" {
+  tab = open_example()
+  tab.type("Search customers", "mid-size")
+  expect names(tab) == "Elm Clinic, Grove Media, Birch Legal"
+  expect tab.texts(css(".level .amount")) == ["$2,033.33", "$3,943.33"]
 }

@@ -1,7 +1,8 @@
 import test_tabs { css, open_tab, role }
 import ../companies/company { Accounts }
 import ../companies/tiers
-import ../pages { OneCustomer, bridge_amounts, open_example }
+import ../contract_file/samples { headings }
+import ../pages { OneCustomer, bridge_amounts, open_example, open_file }
 
 with test_tabs
 
@@ -87,4 +88,19 @@ test "so is one that never applied"
   expect tab.texts(css(".events span")) == ["Canceled", "−$100.00", "New", "+$100.00"]
   expect tab.texts(css(".contracts small"))
     == ["$100.00 billed monthly", "Replaced in Apr 2026", "$250.00 billed monthly"]
+}
+
+test "a discount or a pause outside its contract's months is on the sheet, and changes no figure" {
+  set_time_limit(120s)
+  tab = open_file("""
+    {headings},Discount,Pauses
+    Ash,Small,Solo,monthly,100,2026-01,2026-06,50% 2027-01 to 2027-03,2025-01 to 2025-02
+    """)
+  expect bridge_amounts(tab) == "$0.00 +$100.00 $0.00 $0.00 $0.00 −$100.00 $0.00"
+  tab.click("Ash")
+  expect tab.texts(css(".contracts small")) == [
+    "$100.00 billed monthly",
+    "50% off in Jan 2027 – Mar 2027, so $50.00 a month",
+    "Paused in Jan 2025 – Feb 2025",
+  ]
 }

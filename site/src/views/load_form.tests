@@ -1,7 +1,9 @@
 import clock { FakeClock }
 import test_tabs { css, open_blank_tab, open_tab, role }
-import ../contract_file/samples { crowd, northwind, six_mistakes }
-import ../pages { bridge_amounts, load, northwind_bridge, open_example, open_northwind, scope }
+import ../contract_file/samples { crowd, headings, northwind, six_mistakes }
+import ../pages {
+  bridge_amounts, load, northwind_bridge, open_example, open_file, open_northwind, scope,
+}
 
 with test_tabs
 
@@ -98,4 +100,18 @@ test "where no books are loaded, a link to them asks for the file, and explains 
   tab.click("Load")
   expect bridge_amounts(tab) == northwind_bridge
   expect tab.value("Books") == "loaded"
+}
+
+test "a row can have 16,384 cells, and one more has the file refused" {
+  set_time_limit(120s)
+  widest = "{headings}\nAsh,Small,Solo,monthly,100,2026-01,{",".repeat(16_377)}"
+  amounts = "$0.00 +$100.00 $0.00 $0.00 $0.00 $0.00 $100.00"
+  tab = open_file(widest)
+  expect bridge_amounts(tab) == amounts
+
+  load(tab, "{widest},")
+  expect tab.texts(css(".refusal b"))
+    == ["Northwind.csv was refused for 1 mistake.", "Row 2, column XFE"]
+  tab.click("Close")
+  expect bridge_amounts(tab) == amounts
 }
