@@ -4,6 +4,7 @@ import ./companies/company { Accounts }
 import ./companies/tiers
 import ./pages { OneCustomer, bar_for, bridge_amounts, button_for, open_example }
 import ./rules/contracts { Contract }
+import ./rules/dates { Date }
 import ./rules/months { Period }
 
 with test_tabs
@@ -42,8 +43,8 @@ test "clicking a movement follows its customers, and a second click or Back undo
 const leaves_while_paused = Contract {
   plan: tiers.team,
   price: 200_00,
-  first: months.of(2025, 6),
-  last: months.of(2026, 3),
+  first: Date(months.of(2025, 6)),
+  last: Date(months.of(2026, 3)),
   pauses: [Period { first: months.of(2026, 2), last: months.of(2026, 3) }],
 }
 
@@ -58,9 +59,19 @@ test "a cancellation of $0 is counted and shown like any other"
 }
 
 const never_pays: List<Contract> = [
-  Contract { plan: tiers.starter, price: 0, first: months.of(2026, 1), last: months.of(2026, 1) },
-  Contract { plan: tiers.team, price: 0, first: months.of(2026, 2), last: months.of(2026, 2) },
-  Contract { plan: tiers.team, price: 0, first: months.of(2026, 4) },
+  Contract {
+    plan: tiers.starter,
+    price: 0,
+    first: Date(months.of(2026, 1)),
+    last: Date(months.of(2026, 1)),
+  },
+  Contract {
+    plan: tiers.team,
+    price: 0,
+    first: Date(months.of(2026, 2)),
+    last: Date(months.of(2026, 2)),
+  },
+  Contract { plan: tiers.team, price: 0, first: Date(months.of(2026, 4)) },
 ]
 
 test "so is each other kind that can be $0, wherever movements are listed"

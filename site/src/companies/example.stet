@@ -1,5 +1,6 @@
 // Seven customers who show every rule between them, and are few enough to check by hand.
 import ../rules/contracts { Contract, Customer, Discount, Fee }
+import ../rules/dates { Date }
 import ../rules/months { Period }
 import ./tiers
 
@@ -15,10 +16,10 @@ const moves_up = Customer {
       plan: tiers.starter,
       seats: 5,
       price: 100_00,
-      first: months.of(2025, 3),
-      last: months.of(2026, 3),
+      first: Date(months.of(2025, 3)),
+      last: Date(months.of(2026, 3)),
     },
-    Contract { plan: tiers.team, seats: 8, price: 250_00, first: months.of(2026, 4) },
+    Contract { plan: tiers.team, seats: 8, price: 250_00, first: Date(months.of(2026, 4)) },
   ],
 }
 
@@ -31,12 +32,12 @@ const pays_annually = Customer {
       seats: 20,
       billing: :annual,
       price: 10_000_00,
-      first: months.of(2025, 1),
+      first: Date(months.of(2025, 1)),
     },
   ],
   fees: [
-    Fee { month: months.of(2025, 1), label: "Onboarding", cents: 1_500_00 },
-    Fee { month: months.of(2026, 2), label: "Training", cents: 500_00 },
+    Fee { date: Date(months.of(2025, 1)), label: "Onboarding", cents: 1_500_00 },
+    Fee { date: Date(months.of(2026, 2)), label: "Training", cents: 500_00 },
   ],
 }
 
@@ -48,7 +49,7 @@ const pauses = Customer {
       plan: tiers.team,
       seats: 6,
       price: 200_00,
-      first: months.of(2025, 6),
+      first: Date(months.of(2025, 6)),
       pauses: [Period { first: months.of(2026, 2), last: months.of(2026, 3) }],
     },
   ],
@@ -62,8 +63,8 @@ const cancels = Customer {
       plan: tiers.team,
       seats: 9,
       price: 300_00,
-      first: months.of(2025, 2),
-      last: months.of(2026, 6),
+      first: Date(months.of(2025, 2)),
+      last: Date(months.of(2026, 6)),
     },
   ],
 }
@@ -76,10 +77,10 @@ const comes_back = Customer {
       plan: tiers.starter,
       seats: 4,
       price: 80_00,
-      first: months.of(2024, 2),
-      last: months.of(2024, 8),
+      first: Date(months.of(2024, 2)),
+      last: Date(months.of(2024, 8)),
     },
-    Contract { plan: tiers.team, seats: 7, price: 240_00, first: months.of(2026, 9) },
+    Contract { plan: tiers.team, seats: 7, price: 240_00, first: Date(months.of(2026, 9)) },
   ],
 }
 
@@ -92,14 +93,14 @@ const joins_with_discount = Customer {
       seats: 30,
       billing: :annual,
       price: 24_000_00,
-      first: months.of(2026, 1),
+      first: Date(months.of(2026, 1)),
       discount: Discount {
         percent: 25,
         during: Period { first: months.of(2026, 1), last: months.of(2026, 11) },
       },
     },
   ],
-  fees: [Fee { month: months.of(2026, 1), label: "Onboarding", cents: 3_000_00 }],
+  fees: [Fee { date: Date(months.of(2026, 1)), label: "Onboarding", cents: 3_000_00 }],
 }
 
 const moves_down = Customer {
@@ -110,9 +111,9 @@ const moves_down = Customer {
       plan: tiers.business,
       seats: 12,
       price: 600_00,
-      first: months.of(2025, 10),
-      last: months.of(2026, 7),
+      first: Date(months.of(2025, 10)),
+      last: Date(months.of(2026, 7)),
     },
-    Contract { plan: tiers.team, seats: 12, price: 420_00, first: months.of(2026, 8) },
+    Contract { plan: tiers.team, seats: 12, price: 420_00, first: Date(months.of(2026, 8)) },
   ],
 }

@@ -1,6 +1,7 @@
 // Invents five years of a software company's contracts. The same seed gives the same company.
 import random { Rng }
 import ../rules/contracts { Billing, CompanySize, Contract, Customer, Discount, Fee, Plan }
+import ../rules/dates { Date }
 import ../rules/months { Month, Period }
 import ./tiers
 
@@ -53,7 +54,7 @@ fn invent_customer(edit rng: Rng, name: Str, first: Month) -> Customer {
   var ended = List<Contract>(), current = first_contract(edit rng, size, first)
   for month in first + 1..=lifetime.last {
     if next_contract(edit rng, size, current, month) is some(next) {
-      ended.push(Contract { ..current, last: current.last else (month - 1) })
+      ended.push(Contract { ..current, last: current.last else Date(month - 1) })
       current = next
     } else {
       maybe_stop(edit rng, size, edit current, month)
@@ -109,7 +110,7 @@ fn maybe_stop(edit rng: Rng, size: CompanySize, edit current: Contract, month: M
   if not current.covers(month) or current.is_paused(month) { return }
   pauses = if months.number_of(month) is 6 | 7 { 0.025 } else { 0.004 }
   if rng.chance(habits(size).leaves * months_renewed(current, month)) {
-    current.last = month - 1
+    current.last = Date(month - 1)
   } else if current.billing == :monthly and size != :large and rng.chance(pauses) {
     current.pauses.push(Period { first: month, last: month + rng.below(3) })
   }
@@ -117,7 +118,7 @@ fn maybe_stop(edit rng: Rng, size: CompanySize, edit current: Contract, month: M
 
 // A customer can only cut back as a bill falls due. This is how many months that bill is for.
 fn months_renewed(contract: Contract, month: Month) -> F64 {
-  is_due = (month - contract.first) % contract.billing.months == 0
+  is_due = (month - contract.first.month) % contract.billing.months == 0
   if is_due { F64(contract.billing.months) } else { 0.0 }
 }
 
@@ -130,7 +131,7 @@ fn priced(plan: Plan, seats: Int, billing: Billing, first: Month) -> Contract {
     seats,
     billing,
     price: seat_prices[rank(plan)] * seats * min(billing.months, 10),
-    first,
+    first: Date(first),
   }
 }
 
@@ -142,7 +143,7 @@ fn invent_fees(edit rng: Rng, signed: [Contract]) -> List<Fee> {
     }
 
     label = if index == 0 { "Onboarding" } else { "Training" }
-    fees.push(Fee { month: contract.first, label, cents: 250_00 * contract.seats.ceil_div(4) })
+    fees.push(Fee { date: contract.first, label, cents: 250_00 * contract.seats.ceil_div(4) })
   }
 
   fees

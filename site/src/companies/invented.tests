@@ -6,7 +6,8 @@ test "no two customers share a name, and each one's contracts follow in order" {
   for customer in invented {
     for i in 1..customer.contracts.size {
       earlier = customer.contracts[i - 1]
-      expect earlier.last is some(last) and earlier.first <= last < customer.contracts[i].first
+      expect earlier.last is some(last)
+        and earlier.first.month <= last.month < customer.contracts[i].first.month
     }
   }
 }

@@ -67,11 +67,11 @@ pub fn month(cell: Str) -> Month? {
 pub fn date(cell: Str) -> Date? {
   claim if result is some(found) { months.of(2000, 1) <= found.month <= months.of(2099, 12) }
 
-  if month(cell) is some(whole) { return Date { month: whole } }
+  if month(cell) is some(whole) { return Date(whole) }
   (before, some(after)) = cell.cut_last('-') else return none
   if after.size != 2 { return none }
   (within, day) = (try month(before), try Day.of(try after.parse_digits(10)))
-  if dates.is_real(within, day) { Date { month: within, day } } else { none }
+  if dates.is_real(within, day) { Date(within, day: day) } else { none }
 }
 
 pub fn discount(cell: Str) -> Discount? {

@@ -33,8 +33,8 @@ test "months run from 2000-01 to 2099-12" {
 }
 
 test "a date is a real day from 2000-01-01 to 2099-12-31, or a month" {
-  expect date("2026-03-15") == Date { month: months.of(2026, 3), day: 15 }
-  expect date("2026-03") == Date { month: months.of(2026, 3) }
+  expect date("2026-03-15") == Date(months.of(2026, 3), day: 15)
+  expect date("2026-03") == Date(months.of(2026, 3))
 
   year = each(1999, 2000, 2024, 2026, 2099, 2100)
   for number in 0..=13 {

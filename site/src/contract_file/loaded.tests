@@ -94,7 +94,7 @@ fn outermost(pauses: [Period]) -> List<Period> {
 }
 
 fn date_in(month: Month, day: Day?) -> Date {
-  Date { month, day: day.map(it => min(it, dates.days_in(month))) }
+  Date(month, day: day.map(it => min(it, dates.days_in(month))))
 }
 
 test "any contract or fee reads back as it was written, unless a name has a line break" (
@@ -121,10 +121,8 @@ test "any contract or fee reads back as it was written, unless a name has a line
     seats,
     billing,
     price,
-    first: start.month,
-    first_day: start.day,
-    last: if renews { none } else { end.month },
-    last_day: if renews { none } else { end.day },
+    first: start,
+    last: if renews { none } else { end },
     discount: discount.map(((percent, run)) => Discount { percent, during: run.period() }),
     pauses: outermost(pauses.map(run => run.period())),
   }
@@ -135,7 +133,7 @@ test "any contract or fee reads back as it was written, unless a name has a line
       row: 3,
       customer: name,
       size,
-      sale: :fee(Fee { month: start.month, day: start.day, label: name, cents: price }),
+      sale: :fee(Fee { date: start, label: name, cents: price }),
     },
   ]
   if name.chars.any(c => "\n\r\u{c}\u{85}\u{2028}\u{2029}".contains("{c}")) {

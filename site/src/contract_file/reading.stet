@@ -157,7 +157,7 @@ fn Reader.fee(edit self, row: Row, label: Text?) -> Fee? {
     }
   }
 
-  Fee { month: try date?.month, day: date?.day, label: try label, cents: try cents }
+  Fee { date: try date, label: try label, cents: try cents }
 }
 
 fn Reader.contract(edit self, row: Row, label: Text?) -> Contract? {
@@ -176,10 +176,8 @@ fn Reader.contract(edit self, row: Row, label: Text?) -> Contract? {
     seats,
     billing: try billing,
     price: try price,
-    first: try first?.month,
-    first_day: first?.day,
-    last: last?.month,
-    last_day: last?.day,
+    first: try first,
+    last,
     discount,
     pauses,
   }

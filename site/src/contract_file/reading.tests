@@ -1,6 +1,7 @@
 import csv
 import ./samples { crowd, dated, headings, northwind, six_mistakes }
 import ../rules/months
+import ../rules/dates { Date }
 
 fn mistakes_in(text: Str) -> Mistakes {
   _ = read(text) catch found { return found }
@@ -19,12 +20,12 @@ test "names are as first written, and a fee's label isn't a plan" {
     plan: Plan { label: "Pro" },
     billing: :annual,
     price: 1_00,
-    first: months.of(2026, 1),
+    first: Date(months.of(2026, 1)),
   }
 
   expect found.map(it => it.customer) == ["Écu", "Écu", "Écu"]
   expect found.map(it => it.sale) == [
-    :fee(Fee { month: contract.first, label: "PRO", cents: 1_00 }),
+    :fee(Fee { date: contract.first, label: "PRO", cents: 1_00 }),
     :contract(contract),
     :contract(contract),
   ]

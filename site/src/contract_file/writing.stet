@@ -24,8 +24,8 @@ fn cell(entry: Entry, column: Column) -> Text {
     (:plan, :contract(it)) => it.plan.label
     (:billing, :contract(it)) => it.billing.name
     (:price, :contract(it)) => "{Usd.units(it.price)}"
-    (:first, :contract(it)) => it.start().code()
-    (:last, :contract(it)) => it.end()?.code() else ""
+    (:first, :contract(it)) => it.first.code()
+    (:last, :contract(it)) => it.last?.code() else ""
     (:seats, :contract(it)) => "{it.seats}"
     (:discount, :contract(it)) =>
       it.discount.map(off => "{off.percent}% {span(off.during)}") else ""
@@ -33,7 +33,7 @@ fn cell(entry: Entry, column: Column) -> Text {
     (:plan, :fee(it)) => it.label
     (:billing, :fee(_)) => "once"
     (:price, :fee(it)) => "{Usd.units(it.cents)}"
-    (:first, :fee(it)) => it.date().code()
+    (:first, :fee(it)) => it.date.code()
     (:last | :seats | :discount | :pauses, :fee(_)) => ""
   }
 }

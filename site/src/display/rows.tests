@@ -3,6 +3,7 @@ import ../companies/company { Company }
 import ../companies/tiers
 import ../rules/causes
 import ../rules/contracts { Billing, Contract, Discount, Percent, Plan }
+import ../rules/dates { Date }
 import ../rules/ledger
 import ../rules/retention
 import ./journal
@@ -60,8 +61,8 @@ fn Terms.contract(self) -> Contract {
     plan: tiers.all[@tier],
     billing: @billing,
     price: @price,
-    first: @term.period().first,
-    last: if @renews { none } else { @term.period().last },
+    first: Date(@term.period().first),
+    last: if @renews { none } else { Date(@term.period().last) },
     discount: @discount.map(((percent, run)) => Discount { percent, during: run.period() }),
     pauses: if @pause is some(run) { [run.period()] } else { [] },
   }

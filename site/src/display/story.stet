@@ -16,7 +16,7 @@ pub fn span(customer: Customer, last: Month) -> Period {
     if is_under_contract(customer, month) { result.first <= month }
   }
 
-  earliest = customer.contracts.map(contract => contract.first).min() else last
+  earliest = customer.contracts.map(contract => contract.first.month).min() else last
   Period { first: min(earliest, last), last }
 }
 
@@ -30,7 +30,7 @@ pub fn events(customer: Customer, lifetime: Period) -> List<Event> {
   })
 
   fees = customer.fees.map(it => Event {
-    month: it.month,
+    month: it.date.month,
     kind: none,
     detail: phrases.name(it.label),
     cents: it.cents,
@@ -40,9 +40,9 @@ pub fn events(customer: Customer, lifetime: Period) -> List<Event> {
 }
 
 pub fn dates(contract: Contract) -> Text {
-  start = contract.start()
-  end = contract.end() else return "Since {start.label()}"
-  if start == end { start.label() } else { "{start.label()} – {end.label()}" }
+  first = contract.first
+  last = contract.last else return "Since {first.label()}"
+  if first == last { first.label() } else { "{first.label()} – {last.label()}" }
 }
 
 // Shows how a contract's bill becomes monthly revenue.
@@ -51,8 +51,7 @@ pub fn working(contract: Contract) -> List<Text> {
   var lines: List<Text> = [
     match contract.billing {
       :monthly => "{exact(contract.price)} billed monthly"
-      :annual =>
-        "{exact(contract.price)} billed yearly, or {exact(usual.revenue(usual.first))} a month"
+      :annual => "{exact(contract.price)} billed yearly, or {exact(usual.revenue(usual.first.month))} a month"
     },
   ]
 

@@ -1,12 +1,13 @@
 import ../companies/tiers
+import ../rules/dates { Date }
 
 test "a history begins with the contract that starts first, even if it was signed later" {
   customer = Customer {
     name: "Acme",
     size: :small,
     contracts: [
-      Contract { plan: tiers.team, price: 100_00, first: 3 },
-      Contract { plan: tiers.starter, price: 30_00, first: 1, last: 5 },
+      Contract { plan: tiers.team, price: 100_00, first: Date(3) },
+      Contract { plan: tiers.starter, price: 30_00, first: Date(1), last: Date(5) },
     ],
   }
 
@@ -15,9 +16,11 @@ test "a history begins with the contract that starts first, even if it was signe
 }
 
 test "a contract's dates have the days that were given" {
-  march = Contract { plan: tiers.team, price: 100_00, first: months.of(2026, 3) }
-  expect dates(Contract { ..march, first_day: 15 }) == "Since 15 Mar 2026"
-  expect dates(Contract { ..march, last: march.first }) == "Mar 2026"
-  expect dates(Contract { ..march, last: march.first, last_day: 31 }) == "Mar 2026 – 31 Mar 2026"
-  expect dates(Contract { ..march, first_day: 1, last: march.first, last_day: 1 }) == "1 Mar 2026"
+  march = months.of(2026, 3)
+  open = Contract { plan: tiers.team, price: 100_00, first: Date(march) }
+  expect dates(Contract { ..open, first: Date(march, day: 15) }) == "Since 15 Mar 2026"
+  expect dates(Contract { ..open, last: Date(march) }) == "Mar 2026"
+  expect dates(Contract { ..open, last: Date(march, day: 31) }) == "Mar 2026 – 31 Mar 2026"
+  expect dates(Contract { ..open, first: Date(march, day: 1), last: Date(march, day: 1) })
+    == "1 Mar 2026"
 }

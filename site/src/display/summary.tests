@@ -1,5 +1,6 @@
 import ../companies/tiers
 import ../rules/contracts { CompanySize, Contract }
+import ../rules/dates { Date }
 import ../rules/months { Period }
 import ../rules/movements { Kind }
 
@@ -9,7 +10,12 @@ type Few = Int where 0 <= it <= 2
 data Terms { tier: Few, price: Few, first: Early, more: Few }
 
 fn Terms.contract(self) -> Contract {
-  Contract { plan: tiers.all[@tier], price: @price, first: @first, last: @first + @more }
+  Contract {
+    plan: tiers.all[@tier],
+    price: @price,
+    first: Date(@first),
+    last: Date(@first + @more),
+  }
 }
 
 // Every cancellation in the view, by month and then in the order of the books.

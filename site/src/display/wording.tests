@@ -1,5 +1,6 @@
 import ../companies/tiers
 import ../rules/contracts { Contract, Customer }
+import ../rules/dates { Date }
 import ../rules/months { Period }
 
 fn holding(contract: Contract) -> Customer {
@@ -10,8 +11,8 @@ test "canceling while paused isn't revenue that came and went" {
   customer = holding(Contract {
     plan: tiers.team,
     price: 100_00,
-    first: 1,
-    last: 2,
+    first: Date(1),
+    last: Date(2),
     pauses: [months.only(2)],
   })
 
@@ -28,7 +29,14 @@ test "revenue is said to be zero throughout just when no month had any" (
   opening: Few,
 ) {
   pauses = paused.map(month => months.only(month))
-  customer = holding(Contract { plan: tiers.team, price, first, last: first + length, pauses })
+  customer = holding(Contract {
+    plan: tiers.team,
+    price,
+    first: Date(first),
+    last: Date(first + length),
+    pauses,
+  })
+
   period = Period { first: opening + 1, last: opening + 3 }
   had_none = Period { ..period, first: opening }.months().all(it => customer.revenue(it, []) == 0)
   expect (outcome(bridge.of([customer], period, [])) == "was zero throughout") == had_none

@@ -52,7 +52,7 @@ pub fn of_customer(customer: Customer, period: Period, plans: [Plan]) -> Bridge 
 
   claim every movement in result.movements {
     every contract in customer.contracts {
-      if movement.kind == :new and contract.first < movement.month { is_free_trial(contract) }
+      if movement.kind == :new and contract.first.month < movement.month { is_free_trial(contract) }
     }
   }
 

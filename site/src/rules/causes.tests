@@ -1,9 +1,10 @@
 import ../companies/company { Company }
 import ../companies/tiers
 import ./contracts { Discount, Percent }
+import ./dates { Date }
 
-const team = Contract { plan: tiers.team, seats: 5, price: 1200, first: 1 }
-const next = Contract { ..team, first: 3 }
+const team = Contract { plan: tiers.team, seats: 5, price: 1200, first: Date(1) }
+const next = Contract { ..team, first: Date(3) }
 
 // The causes in months 3 and 4, for a customer on `team` who signs `contract`.
 fn causes_after(contract: Contract) -> List<Cause> {
@@ -33,7 +34,7 @@ test "nor does any other change explain a movement in the opposite direction" {
   customer = Customer {
     name: "Acme",
     size: :small,
-    contracts: [team, dearer, Contract { ..team, first: 4 }],
+    contracts: [team, dearer, Contract { ..team, first: Date(4) }],
   }
 
   expect tally([customer], Period { first: 3, last: 4 }, []) == [
@@ -83,8 +84,8 @@ test "each cause gets as much whether new terms come with a discount or a pause,
   }
 
   later = Contract { ..earlier, plan: plan else earlier.plan, seats, price: new_price }
-  expect tally_of([earlier, Contract { ..later, first: 3 }])
-    == tally_of([earlier, Contract { ..later, first: 4 }])
+  expect tally_of([earlier, Contract { ..later, first: Date(3) }])
+    == tally_of([earlier, Contract { ..later, first: Date(4) }])
 }
 
 fn tally_of(signed: List<Contract>) -> List<Tally> {

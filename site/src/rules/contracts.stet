@@ -1,6 +1,6 @@
 // What customers have signed, and the monthly recurring revenue (MRR) that follows from it.
 // All money is in whole cents.
-import ./dates { Date, Day }
+import ./dates { Date }
 import ./definitions {
   contract_held, is_in_term, is_shared, is_under_contract, monthly_share, paid, paid_on, plan_held,
 }
@@ -24,30 +24,20 @@ pub type Percent = Int where 0 <= it <= 100
 
 pub data Discount { percent: Percent, during: Period }
 
-// It's in force from its first day through its last. Where a day is none, it has the whole month.
+// It's in force from `first` through `last`. Where one of those has no day, it has the whole month.
 pub data Contract {
   plan: Plan,
   seats: Int = 1,
   billing: Billing = :monthly,
   price: Amount,  // This is one bill for all the seats, before any discount.
-  first: Month,
-  first_day: Day? = none,
-  last: Month? = none,  // This is none while the contract goes on renewing.
-  last_day: Day? = none,
+  first: Date,
+  last: Date? = none,  // This is none while the contract goes on renewing.
   discount: Discount? = none,
   pauses: List<Period> = [],
-}
-  where dates.is_real(first, first_day) and match last {
-    some(month) =>
-      dates.is_real(month, last_day) and (first, first_day else 1) <= (month, last_day else 31)
-    none => last_day is none
-  }
+} where last is not some(end) or dates.are_in_order(first, end)
 
 // A charge that's made once, such as for onboarding. Its day changes no figure.
-pub data Fee { month: Month, day: Day? = none, label: Text, cents: Amount }
-  where dates.is_real(month, day)
-
-pub fn Fee.date(self) -> Date { Date { month: @month, day: @day } }
+pub data Fee { date: Date, label: Text, cents: Amount }
 
 pub data Customer {
   name: Text,
@@ -56,28 +46,26 @@ pub data Customer {
   fees: List<Fee> = [],
 }
 
-pub fn Contract.start(self) -> Date { Date { month: @first, day: @first_day } }
-
-pub fn Contract.end(self) -> Date? { Date { month: try @last, day: @last_day } }
-
 // Whether it's in force on the month's last day, which is when a board sees revenue.
 pub fn Contract.covers(self, month: Month) -> Bool {
   claim result == is_in_term(self, month)
 
   // One that gives only months counts in all of them, and in no others.
-  claim if @first_day is none and @last_day is none {
-    result == (@first <= month <= (@last else month))
+  claim if @first.day is none and @last?.day is none {
+    result == (@first.month <= month <= (@last?.month else month))
   }
 
-  if month == @last and @last_day is some(day) and day < dates.days_in(month) { return false }
-  @first <= month and month <= (@last else month)
+  if month < @first.month { return false }
+  last = @last else return true
+  if month == last.month and last.day is some(day) { return day == dates.days_in(month) }
+  month <= last.month
 }
 
 // A short trial may see no month's end. It then has no revenue, and no movement of its own.
 pub fn Contract.ever_counts(self) -> Bool {
   claim result == any month: Month { is_in_term(self, month) }
 
-  @covers(@first)
+  @covers(@first.month)
 }
 
 // Whether someone who signs again in a later month has returned.
@@ -105,7 +93,7 @@ pub fn Contract.revenue(self, month: Month) -> Amount {
 }
 
 fn Contract.first_month_shared(self, other: Contract) -> Month? {
-  month = max(@first, other.first)
+  month = max(@first.month, other.first.month)
   if @covers(month) and other.covers(month) { month } else { none }
 }
 
@@ -170,8 +158,8 @@ pub fn Customer.revenue(self, month: Month, plans: [Plan]) -> Int {
 
 // A fee belongs to the plan that the customer was on when it was charged.
 pub fn Customer.fees_in(self, period: Period, plans: [Plan]) -> Int {
-  @fees.filter(fee => period.has(fee.month)).sum(fee => {
-    plan = @subscription(fee.month)?.plan
+  @fees.filter(fee => period.has(fee.date.month)).sum(fee => {
+    plan = @subscription(fee.date.month)?.plan
     if plans.is_empty() or plans.any(chosen => chosen == plan) { fee.cents } else { 0 }
   })
 }
@@ -191,9 +179,8 @@ pub proof fn a_replaced_contract_never_comes_back(
     i == earlier or identical(a.contracts[i], b.contracts[i])
   }
 
-  require a.contracts[earlier].first == b.contracts[earlier].first
+  require a.contracts[earlier].first.month == b.contracts[earlier].first.month
   require a.contracts[earlier].last == b.contracts[earlier].last
-  require a.contracts[earlier].last_day == b.contracts[earlier].last_day
   require a.contracts[earlier].covers(taken) and a.contracts[later].covers(taken) and taken <= month
   claim a.subscription(month) == b.subscription(month)
 }
@@ -202,7 +189,9 @@ pub proof fn a_replaced_contract_never_comes_back(
 pub proof fn a_contract_pays_until_replaced(customer: Customer, index: Int, month: Month) {
   require 0 <= index < customer.contracts.size and customer.contracts[index].covers(month)
   require every later in customer.contracts[index + 1..] {
-    every earlier in customer.contracts[index].first..=month { not is_in_term(later, earlier) }
+    every earlier in customer.contracts[index].first.month..=month {
+      not is_in_term(later, earlier)
+    }
   }
 
   claim customer.revenue(month, []) == monthly_share(customer.contracts[index], month)

@@ -1,7 +1,8 @@
 import time
 import ../companies/tiers
+import ./dates { Day }
 
-const team = Contract { plan: tiers.team, price: 100_00, first: 10 }
+const team = Contract { plan: tiers.team, price: 100_00, first: Date(10) }
 
 fn holding(contracts: List<Contract>) -> Customer {
   Customer { name: "Acme", size: :small, contracts }
@@ -12,30 +13,30 @@ fn revenue_from_9_to_14(customer: Customer) -> List<Int> {
 }
 
 test "a contract counts from its first month through its last" {
-  customer = holding([Contract { ..team, last: 12 }])
+  customer = holding([Contract { ..team, last: Date(12) }])
   expect revenue_from_9_to_14(customer) == [0, 100_00, 100_00, 100_00, 0, 0]
 }
 
 // Month 10 is a November, and 12 is a January.
 test "a contract with days counts in the months whose last day it sees, in full" {
-  from_30th = Contract { ..team, first_day: 30, last: 12, last_day: 31 }
+  from_30th = Contract { ..team, first: Date(10, day: 30), last: Date(12, day: 31) }
   expect revenue_from_9_to_14(holding([from_30th])) == [0, 100_00, 100_00, 100_00, 0, 0]
-  expect revenue_from_9_to_14(holding([Contract { ..from_30th, last_day: 30 }]))
+  expect revenue_from_9_to_14(holding([Contract { ..from_30th, last: Date(12, day: 30) }]))
     == [0, 100_00, 100_00, 0, 0, 0]
 }
 
 test "a renewal only replaces a contract if both see the month's end" {
   (day, replaced) = each((30, none), (31, some(12)))
   customer = holding([
-    Contract { ..team, last: 12, last_day: day },
-    Contract { ..team, price: 250_00, first: 12, first_day: 14 },
+    Contract { ..team, last: Date(12, day: day) },
+    Contract { ..team, price: 250_00, first: Date(12, day: 14) },
   ])
   expect revenue_from_9_to_14(customer) == [0, 100_00, 100_00, 250_00, 250_00, 250_00]
   expect customer.replaced_in(0) == replaced
 }
 
 test "a contract that sees no month's end neither replaces another nor is replaced" {
-  trial = Contract { ..team, price: 20_00, first: 12, first_day: 4, last: 12, last_day: 17 }
+  trial = Contract { ..team, price: 20_00, first: Date(12, day: 4), last: Date(12, day: 17) }
   customer = holding([trial, team, trial])
   expect revenue_from_9_to_14(customer) == [0, 100_00, 100_00, 100_00, 100_00, 100_00]
   expect customer.replaced_in(each(0..3)) is none
@@ -60,27 +61,31 @@ test "a paused customer pays nothing, but keeps their subscription" {
 }
 
 test "a later contract replaces one that it overlaps" {
-  customer = holding([team, Contract { plan: tiers.business, price: 250_00, first: 13 }])
+  customer = holding([team, Contract { plan: tiers.business, price: 250_00, first: Date(13) }])
   expect revenue_from_9_to_14(customer) == [0, 100_00, 100_00, 100_00, 250_00, 250_00]
   expect customer.revenue(13, [tiers.team]) == 0
   expect customer.revenue(13, [tiers.team, tiers.business]) == 250_00
 }
 
 test "an earlier contract stays ended once the one that replaced it ends" {
-  customer = holding([team, Contract { plan: tiers.business, price: 250_00, first: 11, last: 12 }])
+  customer = holding([
+    team,
+    Contract { plan: tiers.business, price: 250_00, first: Date(11), last: Date(12) },
+  ])
   expect revenue_from_9_to_14(customer) == [0, 100_00, 250_00, 250_00, 0, 0]
 }
 
 test "the contract that was signed later applies, even if it starts sooner" {
-  customer = holding([team, Contract { plan: tiers.starter, price: 30_00, first: 9, last: 11 }])
+  customer =
+    holding([team, Contract { plan: tiers.starter, price: 30_00, first: Date(9), last: Date(11) }])
   expect revenue_from_9_to_14(customer) == [30_00, 30_00, 30_00, 0, 0, 0]
 }
 
 test "a contract replaces by the dates that it was signed with, even if it's replaced first" {
   customer = holding([
-    Contract { ..team, first: 13 },
-    Contract { plan: tiers.starter, price: 30_00, first: 9 },
-    Contract { plan: tiers.business, price: 250_00, first: 10, last: 11 },
+    Contract { ..team, first: Date(13) },
+    Contract { plan: tiers.starter, price: 30_00, first: Date(9) },
+    Contract { plan: tiers.business, price: 250_00, first: Date(10), last: Date(11) },
   ])
   expect revenue_from_9_to_14(customer) == [30_00, 250_00, 250_00, 0, 0, 0]
   expect [0, 1, 2].map(index => customer.replaced_in(index)) == [13, 10, none]
@@ -92,9 +97,10 @@ type Early = Int where 0 <= it <= 5
 fn calendar(month: Month) -> time.YearMonth { time.YearMonth { year: 0, month: month + 1 } }
 
 fn is_in_force_on(contract: Contract, date: time.Date) -> Bool {
-  start = calendar(contract.first).first_day().with_day(contract.first_day else 1)
-  last = calendar(contract.last else return start <= date).last_day()
-  start <= date <= last.with_day(contract.last_day else last.day)
+  start = calendar(contract.first.month).first_day().with_day(contract.first.day else 1)
+  last = contract.last else return start <= date
+  month_end = calendar(last.month).last_day()
+  start <= date <= month_end.with_day(last.day else month_end.day)
 }
 
 // Each contract's price is its index, which tells which one applies. Its days are counted back from
@@ -105,11 +111,11 @@ test "contracts apply as they do in a walk through the months" (
   signed = List.filled_by(terms.size, index => {
     (first, more, starts, ends) = terms[index]
     first_day = starts.map(back => Day(calendar(first).last_day().day - back))
-    open = Contract { plan: tiers.team, price: index, first, first_day }
+    open = Contract { plan: tiers.team, price: index, first: Date(first, day: first_day) }
     last = first + (more else return open)
     earliest = if last == first { first_day else 1 } else { 1 }
     last_day = ends.map(back => Day(max(calendar(last).last_day().day - back, earliest)))
-    Contract { ..open, last, last_day }
+    Contract { ..open, last: Date(last, day: last_day) }
   })
 
   var replaced = Map<Int, Month>()
@@ -131,7 +137,7 @@ test "contracts apply as they do in a walk through the months" (
 }
 
 test "a one-time fee isn't revenue" {
-  fees: List<Fee> = [Fee { month: 10, label: "Onboarding", cents: 900_00 }]
+  fees: List<Fee> = [Fee { date: Date(10), label: "Onboarding", cents: 900_00 }]
   customer = Customer { ..holding([team]), fees }
   expect customer.revenue(10, []) == 100_00
   expect customer.fees_in(months.only(10), []) == 900_00
@@ -140,12 +146,12 @@ test "a one-time fee isn't revenue" {
 
 test "a fee goes with the plan of its own month, or with none if there was no contract" {
   fees: List<Fee> = [
-    Fee { month: 9, label: "Pilot", cents: 1_00 },
-    Fee { month: 10, label: "Onboarding", cents: 20_00 },
-    Fee { month: 13, label: "Training", cents: 300_00 },
+    Fee { date: Date(9), label: "Pilot", cents: 1_00 },
+    Fee { date: Date(10), label: "Onboarding", cents: 20_00 },
+    Fee { date: Date(13), label: "Training", cents: 300_00 },
   ]
   customer = Customer {
-    ..holding([team, Contract { ..team, plan: tiers.business, first: 13 }]),
+    ..holding([team, Contract { ..team, plan: tiers.business, first: Date(13) }]),
     fees,
   }
 

@@ -19,6 +19,8 @@ pub fn is_real(month: Month, day: Day?) -> Bool { day is not some(it) or it <= d
 
 pub data Date { month: Month, day: Day? = none } where is_real(month, day)
 
+pub fn Date.new(month: Month, day: Day? = none) -> Date { Date { month, day } }
+
 // As in "15 Mar 2026", or "Mar 2026".
 pub fn Date.label(self) -> Text {
   day = @day else return months.label(@month)

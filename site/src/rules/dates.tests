@@ -1,6 +1,6 @@
 import time
 
-fn in_may(day: Day?) -> Date { Date { month: months.of(2026, 5), day } }
+fn in_may(day: Day?) -> Date { Date(months.of(2026, 5), day: day) }
 
 test "each month is as long as the standard calendar has it" {
   for year in 1900..=2100 {
@@ -19,6 +19,6 @@ test "a term can be one day long, but can't end before it starts" {
   expect are_in_order(in_may(15), in_may(15)) and not are_in_order(in_may(15), in_may(14))
   expect are_in_order(in_may(none), in_may(1)) and are_in_order(in_may(31), in_may(none))
 
-  june_1 = Date { month: months.of(2026, 6), day: 1 }
+  june_1 = Date(months.of(2026, 6), day: 1)
   expect are_in_order(in_may(31), june_1) and not are_in_order(june_1, in_may(each(31, none)))
 }

@@ -19,11 +19,11 @@ pub spec fn end_of(month: Int) -> Int {
 pub spec fn is_in_term(contract: Contract, month: Int) -> Bool {
   opaque
 
-  claim if result { contract.first <= month }
+  claim if result { contract.first.month <= month }
 
   day = (month, end_of(month))
-  has_ended = contract.last is some(last) and (last, contract.last_day else end_of(last)) < day
-  (contract.first, contract.first_day else 1) <= day and not has_ended
+  has_ended = contract.last is some(last) and (last.month, last.day else end_of(last.month)) < day
+  (contract.first.month, contract.first.day else 1) <= day and not has_ended
 }
 
 // The contract at `index` shares this month with one that was signed later, by their own dates.
@@ -41,7 +41,7 @@ pub spec fn applies(signed: [Contract], index: Int, month: Int) -> Bool {
   }
 
   is_in_term(signed[index], month)
-    and every earlier in signed[index].first..=month { not is_shared(signed, index, earlier) }
+    and every earlier in signed[index].first.month..=month { not is_shared(signed, index, earlier) }
 }
 
 pub spec fn is_under_contract(customer: Customer, month: Int) -> Bool {
@@ -120,7 +120,8 @@ pub spec fn is_free_trial(contract: Contract) -> Bool {
 // A contract makes someone a former customer if it had a price, or saw a month's end.
 pub spec fn had_signed(customer: Customer, month: Int) -> Bool {
   any contract in customer.contracts {
-    contract.first < month and (contract.price > 0 or is_in_term(contract, contract.first))
+    contract.first.month < month
+      and (contract.price > 0 or is_in_term(contract, contract.first.month))
   }
 }
 

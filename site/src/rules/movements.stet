@@ -35,7 +35,7 @@ pub fn change(customer: Customer, month: Month) -> Movement? {
   match (customer.subscription(month - 1), customer.subscription(month)) {
     (none, none) => none
     (none, some(after)) => {
-      is_back = customer.contracts.any(it => it.first < month and it.makes_a_customer())
+      is_back = customer.contracts.any(it => it.first.month < month and it.makes_a_customer())
       kind = if is_back { Kind.returned } else { Kind.new }
       Movement { month, kind, plan: after.plan, cents: after.cents }
     }
@@ -112,7 +112,7 @@ pub fn in_month(customer: Customer, month: Month, plans: [Plan]) -> List<Movemen
   // However short an earlier contract was, only a free trial leaves someone new.
   claim every movement in result {
     every contract in customer.contracts {
-      if movement.kind == :new and contract.first < month { is_free_trial(contract) }
+      if movement.kind == :new and contract.first.month < month { is_free_trial(contract) }
     }
   }
 
@@ -120,8 +120,8 @@ pub fn in_month(customer: Customer, month: Month, plans: [Plan]) -> List<Movemen
   claim every movement in result {
     if movement.kind == :returned {
       any contract in customer.contracts {
-        contract.first < month
-          and (contract.price > 0 or is_under_contract(customer, contract.first))
+        contract.first.month < month
+          and (contract.price > 0 or is_under_contract(customer, contract.first.month))
       }
     }
   }
@@ -143,7 +143,8 @@ pub fn in_month(customer: Customer, month: Month, plans: [Plan]) -> List<Movemen
 proof fn whoever_signed_was_a_customer(customer: Customer, month: Int) {
   claim if had_signed(customer, month) {
     any contract in customer.contracts {
-      contract.first < month and (contract.price > 0 or is_under_contract(customer, contract.first))
+      contract.first.month < month
+        and (contract.price > 0 or is_under_contract(customer, contract.first.month))
     }
   }
 }

@@ -1,8 +1,9 @@
 import ../companies/tiers
 import ./contracts { Contract, Discount }
+import ./dates { Date }
 import ./months { Period }
 
-const team = Contract { plan: tiers.team, price: 100, first: 1 }
+const team = Contract { plan: tiers.team, price: 100, first: Date(1) }
 
 fn story(contracts: List<Contract>, plans: [Plan] = []) -> List<Text> {
   customer = Customer { name: "Acme", size: :small, contracts }
@@ -12,13 +13,13 @@ fn story(contracts: List<Contract>, plans: [Plan] = []) -> List<Text> {
 }
 
 fn moving_to(plan: Plan, price: Int) -> List<Contract> {
-  [Contract { ..team, last: 4 }, Contract { plan, price, first: 5 }]
+  [Contract { ..team, last: Date(4) }, Contract { plan, price, first: Date(5) }]
 }
 
 test "someone who comes back has returned, even to a plan that they've never had" {
   contracts: List<Contract> = [
-    Contract { ..team, last: 2 },
-    Contract { plan: tiers.starter, price: 30, first: 90 },
+    Contract { ..team, last: Date(2) },
+    Contract { plan: tiers.starter, price: 30, first: Date(90) },
   ]
   expect story(contracts) == ["1 new 100", "3 canceled -100", "90 returned 30"]
   expect story(contracts, plans: [tiers.starter]) == ["90 returned 30"]
@@ -58,42 +59,49 @@ test "a pause or a free month isn't a cancellation" {
 }
 
 test "someone who leaves while paused has canceled, but their revenue isn't lost twice" {
-  contract = Contract { ..team, last: 4, pauses: [Period { first: 3, last: 4 }] }
+  contract = Contract { ..team, last: Date(4), pauses: [Period { first: 3, last: 4 }] }
   expect story([contract]) == ["1 new 100", "3 downgraded -100", "5 canceled 0"]
 }
 
-const left_open = Contract { plan: tiers.starter, price: 100, first: 1 }
-const for_spring = Contract { plan: tiers.team, price: 250, first: 4, last: 6 }
+const left_open = Contract { plan: tiers.starter, price: 100, first: Date(1) }
+const for_spring = Contract { plan: tiers.team, price: 250, first: Date(4), last: Date(6) }
 
 test "a contract that was left open doesn't hide a cancellation, or a return" {
   expect story([left_open, for_spring]) == ["1 new 100", "4 upgraded 150", "7 canceled -250"]
-  expect story([left_open, for_spring, Contract { plan: tiers.starter, price: 120, first: 10 }])
-    == ["1 new 100", "4 upgraded 150", "7 canceled -250", "10 returned 120"]
+  expect story([
+    left_open,
+    for_spring,
+    Contract { plan: tiers.starter, price: 120, first: Date(10) },
+  ]) == ["1 new 100", "4 upgraded 150", "7 canceled -250", "10 returned 120"]
 }
 
 test "nobody cancels whose next contract begins as the replacement ends" {
-  expect story([left_open, for_spring, Contract { plan: tiers.starter, price: 120, first: 7 }])
-    == ["1 new 100", "4 upgraded 150", "7 downgraded -130"]
+  expect story([
+    left_open,
+    for_spring,
+    Contract { plan: tiers.starter, price: 120, first: Date(7) },
+  ]) == ["1 new 100", "4 upgraded 150", "7 downgraded -130"]
 }
 
 test "a contract that's signed later and starts sooner replaces only one that it overlaps" {
   from_april = Contract { ..for_spring, last: none }
-  expect story([from_april, Contract { ..left_open, last: 3 }]) == ["1 new 100", "4 upgraded 150"]
-  expect story([from_april, Contract { ..left_open, last: 4 }]) == ["1 new 100", "5 canceled -100"]
+  expect story([from_april, Contract { ..left_open, last: Date(3) }])
+    == ["1 new 100", "4 upgraded 150"]
+  expect story([from_april, Contract { ..left_open, last: Date(4) }])
+    == ["1 new 100", "5 canceled -100"]
 }
 
 const trial = Contract {
   plan: tiers.starter,
   price: 20,
-  first: 2,
-  first_day: 4,
-  last: 2,
-  last_day: 17,
+  first: Date(2, day: 4),
+  last: Date(2, day: 17),
 }
 
 test "a trial that sees no month's end is no movement, and leaves its customer new if it's free" {
   expect story([trial], plans: [tiers.starter]) == []
-  expect story([Contract { ..trial, price: 0 }, Contract { ..team, first: 6 }]) == ["6 new 100"]
+  expect story([Contract { ..trial, price: 0 }, Contract { ..team, first: Date(6) }])
+    == ["6 new 100"]
 }
 
 test "one with a price makes a start in a later month a return, even if nothing was paid" {
@@ -103,12 +111,13 @@ test "one with a price makes a start in a later month a return, even if nothing 
     Contract { ..trial, discount: Discount { percent: 100, during } },
     Contract { ..trial, pauses: [during] },
   )
-  expect story([priced, Contract { ..team, first: 2 }]) == ["2 new 100"]
-  expect story([priced, Contract { ..team, first: 3 }], plans: [tiers.team]) == ["3 returned 100"]
-  expect story([Contract { ..team, first: 6 }, priced]) == ["6 returned 100"]
+  expect story([priced, Contract { ..team, first: Date(2) }]) == ["2 new 100"]
+  expect story([priced, Contract { ..team, first: Date(3) }], plans: [tiers.team])
+    == ["3 returned 100"]
+  expect story([Contract { ..team, first: Date(6) }, priced]) == ["6 returned 100"]
 }
 
 test "a trial doesn't keep a customer from canceling, or from returning" {
-  expect story([Contract { ..team, last: 1 }, trial, Contract { ..team, first: 3 }])
+  expect story([Contract { ..team, last: Date(1) }, trial, Contract { ..team, first: Date(3) }])
     == ["1 new 100", "2 canceled -100", "3 returned 100"]
 }

@@ -26,7 +26,7 @@ pub proof fn only_make_a_former_customer(
   claim paid(a, month) == paid(b, month) and plan_held(a, month) == plan_held(b, month)
 
   // All that it does, if it has a price, is to make a start in a later month a return.
-  spec is_former = a.contracts[at].price > 0 and a.contracts[at].first < month
+  spec is_former = a.contracts[at].price > 0 and a.contracts[at].first.month < month
   claim match kind {
     :new if is_former => not is_in_view(a, month, :new, plans)
     :returned if is_former => is_in_view(a, month, :returned, plans)

@@ -4,6 +4,7 @@ import ../companies/tiers
 import ../contract_file/samples { headings }
 import ../pages { OneCustomer, bar_for, bridge_amounts, button_for, open_example, open_file }
 import ../rules/contracts { Contract, Discount }
+import ../rules/dates { Date }
 import ../rules/months
 
 with test_tabs
@@ -76,7 +77,7 @@ test "someone who pauses within the period shows that movement instead" {
 const free_year = Contract {
   plan: tiers.team,
   price: 200_00,
-  first: months.of(2026, 1),
+  first: Date(months.of(2026, 1)),
   discount: Discount { percent: 100, during: months.whole_year(2026) },
   pauses: [months.only(months.of(2026, 4))],
 }

@@ -3,6 +3,7 @@ import ../companies/company { Accounts }
 import ../companies/tiers
 import ../contract_file/samples { headings }
 import ../pages { OneCustomer, bridge_amounts, open_example, open_file }
+import ../rules/dates { Date }
 
 with test_tabs
 
@@ -60,9 +61,9 @@ test "a movement that has two causes names them both" {
   expect tab.is_visible("Mar 2026 · Resumed after a pause + Added seats")
 }
 
-const left_open = Contract { plan: tiers.starter, price: 100_00, first: months.of(2026, 1) }
-const from_april = Contract { plan: tiers.team, price: 250_00, first: months.of(2026, 4) }
-const for_spring = Contract { ..from_april, last: months.of(2026, 6) }
+const left_open = Contract { plan: tiers.starter, price: 100_00, first: Date(months.of(2026, 1)) }
+const from_april = Contract { plan: tiers.team, price: 250_00, first: Date(months.of(2026, 4)) }
+const for_spring = Contract { ..from_april, last: Date(months.of(2026, 6)) }
 
 test "a replaced contract is still listed, with the month that it was replaced in"
     with Accounts = OneCustomer { contracts: [left_open, for_spring] } {
@@ -80,7 +81,7 @@ test "a replaced contract is still listed, with the month that it was replaced i
   ]
 }
 
-const until_april = Contract { ..left_open, last: months.of(2026, 4) }
+const until_april = Contract { ..left_open, last: Date(months.of(2026, 4)) }
 
 test "so is one that never applied"
     with Accounts = OneCustomer { contracts: [from_april, until_april] } {
