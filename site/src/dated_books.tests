@@ -46,7 +46,7 @@ test "every row is read, and the figures are those of each month's end" {
   expect tab.texts(css(".fees")) == ["$500.00 of one-time fees is left out."]
 }
 
-test "a renewal in mid-month is a transfer, and a plan of short trials has nothing" {
+test "a renewal in mid-month is a transfer, and a plan of short contracts has nothing" {
   set_time_limit(120s)
   tab = open_file(dated)
   tab.click(button_for("Pro"))
@@ -99,7 +99,7 @@ test "in a leap year, February ends on the 29th" {
   expect movements(tab) == ["2024-01 Ash New 10.00", "{canceled} Ash Canceled -10.00"]
 }
 
-test "a file that has only a short trial is no mistake" {
+test "a file that has only a short contract is no mistake" {
   set_time_limit(120s)
   tab = open_file("{headings}\nElm,Small,Trial,monthly,20,2026-07-01,2026-07-30")
   expect tab.texts(css("h1")) == ["Recurring revenue was zero throughout"]

@@ -61,6 +61,6 @@ pub fn working(contract: Contract) -> List<Text> {
   }
 
   for pause in contract.pauses { lines.push("Paused in {pause.label()}") }
-  if not contract.ever_counts() { lines.push("Not counted, since it sees no month's end") }
+  if contract.is_short() { lines.push("Not counted, since it sees no month's end") }
   lines
 }

@@ -1,7 +1,7 @@
 // The books for a period: opening revenue, every movement, and closing revenue.
 import ./contracts { Customer, Plan }
 import ./definitions {
-  is_free_trial, is_in_view, is_real, is_under_contract, line_of, moved, moved_in, revenue_of,
+  is_former_customer, is_in_view, is_real, is_under_contract, line_of, moved, moved_in, revenue_of,
   times_moved,
 }
 import ./months { Month, Period }
@@ -37,23 +37,13 @@ pub fn of_customer(customer: Customer, period: Period, plans: [Plan]) -> Bridge 
     line(result.movements, kind) == moved(customer, period, kind, plans)
   }
 
-  // Nobody is canceled while they have a contract, or new if they've had one before.
+  // Nobody is canceled while they have a contract, and a former customer is never new.
   claim every movement in result.movements {
     if movement.kind == :canceled { not is_under_contract(customer, movement.month) }
   }
 
   claim every movement in result.movements {
-    every earlier: Month {
-      if movement.kind == :new and earlier < movement.month {
-        not is_under_contract(customer, earlier)
-      }
-    }
-  }
-
-  claim every movement in result.movements {
-    every contract in customer.contracts {
-      if movement.kind == :new and contract.first.month < movement.month { is_free_trial(contract) }
-    }
+    if movement.kind == :new { not is_former_customer(customer, movement.month) }
   }
 
   opening = customer.revenue(period.first - 1, plans)

@@ -61,15 +61,14 @@ pub fn Contract.covers(self, month: Month) -> Bool {
   month <= last.month
 }
 
-// A short trial may see no month's end. It then has no revenue, and no movement of its own.
-pub fn Contract.ever_counts(self) -> Bool {
-  claim result == any month: Month { is_in_term(self, month) }
+// A short contract sees no month's end, so it has no revenue, and no movement of its own.
+pub fn Contract.is_short(self) -> Bool {
+  claim result == definitions.is_short(self)
 
-  @covers(@first.month)
+  not @covers(@first.month)
 }
 
-// Whether someone who signs again in a later month has returned.
-pub fn Contract.makes_a_customer(self) -> Bool { @price > 0 or @ever_counts() }
+fn Contract.is_free_trial(self) -> Bool { @price == 0 and @is_short() }
 
 pub fn Contract.is_paused(self, month: Month) -> Bool { @pauses.any(pause => pause.has(month)) }
 
@@ -123,6 +122,13 @@ pub fn Customer.contract_in(self, month: Month) -> read Contract? {
   index = try @contracts.find_last_where(contract => contract.covers(month))
   if @replaced_in(index) is some(replaced) and replaced <= month { return none }
   @contracts[index]
+}
+
+// A former customer who starts again in this month has returned, and isn't new.
+pub fn Customer.is_former_customer(self, month: Month) -> Bool {
+  claim result == definitions.is_former_customer(self, month)
+
+  @contracts.any(it => it.first.month < month and not it.is_free_trial())
 }
 
 // What a customer has in one month. One who's paused still has a subscription, at no cents.

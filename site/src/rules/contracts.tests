@@ -35,9 +35,9 @@ test "a renewal only replaces a contract if both see the month's end" {
   expect customer.replaced_in(0) == replaced
 }
 
-test "a contract that sees no month's end neither replaces another nor is replaced" {
-  trial = Contract { ..team, price: 20_00, first: Date(12, day: 4), last: Date(12, day: 17) }
-  customer = holding([trial, team, trial])
+test "a short contract neither replaces another nor is replaced" {
+  short = Contract { ..team, price: 20_00, first: Date(12, day: 4), last: Date(12, day: 17) }
+  customer = holding([short, team, short])
   expect revenue_from_9_to_14(customer) == [0, 100_00, 100_00, 100_00, 100_00, 100_00]
   expect customer.replaced_in(each(0..3)) is none
 }

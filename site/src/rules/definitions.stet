@@ -112,16 +112,22 @@ pub spec fn paid_on(customer: Customer, month: Int, plans: [Plan]) -> Int {
   if is_shown(plan_held(customer, month), plans) { paid(customer, month) } else { 0 }
 }
 
-// It had no price, and was over before a month's end.
-pub spec fn is_free_trial(contract: Contract) -> Bool {
-  contract.price == 0 and every month: Int { not is_in_term(contract, month) }
+// A short contract sees no month's end. It may have any price.
+pub spec fn is_short(contract: Contract) -> Bool {
+  opaque
+
+  claim result == not is_in_term(contract, contract.first.month)
+
+  every month: Int { not is_in_term(contract, month) }
 }
 
-// A contract makes someone a former customer if it had a price, or saw a month's end.
-pub spec fn had_signed(customer: Customer, month: Int) -> Bool {
+pub spec fn is_free_trial(contract: Contract) -> Bool { contract.price == 0 and is_short(contract) }
+
+// This is the rule that tells Returned from New. Any contract but a free trial makes someone a
+// former customer, from the month after it starts.
+pub spec fn is_former_customer(customer: Customer, month: Int) -> Bool {
   any contract in customer.contracts {
-    contract.first.month < month
-      and (contract.price > 0 or is_in_term(contract, contract.first.month))
+    contract.first.month < month and not is_free_trial(contract)
   }
 }
 
@@ -130,8 +136,8 @@ pub spec fn happens(customer: Customer, month: Int, kind: Kind) -> Bool {
   (before, after) = (plan_held(customer, month - 1), plan_held(customer, month))
   stays = before is not none and after is not none
   match kind {
-    :new => after is not none and not had_signed(customer, month)
-    :returned => before is none and after is not none and had_signed(customer, month)
+    :new => after is not none and not is_former_customer(customer, month)
+    :returned => before is none and after is not none and is_former_customer(customer, month)
     :upgraded => stays and paid(customer, month) > paid(customer, month - 1)
     :downgraded => stays and paid(customer, month) < paid(customer, month - 1)
     :transferred_in | :transferred_out => stays and before != after

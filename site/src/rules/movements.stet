@@ -3,7 +3,7 @@
 // Every movement is booked to a single plan, as in double-entry bookkeeping. So filtering by plan
 // only picks out movements, and each plan's books balance by themselves.
 import ./contracts { Customer, Plan, Subscription, allows }
-import ./definitions { had_signed, is_free_trial, is_in_view, is_real, is_under_contract, moved_in }
+import ./definitions { is_former_customer, is_in_view, is_real, is_under_contract, moved_in }
 import ./months { Month }
 
 pub table Kind    | label: Str        | is_gain: Bool | is_transfer: Bool {
@@ -24,10 +24,10 @@ pub fn change(customer: Customer, month: Month) -> Movement? {
 
   spec had_contract = is_under_contract(customer, month - 1)
   spec has_contract = is_under_contract(customer, month)
-  spec was_customer = had_signed(customer, month)
+  spec is_former = is_former_customer(customer, month)
   spec rise = customer.revenue(month, []) - customer.revenue(month - 1, [])
-  claim (result?.kind == :new) == (has_contract and not was_customer)
-  claim (result?.kind == :returned) == (has_contract and was_customer and not had_contract)
+  claim (result?.kind == :new) == (has_contract and not is_former)
+  claim (result?.kind == :returned) == (has_contract and is_former and not had_contract)
   claim (result?.kind == :canceled) == (had_contract and not has_contract)
   claim (result?.kind == :upgraded) == (had_contract and has_contract and rise > 0)
   claim (result?.kind == :downgraded) == (had_contract and has_contract and rise < 0)
@@ -35,8 +35,7 @@ pub fn change(customer: Customer, month: Month) -> Movement? {
   match (customer.subscription(month - 1), customer.subscription(month)) {
     (none, none) => none
     (none, some(after)) => {
-      is_back = customer.contracts.any(it => it.first.month < month and it.makes_a_customer())
-      kind = if is_back { Kind.returned } else { Kind.new }
+      kind = if customer.is_former_customer(month) { Kind.returned } else { Kind.new }
       Movement { month, kind, plan: after.plan, cents: after.cents }
     }
     (some(before), none) => Movement {
@@ -102,31 +101,15 @@ pub fn in_month(customer: Customer, month: Month, plans: [Plan]) -> List<Movemen
     if movement.kind == :canceled { not is_under_contract(customer, month) }
   }
 
-  // Nor is anyone new who has had a contract on any plan, however long ago.
+  // A former customer of any plan is never new, and nobody else has returned.
   claim every movement in result {
-    every earlier: Month {
-      if movement.kind == :new and earlier < month { not is_under_contract(customer, earlier) }
-    }
+    if movement.kind == :new { not is_former_customer(customer, month) }
   }
 
-  // However short an earlier contract was, only a free trial leaves someone new.
   claim every movement in result {
-    every contract in customer.contracts {
-      if movement.kind == :new and contract.first.month < month { is_free_trial(contract) }
-    }
+    if movement.kind == :returned { is_former_customer(customer, month) }
   }
 
-  // Nor has anyone returned who was never a customer.
-  claim every movement in result {
-    if movement.kind == :returned {
-      any contract in customer.contracts {
-        contract.first.month < month
-          and (contract.price > 0 or is_under_contract(customer, contract.first.month))
-      }
-    }
-  }
-
-  proof whoever_signed_was_a_customer(customer, month)
   var found = List<Movement>()
   if not plans.is_empty() {
     found = transfers(customer, month).filter(transfer => plans.has(transfer.plan))
@@ -139,13 +122,13 @@ pub fn in_month(customer: Customer, month: Month, plans: [Plan]) -> List<Movemen
   found
 }
 
-// A contract may never apply, but one does in the first month that any covers.
-proof fn whoever_signed_was_a_customer(customer: Customer, month: Int) {
-  claim if had_signed(customer, month) {
-    any contract in customer.contracts {
-      contract.first.month < month
-        and (contract.price > 0 or is_under_contract(customer, contract.first.month))
-    }
+// This checks the definition of a former customer from their own side: they signed for a price, or
+// had a contract at a month's end. A contract may never apply, but one does in the first month that
+// any covers.
+pub proof fn a_former_customer_had_a_price_or_a_contract(customer: Customer, month: Int) {
+  claim is_former_customer(customer, month) == any contract in customer.contracts {
+    contract.first.month < month
+      and (contract.price > 0 or is_under_contract(customer, contract.first.month))
   }
 }
 

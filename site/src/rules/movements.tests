@@ -91,25 +91,25 @@ test "a contract that's signed later and starts sooner replaces only one that it
     == ["1 new 100", "5 canceled -100"]
 }
 
-const trial = Contract {
+const short = Contract {
   plan: tiers.starter,
   price: 20,
   first: Date(2, day: 4),
   last: Date(2, day: 17),
 }
 
-test "a trial that sees no month's end is no movement, and leaves its customer new if it's free" {
-  expect story([trial], plans: [tiers.starter]) == []
-  expect story([Contract { ..trial, price: 0 }, Contract { ..team, first: Date(6) }])
+test "a short contract is no movement, and a free trial leaves its customer new" {
+  expect story([short], plans: [tiers.starter]) == []
+  expect story([Contract { ..short, price: 0 }, Contract { ..team, first: Date(6) }])
     == ["6 new 100"]
 }
 
-test "one with a price makes a start in a later month a return, even if nothing was paid" {
+test "a short contract with a price makes a former customer, even if nothing was paid" {
   during = months.only(2)
   priced = each(
-    trial,
-    Contract { ..trial, discount: Discount { percent: 100, during } },
-    Contract { ..trial, pauses: [during] },
+    short,
+    Contract { ..short, discount: Discount { percent: 100, during } },
+    Contract { ..short, pauses: [during] },
   )
   expect story([priced, Contract { ..team, first: Date(2) }]) == ["2 new 100"]
   expect story([priced, Contract { ..team, first: Date(3) }], plans: [tiers.team])
@@ -117,7 +117,7 @@ test "one with a price makes a start in a later month a return, even if nothing 
   expect story([Contract { ..team, first: Date(6) }, priced]) == ["6 returned 100"]
 }
 
-test "a trial doesn't keep a customer from canceling, or from returning" {
-  expect story([Contract { ..team, last: Date(1) }, trial, Contract { ..team, first: Date(3) }])
+test "a short contract doesn't keep a customer from canceling, or from returning" {
+  expect story([Contract { ..team, last: Date(1) }, short, Contract { ..team, first: Date(3) }])
     == ["1 new 100", "2 canceled -100", "3 returned 100"]
 }

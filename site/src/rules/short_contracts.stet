@@ -1,15 +1,15 @@
-// A contract that sees no month's end has no revenue, and no movement of its own. These claims are
-// about the definitions, which the bridge, the ledger, the filter and revenue kept are each proved
-// to follow.
+// A short contract, which sees no month's end, has no revenue and no movement of its own. These
+// claims are about the definitions, which the bridge, the ledger, the filter and revenue kept are
+// each proved to follow.
 import ./contracts { Contract, Customer, Plan }
-import ./definitions { applies, contract_held, is_in_term, is_in_view, moved_in, paid, plan_held }
+import ./definitions { applies, contract_held, is_in_view, is_short, moved_in, paid, plan_held }
 import ./movements { Kind }
 
-// `a` is `b` with one more contract, at `at`, which is in force on no month's last day.
-spec fn has_extra_trial(a: [Contract], b: [Contract], at: Int) -> Bool {
+// `a` is `b` with a short contract added at `at`.
+spec fn has_extra_short_contract(a: [Contract], b: [Contract], at: Int) -> Bool {
   0 <= at < a.size
     and a.size == b.size + 1
-    and (every month: Int { not is_in_term(a[at], month) })
+    and is_short(a[at])
     and (every i in 0..at { identical(a[i], b[i]) })
     and (every i in at..b.size { identical(a[i + 1], b[i]) })
 }
@@ -22,14 +22,14 @@ pub proof fn only_make_a_former_customer(
   kind: Kind,
   plans: [Plan],
 ) {
-  require has_extra_trial(a.contracts, b.contracts, at)
+  require has_extra_short_contract(a.contracts, b.contracts, at)
   claim paid(a, month) == paid(b, month) and plan_held(a, month) == plan_held(b, month)
 
   // All that it does, if it has a price, is to make a start in a later month a return.
-  spec is_former = a.contracts[at].price > 0 and a.contracts[at].first.month < month
+  spec makes_a_return = a.contracts[at].price > 0 and a.contracts[at].first.month < month
   claim match kind {
-    :new if is_former => not is_in_view(a, month, :new, plans)
-    :returned if is_former => is_in_view(a, month, :returned, plans)
+    :new if makes_a_return => not is_in_view(a, month, :new, plans)
+    :returned if makes_a_return => is_in_view(a, month, :returned, plans)
         == (is_in_view(b, month, :new, plans) or is_in_view(b, month, :returned, plans))
       and moved_in(a, month, :returned, plans)
         == moved_in(b, month, :new, plans) + moved_in(b, month, :returned, plans)
@@ -41,10 +41,10 @@ pub proof fn only_make_a_former_customer(
 }
 
 proof fn hold_the_same(a: Customer, b: Customer, at: Int, month: Int) {
-  require has_extra_trial(a.contracts, b.contracts, at)
+  require has_extra_short_contract(a.contracts, b.contracts, at)
   claim identical(contract_held(a, month), contract_held(b, month))
 
-  // Those before the trial keep their places, and those after it are one further on in `a`.
+  // Those before the short one keep their places, and those after it are one further on in `a`.
   prove every i in 0..at {
     applies(a.contracts, i, month) == applies(b.contracts, i, month)
   } by {
@@ -59,7 +59,7 @@ proof fn hold_the_same(a: Customer, b: Customer, at: Int, month: Int) {
 }
 
 proof fn apply_alike(a: [Contract], b: [Contract], at: Int, in_a: Int, in_b: Int, month: Int) {
-  require has_extra_trial(a, b, at)
+  require has_extra_short_contract(a, b, at)
   require 0 <= in_b < b.size and in_a == if in_b < at { in_b } else { in_b + 1 }
   claim applies(a, in_a, month) == applies(b, in_b, month)
 }
