@@ -24,7 +24,7 @@ view Page() {
     if state.opened is some(customer) {
       <CustomerSheet
         customer={customer}
-        closing={state.shown.closing}
+        closing={state.books.closing}
         on.close={state.close_customer()}
       />
     }
@@ -34,7 +34,7 @@ view Page() {
 }
 
 view Figures() {
-  if state.whose_books == :loaded and shelf.shows_receipt and shelf.own is some(own) {
+  if shelf.shows_receipt and state.own_on_show is some(own) {
     <Receipt own={own} is_kept={shelf.is_kept} on.dismiss={shelf.dismiss_receipt()}/>
   }
   <Headline/>

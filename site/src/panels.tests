@@ -36,9 +36,9 @@ fn open_view(view: Filter) -> BrowserTab {
 
 fn picked(view: Filter) -> List<Customer> { view.pick(Company.larkspur.customers()) }
 
-fn books_of(view: Filter) -> Bridge { bridge.of(picked(view), view.period, view.plans) }
+fn bridge_of(view: Filter) -> Bridge { bridge.of(picked(view), view.period, view.plans) }
 
-fn books_by_month(view: Filter, span: Period) -> List<Bridge> {
+fn bridges_by_month(view: Filter, span: Period) -> List<Bridge> {
   customers = picked(view)
   span.months().map(month => bridge.of(customers, months.only(month), view.plans))
 }
@@ -47,27 +47,28 @@ fn kept_on(view: Filter, plans: [Plan]) -> Kept {
   retention.between(picked(view), view.period.first - 1, view.period.last, plans)
 }
 
-fn lines(books: Bridge) -> List<Text> { books.kinds().map(kind => signed(books.total(kind))) }
+fn lines(bridge: Bridge) -> List<Text> { bridge.kinds().map(kind => signed(bridge.total(kind))) }
 
-fn between_ends(books: Bridge, middle: List<Text>) -> List<Text> {
-  [exact(books.opening)] + middle + [exact(books.closing)]
+fn between_ends(bridge: Bridge, middle: List<Text>) -> List<Text> {
+  [exact(bridge.opening)] + middle + [exact(bridge.closing)]
 }
 
 test "the bridge has the view's amounts and counts" {
   view = filters[each(0..filters.size)]
-  (tab, books) = (open_view(view), books_of(view))
-  expect tab.texts(css(".bridge .amount")) == between_ends(books, lines(books))
-  expect tab.texts(css(".bridge button small")) == books.kinds().map(kind => {
-    books.movements.count(it => it.kind == kind).with_noun("movement", "movements")
+  (tab, bridge) = (open_view(view), bridge_of(view))
+  expect tab.texts(css(".bridge .amount")) == between_ends(bridge, lines(bridge))
+  expect tab.texts(css(".bridge button small")) == bridge.kinds().map(kind => {
+    bridge.movements.count(it => it.kind == kind).with_noun("movement", "movements")
   })
 
-  change = signed(books.closing - books.opening).replace("$", " $")
-  expect tab.texts(css(".balance")) == ["{exact(books.opening)} {change} = {exact(books.closing)}"]
+  change = signed(bridge.closing - bridge.opening).replace("$", " $")
+  expect tab.texts(css(".balance"))
+    == ["{exact(bridge.opening)} {change} = {exact(bridge.closing)}"]
 }
 
 test "the trend has the view's customers in every reported month" {
   view = filters[each(0..filters.size)]
-  (tab, history) = (open_view(view), books_by_month(view, reported))
+  (tab, history) = (open_view(view), bridges_by_month(view, reported))
   levels = history.map(it => it.opening) + [history[history.size - 1].closing]
   expect tab.attribute(css(".revenue polyline"), "points")
     == axis.covering(0, levels.max() else 0, 100).points(levels)
@@ -106,7 +107,7 @@ test "each plan and size in the sidebar follows the other filters" {
     == tiers.all.map(it => caption(kept_on(including(view, it), [it])))
 
   by_size = CompanySize.all.map(size => Filter { ..view, sizes: [size] })
-  expect tab.texts(css(".sizes b")) == by_size.map(it => exact(books_of(it).closing))
+  expect tab.texts(css(".sizes b")) == by_size.map(it => exact(bridge_of(it).closing))
   expect tab.texts(css(".sizes button small")) == by_size.map(it => caption(kept_on(it, it.plans)))
 }
 
@@ -139,30 +140,31 @@ test "each line that has a movement lists its causes" {
   view = filters[each(0..filters.size)]
   (tab, tallies) = (open_view(view), causes.tally(picked(view), view.period, view.plans))
   tab.click("Why it moved")
-  for kind in books_of(view).kinds() {
+  for kind in bridge_of(view).kinds() {
     expect tab.texts(css(".causes .kind-{kind.name} .cents"))
       == tallies.filter(it => it.kind == kind).map(it => signed(it.cents))
   }
 }
 
-test "the ledger has each month's books, with a dash only where nothing moved" {
+test "the ledger has each month's bridge, with a dash only where nothing moved" {
   view = filters[each(0..filters.size)]
   tab = open_view(view)
   tab.click("Month by month")
   expect tab.texts(css(".ledger tr > :not(:first-child) .entry"))
-    == books_by_month(view, view.period).flat_map(ledger_row)
+    == bridges_by_month(view, view.period).flat_map(ledger_row)
 }
 
-fn ledger_row(books: Bridge) -> List<Text> {
-  cells = books.kinds().map(kind => if books.has(kind) { signed(books.total(kind)) } else { "–" })
-  between_ends(books, cells)
+fn ledger_row(bridge: Bridge) -> List<Text> {
+  cells =
+    bridge.kinds().map(kind => if bridge.has(kind) { signed(bridge.total(kind)) } else { "–" })
+  between_ends(bridge, cells)
 }
 
 test "the board summary has the view's figures" {
   view = filters[each(0..filters.size)]
-  (tab, books, kept) = (open_view(view), books_of(view), kept_on(view, view.plans))
+  (tab, bridge, kept) = (open_view(view), bridge_of(view), kept_on(view, view.plans))
   tab.click("Board summary")
-  expect tab.texts(css(".summary section:first-child dd")) == between_ends(books, lines(books))
+  expect tab.texts(css(".summary section:first-child dd")) == between_ends(bridge, lines(bridge))
 
   var kept_lines = shares(kept)[..2] + ["{kept.customers_kept} of {kept.customers}"]
   if kept.elsewhere > 0 { kept_lines.push(exact(kept.elsewhere)) }
@@ -170,7 +172,7 @@ test "the board summary has the view's figures" {
 
   tallies = causes.tally(picked(view), view.period, view.plans)
   expect tab.texts(css(".summary section:last-child dd")) == [
-    exact(books.closing * 12),
+    exact(bridge.closing * 12),
     signed(tallies.filter(it => it.cause is :discount_ended | :resumed).sum(it => it.cents)),
     signed(tallies.filter(it => it.cause is :discount_began | :paused).sum(it => it.cents)),
     exact(view.fees_of(picked(view))),

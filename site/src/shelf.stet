@@ -28,14 +28,14 @@ pub fn put(name: Str, closing: Month, text: Str) fails Mistakes {
   // A file that's refused changes neither the books that are shown nor those that are kept.
   claim if fails { show never called and Storage.set never called }
 
-  books = loaded.read(name, closing, text)
-  stored = json.encode(KeptFile { name, closing, text: writing.write(books.signed) })
+  accepted = loaded.read(name, closing, text)
+  stored = json.encode(KeptFile { name, closing, text: writing.write(accepted.signed) })
   if Storage.set(:local, key, stored) {
-    show(books, stored)
+    show(accepted, stored)
   } else {
     // Otherwise a reload would bring back the books that these have replaced.
     forget()
-    show(books, none)
+    show(accepted, none)
   }
 
   @shows_receipt = true
@@ -53,8 +53,8 @@ fn follow_other_tab() {
   if stored != @last_stored { show(restore(stored), stored) }
 }
 
-fn show(take books: Loaded?, take stored: Text?) {
-  @own = books
+fn show(take next: Loaded?, take stored: Text?) {
+  @own = next
   @last_stored = stored
   @edition += 1
   @shows_receipt = false

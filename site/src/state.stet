@@ -13,25 +13,32 @@ import ./shelf
 
 pub live whose_books = address.source_named(router.query("books") else "")
 
-// A link may be to loaded books where there are none. No figures are drawn then.
-pub live needs_file = @whose_books == :loaded and shelf.own is none
+// The founder's own books, if they're the ones on show.
+pub live own_on_show = if @whose_books == :loaded { shelf.own } else { none }
 
-pub live shown = match @whose_books {
+// A link may be to loaded books where there are none.
+pub live needs_file = @whose_books == :loaded and @own_on_show is none
+
+// These stand in while the page needs a file, and nobody sees them. It then draws no figures or
+// filters, the download is disabled, and they have no customer whose sheet could open.
+const no_books = Books("", 0, [], [])
+
+pub live books = match @whose_books {
   :invented(company) => company.books(Accounts.customers(company))
-  :loaded => shelf.own?.books else Books("", 0, [], [])
+  :loaded => @own_on_show?.books else no_books
 }
 
 // The panels start over when this changes. The invented companies share their months and plans.
 pub live edition = if @whose_books == :loaded { shelf.edition } else { 0 }
-pub live reported = @shown.reported()
+pub live reported = @books.reported()
 
-live place = address.parse(@shown, name => router.query(name) else "")
+live place = address.parse(@books, name => router.query(name) else "")
 pub live chosen = @place.filter
 pub live plans = @chosen.plans
 
-pub live everyone = @shown.customers
+pub live everyone = @books.customers
 pub live picked = @chosen.pick(@everyone)
-pub live books = bridge.of(@picked, @chosen.period, @plans)
+pub live bridge = bridge.of(@picked, @chosen.period, @plans)
 pub live history = ledger.of(@picked, @reported, @plans)
 
 pub live opened = if @place.customer == "" {
@@ -46,7 +53,7 @@ fn choose(next: Filter) {
 
 pub fn toggle_kind(kind: Kind) { choose(@chosen.toggle_kind(kind)) }
 
-pub fn toggle_plan(plan: Plan) { choose(@chosen.toggle_plan(plan, @shown.plans)) }
+pub fn toggle_plan(plan: Plan) { choose(@chosen.toggle_plan(plan, @books.plans)) }
 
 pub fn toggle_size(size: CompanySize) { choose(@chosen.toggle_size(size)) }
 

@@ -12,7 +12,7 @@ test "no two customers share a name, and each one's contracts follow in order" {
   }
 }
 
-test "the plans' books add up to the company's, and their transfers cancel out" {
+test "the plans' bridges add up to the company's, and their transfers cancel out" {
   invented = customers(each(1..=3))
   year = months.whole_year(2026)
   whole = bridge.of(invented, year, [])

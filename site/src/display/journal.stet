@@ -45,10 +45,10 @@ pub fn of(picked: [Customer], filter: Filter) -> Text {
 }
 
 fn lines_for(customer: Customer, filter: Filter) -> List<List<Text>> {
-  books = bridge.of_customer(customer, filter.period, filter.plans)
+  bridge = bridge.of_customer(customer, filter.period, filter.plans)
   var lines = List<List<Text>>()
   before = filter.period.first - 1
-  if books.opening > 0 and customer.subscription(before) is some(held) {
+  if bridge.opening > 0 and customer.subscription(before) is some(held) {
     lines.push([
       months.code(before),
       customer.name,
@@ -56,11 +56,11 @@ fn lines_for(customer: Customer, filter: Filter) -> List<List<Text>> {
       held.plan.label,
       "Opening",
       "",
-      "{Usd.units(books.opening)}",
+      "{Usd.units(bridge.opening)}",
     ])
   }
 
-  for it in books.movements {
+  for it in bridge.movements {
     cause = phrases.text(causes.describe(customer, it))
     lines.push([
       months.code(it.month),

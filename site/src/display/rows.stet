@@ -62,16 +62,16 @@ pub fn of(picked: [Customer], filter: Filter) -> List<Row> {
       listed.sum(it => it.chosen) == line_of(picked[..done], period, kind, plans)
     }
 
-    books = bridge.of_customer(customer, filter.period, filter.plans)
-    prove if books.movements.first() is some(first) {
+    bridge = bridge.of_customer(customer, filter.period, filter.plans)
+    prove if bridge.movements.first() is some(first) {
       times_moved(customer, period, first.kind, plans) > 0
     }
 
     was_subscribed = customer.subscription(filter.period.first - 1) is some(held)
       and allows(filter.plans, held.plan)
-    prove is_listed(customer, filter) == (was_subscribed or books.movements.size > 0)
-    if was_subscribed or not books.movements.is_empty() {
-      listed.push(row(customer, books, filter))
+    prove is_listed(customer, filter) == (was_subscribed or bridge.movements.size > 0)
+    if was_subscribed or not bridge.movements.is_empty() {
+      listed.push(row(customer, bridge, filter))
     }
   }
 
@@ -113,16 +113,16 @@ spec fn is_paused_in(customer: Customer, month: Int) -> Bool {
     and any pause in contract.pauses { is_during(pause, month) }
 }
 
-fn row(customer: Customer, books: Bridge, filter: Filter) -> Row {
+fn row(customer: Customer, bridge: Bridge, filter: Filter) -> Row {
   claim result.name == customer.name
-    and result.opening == books.opening
-    and result.closing == books.closing
-  claim result.chosen == if filter.kind is some(kind) { line(books.movements, kind) } else { 0 }
-  claim every kind: Kind { result.kinds.has(kind) == books.has(kind) }
+    and result.opening == bridge.opening
+    and result.closing == bridge.closing
+  claim result.chosen == if filter.kind is some(kind) { line(bridge.movements, kind) } else { 0 }
+  claim every kind: Kind { result.kinds.has(kind) == bridge.has(kind) }
   claim result.is_paused == is_paused_in(customer, filter.period.last)
   claim result.opening + result.chosen + result.moved == result.closing
 
-  chosen = if filter.kind is some(kind) { books.total(kind) } else { 0 }
+  chosen = if filter.kind is some(kind) { bridge.total(kind) } else { 0 }
   close = filter.period.last
   plans = plans_held(customer, filter.period)
   Row {
@@ -130,19 +130,19 @@ fn row(customer: Customer, books: Bridge, filter: Filter) -> Row {
     size: customer.size.label,
     searched_plans: phrases.text(plans),
     plans,
-    kinds: kinds_in_order(books),
-    opening: books.opening,
+    kinds: kinds_in_order(bridge),
+    opening: bridge.opening,
     chosen,
-    moved: books.movements.sum(it => if it.kind == filter.kind { 0 } else { it.cents }),
-    closing: books.closing,
+    moved: bridge.movements.sum(it => if it.kind == filter.kind { 0 } else { it.cents }),
+    closing: bridge.closing,
     is_paused: customer.contract_in(close) is some(contract) and contract.is_paused(close),
   }
 }
 
 // Each kind is listed once, where it first happened.
-fn kinds_in_order(books: Bridge) -> List<Kind> {
+fn kinds_in_order(bridge: Bridge) -> List<Kind> {
   var kinds = List<Kind>()
-  for movement in books.movements {
+  for movement in bridge.movements {
     if not kinds.has(movement.kind) { kinds.push(movement.kind) }
   }
 

@@ -81,20 +81,20 @@ test "they agree on contracts that the invented companies never sign" (
 
 fn expect_agreement(picked: [Customer], filter: Filter) {
   (period, plans) = (filter.period, filter.plans)
-  books = bridge.of(picked, period, plans)
+  bridge = bridge.of(picked, period, plans)
   listed = of(picked, filter)
-  expect listed.sum(it => it.opening) == books.opening
-  expect listed.sum(it => it.closing) == books.closing
-  expect retention.between(picked, period.first - 1, period.last, plans).opening == books.opening
+  expect listed.sum(it => it.opening) == bridge.opening
+  expect listed.sum(it => it.closing) == bridge.closing
+  expect retention.between(picked, period.first - 1, period.last, plans).opening == bridge.opening
 
   tallies = causes.tally(picked, period, plans)
   entries = ledger.of(picked, period, plans)
   for kind in Kind.all {
-    expect tallies.filter(it => it.kind == kind).sum(it => it.cents) == books.total(kind)
-    expect entries.sum(it => it.books.total(kind)) == books.total(kind)
+    expect tallies.filter(it => it.kind == kind).sum(it => it.cents) == bridge.total(kind)
+    expect entries.sum(it => it.bridge.total(kind)) == bridge.total(kind)
   }
 
   lines = csv.rows(journal.of(picked, filter), ',')
   cents = lines[1..].map(cells => cells[6].replace(".", "").to_int() else panic("it's an amount"))
-  expect cents.sum() == books.closing
+  expect cents.sum() == bridge.closing
 }

@@ -2,8 +2,8 @@ import ../companies/example
 import ../rules/months
 
 test "blocks pile up from the zero line, with the chosen kind first" {
-  books = bridge.of(example.customers(), months.whole_year(2026), [])
-  expect of(books, :canceled).map(block => (block.kind, block.low, block.high)) == [
+  bridge = bridge.of(example.customers(), months.whole_year(2026), [])
+  expect of(bridge, :canceled).map(block => (block.kind, block.low, block.high)) == [
     (:canceled, -300_00, 0),
     (:new, 0, 1500_00),
     (:returned, 1500_00, 1740_00),

@@ -14,19 +14,19 @@ pub data Part { key title: Text, lines: List<Line> }
 pub data Summary { headline: Text, scope: Phrase, parts: List<Part> }
 
 pub fn of(company: Str, picked: [Customer], filter: Filter) -> Summary {
-  books = bridge.of(picked, filter.period, filter.plans)
+  bridge = bridge.of(picked, filter.period, filter.plans)
   movers = picked.map(customer => mover(customer, filter)).sorted_by(it => -it.cents.abs())
   parts: List<Part> = [
-    Part { title: "Monthly recurring revenue", lines: bridge_lines(books) },
+    Part { title: "Monthly recurring revenue", lines: bridge_lines(bridge) },
     Part { title: "Revenue kept", lines: kept_lines(picked, filter) },
     Part { title: "Largest net gains", lines: top_three(movers.filter(it => it.cents > 0)) },
     Part { title: "Largest net losses", lines: top_three(movers.filter(it => it.cents < 0)) },
     Part { title: "Largest cancellations", lines: cancellation_lines(picked, filter) },
-    Part { title: "Background", lines: background_lines(books, picked, filter) },
+    Part { title: "Background", lines: background_lines(bridge, picked, filter) },
   ]
 
   Summary {
-    headline: wording.headline(books, filter),
+    headline: wording.headline(bridge, filter),
     scope: scope_of(company, filter),
     parts: parts.filter(part => not part.lines.is_empty()),
   }
@@ -52,10 +52,10 @@ fn scope_of(company: Str, filter: Filter) -> Phrase {
   phrases.join(parts, " · ")
 }
 
-fn bridge_lines(books: Bridge) -> List<Line> {
-  [line("Opening", exact(books.opening))]
-    + books.kinds().map(kind => line(kind.label, signed(books.total(kind))))
-    + [line("Closing", exact(books.closing))]
+fn bridge_lines(bridge: Bridge) -> List<Line> {
+  [line("Opening", exact(bridge.opening))]
+    + bridge.kinds().map(kind => line(kind.label, signed(bridge.total(kind))))
+    + [line("Closing", exact(bridge.closing))]
 }
 
 fn kept_lines(picked: [Customer], filter: Filter) -> List<Line> {
@@ -101,12 +101,12 @@ fn cancellation_lines(picked: [Customer], filter: Filter) -> List<Line> {
   found.map(((cents, month, name)) => line("{name} in {months.label(month)}", signed(cents)))
 }
 
-fn background_lines(books: Bridge, picked: [Customer], filter: Filter) -> List<Line> {
+fn background_lines(bridge: Bridge, picked: [Customer], filter: Filter) -> List<Line> {
   tallies = causes.tally(picked, filter.period, filter.plans)
   ended = tallies.filter(it => it.cause is :discount_ended | :resumed).sum(it => it.cents)
   began = tallies.filter(it => it.cause is :discount_began | :paused).sum(it => it.cents)
   [
-    line("Annual run rate at closing", exact(books.closing * 12)),
+    line("Annual run rate at closing", exact(bridge.closing * 12)),
     line("Discounts and pauses that ended", signed(ended)),
     line("Discounts and pauses that began", signed(began)),
     line("One-time fees, left out", exact(filter.fees_of(picked))),

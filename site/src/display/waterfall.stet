@@ -7,21 +7,21 @@ pub data Bar { from: F64, to: F64 }
 pub data Step { key kind: Kind, cents: Int, bar: Bar }
 pub data Waterfall { opening: Bar, steps: List<Step>, closing: Bar }
 
-pub fn of(books: Bridge) -> Waterfall {
+pub fn of(bridge: Bridge) -> Waterfall {
   // Each line has a step, and the steps lead from the opening to the closing.
-  claim result.steps.map(step => step.kind) == books.kinds()
-  claim every step in result.steps { step.cents == line(books.movements, step.kind) }
-  claim books.opening + result.steps.sum(step => step.cents) == books.closing
+  claim result.steps.map(step => step.kind) == bridge.kinds()
+  claim every step in result.steps { step.cents == line(bridge.movements, step.kind) }
+  claim bridge.opening + result.steps.sum(step => step.cents) == bridge.closing
 
-  peak = books.opening + books.kinds().sum(kind => max(books.total(kind), 0))
-  var steps = List<Step>(), level = books.opening
-  for kind in books.kinds() {
-    cents = books.total(kind)
+  peak = bridge.opening + bridge.kinds().sum(kind => max(bridge.total(kind), 0))
+  var steps = List<Step>(), level = bridge.opening
+  for kind in bridge.kinds() {
+    cents = bridge.total(kind)
     steps.push(Step { kind, cents, bar: bar(level, level + cents, peak) })
     level += cents
   }
 
-  Waterfall { opening: bar(0, books.opening, peak), steps, closing: bar(0, books.closing, peak) }
+  Waterfall { opening: bar(0, bridge.opening, peak), steps, closing: bar(0, bridge.closing, peak) }
 }
 
 fn bar(from: Int, to: Int, peak: Int) -> Bar {

@@ -7,15 +7,15 @@ import ../rules/phrases { Phrase, name, words }
 import ./figures { exact, share }
 
 // A filtered headline mustn't read as if it were about the whole company.
-pub fn headline(books: Bridge, filter: Filter) -> Text {
+pub fn headline(bridge: Bridge, filter: Filter) -> Text {
   subject = if filter.is_narrowed() { "Revenue in this view" } else { "Recurring revenue" }
-  "{subject} {outcome(books)}"
+  "{subject} {outcome(bridge)}"
 }
 
-fn outcome(books: Bridge) -> Text {
-  (opening, closing) = (books.opening, books.closing)
+fn outcome(bridge: Bridge) -> Text {
+  (opening, closing) = (bridge.opening, bridge.closing)
   if opening == 0 and closing == 0 {
-    return if books.movements.all(it => it.cents == 0) {
+    return if bridge.movements.all(it => it.cents == 0) {
       "was zero throughout"
     } else {
       "came and went"
@@ -26,7 +26,7 @@ fn outcome(books: Bridge) -> Text {
   if opening == 0 { return "grew from nothing to {exact(closing)} a month" }
   if closing == 0 { return "fell from {exact(opening)} a month to nothing" }
   verb = if closing > opening { "grew" } else { "fell" }
-  "{verb} {share(books.net().abs(), opening)} to {exact(closing)} a month"
+  "{verb} {share(bridge.net().abs(), opening)} to {exact(closing)} a month"
 }
 
 pub table customers_with(kind: Kind) -> Str {

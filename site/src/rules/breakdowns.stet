@@ -14,7 +14,7 @@ spec fn plans_shown(plans: [Plan], all: [Plan]) -> List<Plan> {
   all.filter(plan => is_shown(plan, plans))
 }
 
-// The company's books have no lines for transfers.
+// The whole company's bridge has no lines for transfers.
 spec fn has_line(plans: [Plan], kind: Kind) -> Bool { plans.size > 0 or not kind.is_transfer }
 
 pub proof fn revenue_adds_up_by_plan(

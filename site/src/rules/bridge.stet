@@ -1,4 +1,4 @@
-// The books for a period: opening revenue, every movement, and closing revenue.
+// A bridge has a period's opening revenue, every movement, and its closing revenue.
 import ./contracts { Customer, Plan }
 import ./definitions {
   is_former_customer, is_in_view, is_real, is_under_contract, line_of, moved, moved_in, revenue_of,
@@ -92,7 +92,7 @@ pub fn of(customers: [Customer], period: Period, plans: [Plan]) -> Bridge {
 
   var opening = 0, found = List<Movement>(), closing = 0
   for done, customer in customers {
-    // These are the books of the customers so far.
+    // This is the bridge of the customers so far.
     invariant opening == revenue_of(customers[..done], period.first - 1, plans)
     invariant closing == revenue_of(customers[..done], period.last, plans)
 

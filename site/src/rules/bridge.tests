@@ -3,8 +3,8 @@ import ../companies/tiers
 import ./months
 
 fn lines(period: Period, plans: [Plan]) -> List<Int> {
-  books = of(example.customers(), period, plans)
-  [books.opening] + books.kinds().map(kind => books.total(kind)) + [books.closing]
+  bridge = of(example.customers(), period, plans)
+  [bridge.opening] + bridge.kinds().map(kind => bridge.total(kind)) + [bridge.closing]
 }
 
 test "the example's year, worked by hand" {
@@ -12,7 +12,7 @@ test "the example's year, worked by hand" {
     == [2033_33, 1500_00, 240_00, 850_00, -380_00, -300_00, 3943_33]
 }
 
-test "a plan's books have transfers where the company's have none" {
+test "a plan's bridge has transfers where the company's has none" {
   year = months.whole_year(2026)
   expect lines(year, [tiers.starter]) == [100_00, 0, 0, 0, 0, -100_00, 0, 0, 0]
   expect lines(year, [tiers.team])

@@ -1,14 +1,14 @@
-// The books, a month at a time.
+// A bridge for each month.
 import ./bridge { Bridge }
 import ./contracts { Customer, Plan }
 import ./definitions { line_of, moved, moved_in, months_of, revenue_of }
 import ./months { Month, Period }
 import ./movements { Kind, line }
 
-pub data Entry { key month: Month, books: Bridge }
+pub data Entry { key month: Month, bridge: Bridge }
 
 pub fn of(customers: [Customer], period: Period, plans: [Plan]) -> List<Entry> {
-  // There's an entry for each month, in order, and it has that month's books.
+  // There's an entry for each month, in order, and it has that month's bridge.
   claim result.size == period.last - period.first + 1
   claim every i, entry in result {
     entry.month == period.first + i and is_right(entry, customers, plans)
@@ -16,12 +16,12 @@ pub fn of(customers: [Customer], period: Period, plans: [Plan]) -> List<Entry> {
 
   // The months add up to the period's bridge, line by line.
   claim every kind: Kind {
-    result.sum(entry => line(entry.books.movements, kind))
+    result.sum(entry => line(entry.bridge.movements, kind))
       == line_of(customers, period, kind, plans)
   }
 
   // Each month opens where the one before it closed.
-  claim every i in 1..result.size { result[i].books.opening == result[i - 1].books.closing }
+  claim every i in 1..result.size { result[i].bridge.opening == result[i - 1].bridge.closing }
 
   var entries = List<Entry>()
   for month in period.first..=period.last {
@@ -31,11 +31,11 @@ pub fn of(customers: [Customer], period: Period, plans: [Plan]) -> List<Entry> {
     }
 
     invariant every kind: Kind {
-      entries.sum(entry => line(entry.books.movements, kind))
+      entries.sum(entry => line(entry.bridge.movements, kind))
         == range_list(period.first, month).sum(it => line_in(customers, it, kind, plans))
     }
 
-    entries.push(Entry { month, books: bridge.of(customers, months.only(month), plans) })
+    entries.push(Entry { month, bridge: bridge.of(customers, months.only(month), plans) })
   }
 
   prove every kind: Kind {
@@ -49,10 +49,10 @@ pub fn of(customers: [Customer], period: Period, plans: [Plan]) -> List<Entry> {
 }
 
 spec fn is_right(entry: Entry, customers: [Customer], plans: [Plan]) -> Bool {
-  entry.books.opening == revenue_of(customers, entry.month - 1, plans)
-    and entry.books.closing == revenue_of(customers, entry.month, plans)
+  entry.bridge.opening == revenue_of(customers, entry.month - 1, plans)
+    and entry.bridge.closing == revenue_of(customers, entry.month, plans)
     and every kind: Kind {
-      line(entry.books.movements, kind) == line_in(customers, entry.month, kind, plans)
+      line(entry.bridge.movements, kind) == line_in(customers, entry.month, kind, plans)
     }
 }
 

@@ -1,7 +1,7 @@
 // How one customer's revenue moved from one month to the next.
 //
 // Every movement is booked to a single plan, as in double-entry bookkeeping. So filtering by plan
-// only picks out movements, and each plan's books balance by themselves.
+// only picks out movements, and each plan's bridge balances by itself.
 import ./contracts { Customer, Plan, Subscription, allows }
 import ./definitions { is_former_customer, is_in_view, is_real, is_under_contract, moved_in }
 import ./months { Month }

@@ -17,7 +17,7 @@ pub view BoardSummary() {
 }
 
 view SummaryDialog(on.close) {
-  live brief = summary.of(state.shown.name, state.picked, state.chosen)
+  live brief = summary.of(state.books.name, state.picked, state.chosen)
 
   <dialog.Dialog class="summary" aria-label="Board summary" on.close={on.close()}>
     <header>
@@ -58,6 +58,6 @@ action copy_text(text: Text) {
 }
 
 fn download_journal() {
-  name = journal.file_name(state.shown.name, state.chosen)
+  name = journal.file_name(state.books.name, state.chosen)
   Files.download(File([journal.of(state.picked, state.chosen)], name))
 }

@@ -1,6 +1,6 @@
 import browser
 import icons { Icon }
-import ../address { source_named }
+import ../address { Source, source_named }
 import ../companies/company { Company }
 import ../contract_file/entries
 import ../contract_file/writing
@@ -13,11 +13,13 @@ pub view BooksMenu(on.load) {
     <label>
       "Books"
       <select value={state.whose_books.word()} on.change={state.open_books(source_named(value))}>
-        for books in Company.all { <option value={books.name}>{books.label}</option> }
+        for company in Company.all {
+          <option value={Source.invented(company).word()}>{company.label}</option>
+        }
         if shelf.own is some(own) {
-          <option value="loaded">{own.books.name}</option>
+          <option value={Source.loaded.word()}>{own.books.name}</option>
         } else if state.needs_file {
-          <option value="loaded" disabled>"None loaded"</option>
+          <option value={Source.loaded.word()} disabled>"None loaded"</option>
         }
       </select>
     </label>
@@ -45,11 +47,11 @@ pub view BooksMenu(on.load) {
 
 fn download_contracts() {
   // A file's rows keep their order, and so its plans do too.
-  text = if state.whose_books == :loaded and shelf.own is some(own) {
+  text = if state.own_on_show is some(own) {
     writing.write(own.signed)
   } else {
     writing.write(entries.of(state.everyone))
   }
 
-  Files.download(File([text], journal.csv_name("{state.shown.name} contracts")))
+  Files.download(File([text], journal.csv_name("{state.books.name} contracts")))
 }

@@ -5,10 +5,10 @@ import ../rules/months
 import ../state
 
 pub view BridgeChart() {
-  live layout = waterfall.of(state.books)
+  live layout = waterfall.of(state.bridge)
   live moved = @layout.steps.sum(step => step.cents)
   live amounts = @layout.steps.map(step => figures.signed(step.cents))
-    + [figures.exact(state.books.opening), figures.exact(state.books.closing)]
+    + [figures.exact(state.bridge.opening), figures.exact(state.bridge.closing)]
   live fees = state.chosen.fees_of(state.picked)
 
   <section class="panel bridge" aria-label="How revenue moved">
@@ -22,8 +22,8 @@ pub view BridgeChart() {
       </hgroup>
       <p class="balance">
         <Icon name={icons.scale}/>
-        "{figures.exact(state.books.opening)} {if @moved < 0 { "−" } else { "+" }} "
-        "{figures.exact(@moved.abs())} = {figures.exact(state.books.closing)}"
+        "{figures.exact(state.bridge.opening)} {if @moved < 0 { "−" } else { "+" }} "
+        "{figures.exact(@moved.abs())} = {figures.exact(state.bridge.closing)}"
       </p>
     </header>
     <div
@@ -34,12 +34,12 @@ pub view BridgeChart() {
     >
       <Level
         label="Opening"
-        cents={state.books.opening}
+        cents={state.bridge.opening}
         month={state.chosen.period.first - 1}
         bar={@layout.opening}
       />
       for step in @layout.steps {
-        count = state.books.movements.count(movement => movement.kind == step.kind)
+        count = state.bridge.movements.count(movement => movement.kind == step.kind)
         <button
           class="plain step kind-{step.kind.name}"
           aria-pressed={state.chosen.kind == step.kind}
@@ -53,7 +53,7 @@ pub view BridgeChart() {
       }
       <Level
         label="Closing"
-        cents={state.books.closing}
+        cents={state.bridge.closing}
         month={state.chosen.period.last}
         bar={@layout.closing}
       />

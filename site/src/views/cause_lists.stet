@@ -10,10 +10,10 @@ pub view CauseLists() {
 
   if @tallies.is_empty() { <p class="empty">"Nothing moved in this view."</p> }
   <div class="causes">
-    for kind in state.books.kinds() if state.books.has(kind) {
+    for kind in state.bridge.kinds() if state.bridge.has(kind) {
       <section class="kind-{kind.name}">
         <h3>
-          <span class="keyed">{kind.label}</span><span>{signed(state.books.total(kind))}</span>
+          <span class="keyed">{kind.label}</span><span>{signed(state.bridge.total(kind))}</span>
         </h3>
         <ul>
           for index, tally in @tallies.filter(it => it.kind == kind) key index {

@@ -7,10 +7,10 @@ import ./phrase_text { PhraseText }
 
 pub view Headline() {
   <header class="headline">
-    <h1 aria-live="polite">{wording.headline(state.books, state.chosen)}</h1>
+    <h1 aria-live="polite">{wording.headline(state.bridge, state.chosen)}</h1>
     <BoardSummary/>
     <div class="scope" tabindex="-1">
-      <span>"{state.shown.name} · {state.chosen.period.label()}"</span>
+      <span>"{state.books.name} · {state.chosen.period.label()}"</span>
       if state.chosen.kind is some(kind) {
         <Chip label={words(wording.customers_with(kind))} on.remove={state.toggle_kind(kind)}/>
       }

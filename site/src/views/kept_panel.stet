@@ -9,7 +9,7 @@ pub view KeptPanel() {
   var preferred = Basis.since_opening
 
   // New customers had nothing at the opening, but can still be followed from month to month.
-  live has_opening = state.books.opening > 0
+  live has_opening = state.bridge.opening > 0
   live basis = if @has_opening { @preferred } else { Basis.month_to_month }
   live series = retention.series(state.picked, state.chosen.period, state.plans, @basis)
 

@@ -21,7 +21,7 @@ fn amounts(field: Str, label: Str) -> Column {
 // A ledger is read in order, so it's on one page and can't be sorted.
 pub view LedgerTable() {
   live rows = state.chosen.period.months().map(month => Row { month, label: months.label(month) })
-  live columns = columns_for(state.books.kinds())
+  live columns = columns_for(state.bridge.kinds())
   live table = data_table.table(@rows, row => row.label, @columns, Query { page_size: 50 })
 
   <data_table.Table table={@table} label="Month by month" class="ledger pin-first" cards={false}>
@@ -30,14 +30,14 @@ pub view LedgerTable() {
 }
 
 fn cell_text(row: Row, field: Str) -> Text {
-  books = state.history[row.month - state.reported.first].books
+  bridge = state.history[row.month - state.reported.first].bridge
   if Kind.from_name(field) is some(kind) {
-    return if books.has(kind) { signed(books.total(kind)) } else { "–" }
+    return if bridge.has(kind) { signed(bridge.total(kind)) } else { "–" }
   }
 
   match field {
-    "opening" => exact(books.opening)
-    "closing" => exact(books.closing)
+    "opening" => exact(bridge.opening)
+    "closing" => exact(bridge.closing)
     else => row.label
   }
 }

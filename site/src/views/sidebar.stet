@@ -52,7 +52,7 @@ view PeriodPicker() {
   <section>
     <h2>"Period"</h2>
     <div class="presets">
-      for preset in state.shown.presets() {
+      for preset in state.books.presets() {
         <button
           class="plain"
           aria-pressed={@period == preset.period}
@@ -97,12 +97,12 @@ fn segment(customers: [Customer], period: Period, plans: [Plan]) -> Segment {
 }
 
 view PlanPicker() {
-  live segments = state.shown.plans.map(plan => {
+  live segments = state.books.plans.map(plan => {
     // A chosen movement picks its customers by plan, so adding a plan may bring more of them.
     with_plan = if allows(state.plans, plan) {
       state.chosen
     } else {
-      state.chosen.toggle_plan(plan, state.shown.plans)
+      state.chosen.toggle_plan(plan, state.books.plans)
     }
 
     segment(with_plan.pick(state.everyone), state.chosen.period, [plan])
@@ -110,7 +110,7 @@ view PlanPicker() {
 
   <section class="plans">
     <h2>"Plan" <small>"Closing MRR"</small></h2>
-    for index, plan in state.shown.plans key index {
+    for index, plan in state.books.plans key index {
       <SegmentButton
         label={plan.label}
         all={@segments}

@@ -47,18 +47,18 @@ view Readout(entry: Entry) {
     <h2>"Trend"</h2>
     <p class="readout">
       <b>{months.label(entry.month)}</b>
-      " {figures.exact(entry.books.opening)} → {figures.exact(entry.books.closing)}"
+      " {figures.exact(entry.bridge.opening)} → {figures.exact(entry.bridge.closing)}"
     </p>
   </header>
   <div class="legend">
-    for kind in entry.books.kinds() {
+    for kind in entry.bridge.kinds() {
       <button
         class="plain kind-{kind.name}"
         aria-pressed={state.chosen.kind == kind}
         on.click={state.toggle_kind(kind)}
       >
         <small class="keyed">{kind.label}</small>
-        <b>{figures.signed(entry.books.total(kind))}</b>
+        <b>{figures.signed(entry.bridge.total(kind))}</b>
       </button>
     }
   </div>
@@ -66,7 +66,7 @@ view Readout(entry: Entry) {
 
 // Each month's stretch of the line runs from its opening revenue to its closing.
 view RevenueLine() {
-  live levels = [state.history[0].books.opening] + state.history.map(entry => entry.books.closing)
+  live levels = [state.history[0].bridge.opening] + state.history.map(entry => entry.bridge.closing)
   live scale = axis.covering(0, @levels.max() else 0, 100)
   live line = @scale.points(@levels)
 
@@ -85,7 +85,7 @@ view RevenueLine() {
 }
 
 view MovementBars() {
-  live columns = state.history.map(entry => stacks.of(entry.books, state.chosen.kind))
+  live columns = state.history.map(entry => stacks.of(entry.bridge, state.chosen.kind))
   live ends = @columns.flat_map(blocks => blocks.flat_map(block => [block.low, block.high]))
   live scale = axis.covering(@ends.min() else 0, @ends.max() else 0, 100)
 

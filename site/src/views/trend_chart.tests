@@ -13,7 +13,7 @@ fn block(tab: BrowserTab, month: Str, kind: Str) -> Text? {
   tab.attribute(css("[data-month='{month}'] .kind-{kind}"), "style")
 }
 
-test "the line and the bars are drawn from the filtered books" {
+test "the line and the bars are drawn from the filtered view" {
   tab = open_example(query: "sizes=small")
 
   // Small companies pay $600, $400 during the pause, $750 after the upgrade, and then $450.
