@@ -1,6 +1,5 @@
 import ./companies/tiers
-
-const reported = Period { first: months.of(2024, 1), last: months.of(2026, 12) }
+import ./fixtures { Tier, reported }
 
 fn parsed(query: Str) -> Address {
   pairs = query.split('&').list()
@@ -11,7 +10,6 @@ fn parsed(query: Str) -> Address {
 }
 
 type Offset = Int where 0 <= it < 36
-type Tier = Int where 0 <= it < 4
 
 test "a link opens the view that it was made from" (
   source: Source,

@@ -3,6 +3,7 @@
 import test_tabs { BrowserTab, css, open_tab }
 import ./companies/company { Accounts, Company }
 import ./contract_file/samples { northwind }
+import ./fixtures { acme }
 import ./rules/contracts { Contract, Customer }
 
 pub fn open_example(query: Str = "") -> BrowserTab { open_tab("/?books=example&{query}") }
@@ -48,7 +49,5 @@ pub fn scope(tab: BrowserTab) -> Text { tab.texts(css(".scope")).join("") }
 pub data OneCustomer { contracts: List<Contract> }
 
 pub OneCustomer is Accounts {
-  fn customers(self, _company: Company) -> List<Customer> {
-    [Customer { name: "Acme", size: :small, contracts: @contracts }]
-  }
+  fn customers(self, _company: Company) -> List<Customer> { [acme(@contracts)] }
 }

@@ -7,6 +7,7 @@ import ./companies/tiers
 import ./display/axis
 import ./display/figures { exact, share, signed }
 import ./display/rows
+import ./fixtures { reported }
 import ./rules/bridge { Bridge }
 import ./rules/causes
 import ./rules/contracts { CompanySize, Customer, Plan }
@@ -15,8 +16,6 @@ import ./rules/months { Month, Period }
 import ./rules/retention { Kept }
 
 with test_tabs
-
-const reported = Period { first: months.of(2024, 1), last: months.of(2026, 12) }
 
 // None is a year long, or ends with the reported months, as the usual period does.
 const short = Period { first: months.of(2025, 2), last: months.of(2025, 9) }

@@ -1,14 +1,12 @@
 import csv
 import ../companies/company { Company }
 import ../companies/tiers
+import ../fixtures { Run, Terms, Tier, acme, reported }
 import ../rules/causes
-import ../rules/contracts { Billing, Contract, Discount, Percent, Plan }
-import ../rules/dates { Date }
+import ../rules/contracts { Plan }
 import ../rules/ledger
 import ../rules/retention
 import ./journal
-
-const reported = Period { first: months.of(2024, 1), last: months.of(2026, 12) }
 
 const plan_choices: List<List<Plan>> = [
   [],
@@ -37,46 +35,14 @@ test "the list, causes, ledger, retention and CSV all agree with the bridge" {
   }
 }
 
-// With so few months, contracts often overlap, touch, come out of order or begin while paused.
-type Early = Int where 0 <= it <= 5
-type Tier = Int where 0 <= it < 4
-data Run { first: Early, more: Early }
-
-data Terms {
-  tier: Tier,
-  billing: Billing,
-  price: u16,
-  term: Run,
-  renews: Bool,
-  discount: (Percent, Run)?,
-  pause: Run?,
-}
-
-fn Run.period(self) -> Period {
-  Period { first: reported.first + @first, last: reported.first + @first + @more }
-}
-
-fn Terms.contract(self) -> Contract {
-  Contract {
-    plan: tiers.all[@tier],
-    billing: @billing,
-    price: @price,
-    first: Date(@term.period().first),
-    last: if @renews { none } else { Date(@term.period().last) },
-    discount: @discount.map(((percent, run)) => Discount { percent, during: run.period() }),
-    pauses: if @pause is some(run) { [run.period()] } else { [] },
-  }
-}
-
 test "they agree on contracts that the invented companies never sign" (
   signed: List<Terms>,
   run: Run,
   chosen: List<Tier>,
   kind: Kind?,
 ) {
-  customer = Customer { name: "Acme", size: :small, contracts: signed.map(it => it.contract()) }
   filter = Filter { period: run.period(), plans: chosen.map(it => tiers.all[it]), kind }
-  expect_agreement([customer], filter)
+  expect_agreement([acme(signed.map(it => it.contract()))], filter)
 }
 
 fn expect_agreement(picked: [Customer], filter: Filter) {

@@ -1,15 +1,12 @@
 import ../companies/tiers
+import ../fixtures { acme }
 import ../rules/dates { Date }
 
 test "a history begins with the contract that starts first, even if it was signed later" {
-  customer = Customer {
-    name: "Acme",
-    size: :small,
-    contracts: [
-      Contract { plan: tiers.team, price: 100_00, first: Date(3) },
-      Contract { plan: tiers.starter, price: 30_00, first: Date(1), last: Date(5) },
-    ],
-  }
+  customer = acme([
+    Contract { plan: tiers.team, price: 100_00, first: Date(3) },
+    Contract { plan: tiers.starter, price: 30_00, first: Date(1), last: Date(5) },
+  ])
 
   expect events(customer, span(customer, 12)).map(it => (phrases.text(it.detail), it.cents))
     == [("Left Starter", -30_00), ("Joined Starter", 30_00)]

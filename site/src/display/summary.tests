@@ -1,21 +1,15 @@
 import ../companies/tiers
+import ../fixtures { Early, Run, Terms }
 import ../rules/contracts { CompanySize, Contract }
-import ../rules/dates { Date }
 import ../rules/months { Period }
 import ../rules/movements { Kind }
 
-// With so few months and prices, cancellations often tie, are of $0, or are one customer's.
-type Early = Int where 0 <= it <= 6
 type Few = Int where 0 <= it <= 2
-data Terms { tier: Few, price: Few, first: Early, more: Few }
 
-fn Terms.contract(self) -> Contract {
-  Contract {
-    plan: tiers.all[@tier],
-    price: @price,
-    first: Date(@first),
-    last: Date(@first + @more),
-  }
+// With so few prices and lengths, cancellations often tie, are of $0, or are one customer's.
+fn cheap_and_brief(drawn: Terms) -> Contract {
+  term = Run { ..drawn.term, more: drawn.term.more % 3 }
+  Terms { tier: drawn.tier % 3, price: drawn.price % 3, term }.contract()
 }
 
 // Every cancellation in the view, by month and then in the order of the books.
@@ -46,10 +40,10 @@ test "any view's summary names its three largest cancellations, after the net li
   everyone = List.filled_by(accounts.size, index => Customer {
     name: "Firm {accounts.size - index}",
     size: accounts[index].0,
-    contracts: accounts[index].1.map(it => it.contract()),
+    contracts: accounts[index].1.map(cheap_and_brief),
   })
 
-  period = Period { first, last: first + length }
+  period = Run { first, more: length }.period()
   whole = Filter { period }
   filter = each(whole, Filter { period, plans: chosen.map(it => tiers.all[it]), sizes, kind })
   picked = filter.pick(everyone)

@@ -1,20 +1,19 @@
 import ../companies/tiers
+import ../fixtures { acme }
 import ../rules/contracts { Contract, Customer }
 import ../rules/dates { Date }
 import ../rules/months { Period }
 
-fn holding(contract: Contract) -> Customer {
-  Customer { name: "Acme", size: :small, contracts: [contract] }
-}
-
 test "canceling while paused isn't revenue that came and went" {
-  customer = holding(Contract {
-    plan: tiers.team,
-    price: 100_00,
-    first: Date(1),
-    last: Date(2),
-    pauses: [months.only(2)],
-  })
+  customer = acme([
+    Contract {
+      plan: tiers.team,
+      price: 100_00,
+      first: Date(1),
+      last: Date(2),
+      pauses: [months.only(2)],
+    },
+  ])
 
   expect outcome(bridge.of([customer], months.only(3), [])) == "was zero throughout"
 }
@@ -29,13 +28,9 @@ test "revenue is said to be zero throughout just when no month had any" (
   opening: Few,
 ) {
   pauses = paused.map(month => months.only(month))
-  customer = holding(Contract {
-    plan: tiers.team,
-    price,
-    first: Date(first),
-    last: Date(first + length),
-    pauses,
-  })
+  customer = acme([
+    Contract { plan: tiers.team, price, first: Date(first), last: Date(first + length), pauses },
+  ])
 
   period = Period { first: opening + 1, last: opening + 3 }
   had_none = Period { ..period, first: opening }.months().all(it => customer.revenue(it, []) == 0)

@@ -1,5 +1,6 @@
 import ../companies/company { Company }
 import ../companies/tiers
+import ../fixtures { acme }
 import ./contracts { Discount, Percent }
 import ./dates { Date }
 
@@ -8,7 +9,7 @@ const next = Contract { ..team, first: Date(3) }
 
 // The causes in months 3 and 4, for a customer on `team` who signs `contract`.
 fn causes_after(contract: Contract) -> List<Cause> {
-  customer = Customer { name: "Acme", size: :small, contracts: [team, contract] }
+  customer = acme([team, contract])
   bridge.of_customer(customer, Period { first: 3, last: 4 }, []).movements
     .flat_map(it => parts_of(customer, it).map(part => part.cause))
 }
@@ -31,11 +32,7 @@ test "nor does any other change explain a movement in the opposite direction" {
 
   discount = Discount { percent: 10, during: months.only(3) }
   dearer = Contract { ..next, price: 2000, discount }
-  customer = Customer {
-    name: "Acme",
-    size: :small,
-    contracts: [team, dearer, Contract { ..team, first: Date(4) }],
-  }
+  customer = acme([team, dearer, Contract { ..team, first: Date(4) }])
 
   expect tally([customer], Period { first: 3, last: 4 }, []) == [
     Tally { kind: :upgraded, cause: :changed_price, count: 1, cents: 600 },
@@ -45,7 +42,7 @@ test "nor does any other change explain a movement in the opposite direction" {
 
 test "a pause on a new plan explains the fall, but not the transfer" {
   paused = Contract { ..next, plan: tiers.business, pauses: [months.only(3)] }
-  customer = Customer { name: "Acme", size: :small, contracts: [team, paused] }
+  customer = acme([team, paused])
   expect tally([customer], months.only(3), [tiers.team]) == [
     Tally { kind: :downgraded, cause: :paused, count: 1, cents: -1200 },
     Tally { kind: :transferred_out, cause: :changed_plan(tiers.team, tiers.business), count: 1 },
@@ -89,7 +86,6 @@ test "each cause gets as much whether new terms come with a discount or a pause,
 }
 
 fn tally_of(signed: List<Contract>) -> List<Tally> {
-  customer = Customer { name: "Acme", size: :small, contracts: signed }
-  tally([customer], Period { first: 3, last: 4 }, [])
+  tally([acme(signed)], Period { first: 3, last: 4 }, [])
     .sorted_by(it => phrases.text(it.cause.label()))
 }

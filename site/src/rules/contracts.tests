@@ -1,33 +1,30 @@
 import time
 import ../companies/tiers
+import ../fixtures { acme }
 import ./dates { Day }
 
 const team = Contract { plan: tiers.team, price: 100_00, first: Date(10) }
-
-fn holding(contracts: List<Contract>) -> Customer {
-  Customer { name: "Acme", size: :small, contracts }
-}
 
 fn revenue_from_9_to_14(customer: Customer) -> List<Int> {
   Period { first: 9, last: 14 }.months().map(month => customer.revenue(month, []))
 }
 
 test "a contract counts from its first month through its last" {
-  customer = holding([Contract { ..team, last: Date(12) }])
+  customer = acme([Contract { ..team, last: Date(12) }])
   expect revenue_from_9_to_14(customer) == [0, 100_00, 100_00, 100_00, 0, 0]
 }
 
 // Month 10 is a November, and 12 is a January.
 test "a contract with days counts in the months whose last day it sees, in full" {
   from_30th = Contract { ..team, first: Date(10, day: 30), last: Date(12, day: 31) }
-  expect revenue_from_9_to_14(holding([from_30th])) == [0, 100_00, 100_00, 100_00, 0, 0]
-  expect revenue_from_9_to_14(holding([Contract { ..from_30th, last: Date(12, day: 30) }]))
+  expect revenue_from_9_to_14(acme([from_30th])) == [0, 100_00, 100_00, 100_00, 0, 0]
+  expect revenue_from_9_to_14(acme([Contract { ..from_30th, last: Date(12, day: 30) }]))
     == [0, 100_00, 100_00, 0, 0, 0]
 }
 
 test "a renewal only replaces a contract if both see the month's end" {
   (day, replaced) = each((30, none), (31, some(12)))
-  customer = holding([
+  customer = acme([
     Contract { ..team, last: Date(12, day: day) },
     Contract { ..team, price: 250_00, first: Date(12, day: 14) },
   ])
@@ -37,7 +34,7 @@ test "a renewal only replaces a contract if both see the month's end" {
 
 test "a short contract neither replaces another nor is replaced" {
   short = Contract { ..team, price: 20_00, first: Date(12, day: 4), last: Date(12, day: 17) }
-  customer = holding([short, team, short])
+  customer = acme([short, team, short])
   expect revenue_from_9_to_14(customer) == [0, 100_00, 100_00, 100_00, 100_00, 100_00]
   expect customer.replaced_in(each(0..3)) is none
 }
@@ -50,39 +47,37 @@ test "an annual bill is spread over twelve months, to the nearest cent" {
 
 test "a discount counts only while it lasts" {
   discount = Discount { percent: 25, during: Period { first: 11, last: 12 } }
-  customer = holding([Contract { ..team, discount }])
+  customer = acme([Contract { ..team, discount }])
   expect revenue_from_9_to_14(customer) == [0, 100_00, 75_00, 75_00, 100_00, 100_00]
 }
 
 test "a paused customer pays nothing, but keeps their subscription" {
-  customer = holding([Contract { ..team, pauses: [Period { first: 12, last: 13 }] }])
+  customer = acme([Contract { ..team, pauses: [Period { first: 12, last: 13 }] }])
   expect revenue_from_9_to_14(customer) == [0, 100_00, 100_00, 0, 0, 100_00]
   expect customer.subscription(12) == Subscription { plan: tiers.team, cents: 0 }
 }
 
 test "a later contract replaces one that it overlaps" {
-  customer = holding([team, Contract { plan: tiers.business, price: 250_00, first: Date(13) }])
+  customer = acme([team, Contract { plan: tiers.business, price: 250_00, first: Date(13) }])
   expect revenue_from_9_to_14(customer) == [0, 100_00, 100_00, 100_00, 250_00, 250_00]
   expect customer.revenue(13, [tiers.team]) == 0
   expect customer.revenue(13, [tiers.team, tiers.business]) == 250_00
 }
 
 test "an earlier contract stays ended once the one that replaced it ends" {
-  customer = holding([
-    team,
-    Contract { plan: tiers.business, price: 250_00, first: Date(11), last: Date(12) },
-  ])
+  customer =
+    acme([team, Contract { plan: tiers.business, price: 250_00, first: Date(11), last: Date(12) }])
   expect revenue_from_9_to_14(customer) == [0, 100_00, 250_00, 250_00, 0, 0]
 }
 
 test "the contract that was signed later applies, even if it starts sooner" {
   customer =
-    holding([team, Contract { plan: tiers.starter, price: 30_00, first: Date(9), last: Date(11) }])
+    acme([team, Contract { plan: tiers.starter, price: 30_00, first: Date(9), last: Date(11) }])
   expect revenue_from_9_to_14(customer) == [30_00, 30_00, 30_00, 0, 0, 0]
 }
 
 test "a contract replaces by the dates that it was signed with, even if it's replaced first" {
-  customer = holding([
+  customer = acme([
     Contract { ..team, first: Date(13) },
     Contract { plan: tiers.starter, price: 30_00, first: Date(9) },
     Contract { plan: tiers.business, price: 250_00, first: Date(10), last: Date(11) },
@@ -128,17 +123,17 @@ test "contracts apply as they do in a walk through the months" (
     }
 
     held = in_term.first_where(index => not replaced.has(index))
-    expect holding(signed).subscription(month)?.cents == held
+    expect acme(signed).subscription(month)?.cents == held
   }
 
   for index in 0..signed.size {
-    expect holding(signed).replaced_in(index) == replaced.get(index)
+    expect acme(signed).replaced_in(index) == replaced.get(index)
   }
 }
 
 test "a one-time fee isn't revenue" {
   fees: List<Fee> = [Fee { date: Date(10), label: "Onboarding", cents: 900_00 }]
-  customer = Customer { ..holding([team]), fees }
+  customer = Customer { ..acme([team]), fees }
   expect customer.revenue(10, []) == 100_00
   expect customer.fees_in(months.only(10), []) == 900_00
   expect customer.fees_in(months.only(11), []) == 0
@@ -151,7 +146,7 @@ test "a fee goes with the plan of its own month, or with none if there was no co
     Fee { date: Date(13), label: "Training", cents: 300_00 },
   ]
   customer = Customer {
-    ..holding([team, Contract { ..team, plan: tiers.business, first: Date(13) }]),
+    ..acme([team, Contract { ..team, plan: tiers.business, first: Date(13) }]),
     fees,
   }
 

@@ -1,4 +1,5 @@
 import ../companies/tiers
+import ../fixtures { acme }
 import ./contracts { Contract, Discount }
 import ./dates { Date }
 import ./months { Period }
@@ -6,7 +7,7 @@ import ./months { Period }
 const team = Contract { plan: tiers.team, price: 100, first: Date(1) }
 
 fn story(contracts: List<Contract>, plans: [Plan] = []) -> List<Text> {
-  customer = Customer { name: "Acme", size: :small, contracts }
+  customer = acme(contracts)
   Period { first: 0, last: 99 }.months()
     .flat_map(month => in_month(customer, month, plans))
     .map(movement => "{movement.month} {movement.kind.name} {movement.cents}")
