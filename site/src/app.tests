@@ -1,8 +1,9 @@
-import csv
 import test_tabs { BrowserTab, css, open_tab, role, wait }
 import ./companies/company { Accounts }
 import ./companies/tiers
-import ./pages { OneCustomer, bar_for, bridge_amounts, button_for, open_example }
+import ./pages {
+  OneCustomer, bar_for, bridge_amounts, button_for, movements_file, open_example, rows_in,
+}
 import ./rules/contracts { Contract }
 import ./rules/dates { Date }
 import ./rules/months { Period }
@@ -95,9 +96,7 @@ test "so is each other kind that can be $0, wherever movements are listed"
     "Apr 2026 $0.00 – $0.00 – – – – – $0.00",
   ]
 
-  tab.click("Board summary")
-  tab.click("Download movements (CSV)")
-  expect csv.rows(tab.downloads()[0].text(), ',')[1..].map(cells => cells[4]) == in_order
+  expect rows_in(movements_file(tab)).map(cells => cells[4]) == in_order
 
   tab.visit("/?customer=acme")
   expect tab.texts(css(".events span")).join(" ") == "Returned $0.00 Canceled $0.00 New $0.00"

@@ -2,23 +2,16 @@
 import csv
 import test_tabs { BrowserTab, css }
 import ./contract_file/samples { dated, headings }
-import ./pages { bar_for, bridge_amounts, button_for, load, open_file }
+import ./pages {
+  bar_for, bridge_amounts, button_for, contracts_file, load, movements_file, open_file, rows_in,
+}
 
 with test_tabs
 
 const dated_bridge = "$540.00 +$470.00 $0.00 +$150.00 $0.00 −$610.00 $550.00"
 
-// The rows of the latest download, under its headings.
-fn downloaded(tab: BrowserTab) -> List<List<Text>> {
-  file = tab.downloads().last() else panic("nothing was downloaded")
-  csv.rows(file.text(), ',')[1..].list()
-}
-
 fn movements(tab: BrowserTab) -> List<Text> {
-  tab.click("Board summary")
-  tab.click("Download movements (CSV)")
-  tab.click("Close")
-  downloaded(tab)
+  rows_in(movements_file(tab))
     .filter(cells => cells[4] != "Opening")
     .map(cells => "{cells[0]} {cells[1]} {cells[4]} {cells[6]}")
 }
@@ -81,12 +74,12 @@ test "a download has each First and Last as the file had it, even after a reload
   tab = open_file(dated)
   tab.reload()
   expect bridge_amounts(tab) == dated_bridge
-  tab.click("Download contracts")
-  expect downloaded(tab).map(cells => cells[5..7].join(","))
+  file = contracts_file(tab)
+  expect rows_in(file).map(cells => cells[5..7].join(","))
     == csv.rows(dated, ',')[1..].map(cells => cells[5..7].join(","))
 
   tab.click("Forget these books")
-  load(tab, tab.downloads()[0].body, closing: "2026-12")
+  load(tab, file.body, closing: "2026-12")
   expect bridge_amounts(tab) == dated_bridge
 }
 

@@ -2,7 +2,9 @@
 import csv
 import test_tabs { css }
 import ./contract_file/samples { headings }
-import ./pages { bridge_amounts, button_for, load, open_file }
+import ./pages {
+  bridge_amounts, button_for, contracts_file, load, movements_file, open_file, rows_in,
+}
 
 with test_tabs
 
@@ -98,13 +100,10 @@ test "nothing is added to right-to-left names in what's searched, copied or down
   expect tab.texts(css(".who small")) == ["Small · {from} → {to}"]
 
   tab.click(button_for(to))
-  tab.click("Download contracts")
+  expect rows_in(contracts_file(tab)).map(cells => cells[2]) == [from, to, from]
+  expect rows_in(movements_file(tab))[0][3..6] == [to, "Transferred in", "{from} → {to}"]
+
   tab.click("Board summary")
   tab.click("Copy summary")
   expect (tab.copied() else "").lines()[1] == "Contracts · Jan 2026 – Dec 2026 · {to} plan"
-
-  tab.click("Download movements (CSV)")
-  [contracts, movements] = tab.downloads() else panic("there were two downloads")
-  expect csv.rows(contracts.text(), ',')[1..].map(cells => cells[2]) == [from, to, from]
-  expect csv.rows(movements.text(), ',')[1][3..6] == [to, "Transferred in", "{from} → {to}"]
 }

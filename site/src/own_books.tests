@@ -2,7 +2,10 @@
 import csv
 import test_tabs { BrowserTab, css, open_tab, role }
 import ./contract_file/samples { crowd, headings }
-import ./pages { bar_for, bridge_amounts, button_for, load, open_example, open_northwind, scope }
+import ./pages {
+  bar_for, bridge_amounts, button_for, contracts_file, load, movements_file, open_example,
+  open_northwind, rows_in, scope,
+}
 
 with test_tabs
 
@@ -16,9 +19,7 @@ test "a file's plan is chosen, kept by a reload, and named in the download" {
     tab.reload()
   }
 
-  tab.click("Board summary")
-  tab.click("Download movements (CSV)")
-  expect tab.downloads()[0].name == "northwind-movements-2027-01-to-2027-03-pro-plus.csv"
+  expect movements_file(tab).name == "northwind-movements-2027-01-to-2027-03-pro-plus.csv"
 }
 
 test "each customer opens their own sheet, which a reload keeps open" {
@@ -51,8 +52,7 @@ test "an address has none of a file's names" {
 
 test "the example's download loads with the example's figures" {
   tab = open_example(query: "plans=team")
-  tab.click("Download contracts")
-  load(tab, tab.downloads()[0].body, closing: "2026-12")
+  load(tab, contracts_file(tab).body, closing: "2026-12")
   expect bridge_amounts(tab) == "$2,033.33 +$1,500.00 +$240.00 +$850.00 −$380.00 −$300.00 $3,943.33"
   expect tab.texts(css(".fees")) == ["$3,500.00 of one-time fees is left out."]
 }
@@ -70,8 +70,7 @@ test "so does Larkspur's, under any filter" {
   set_time_limit(120s)
   tab = open_tab("/")
   before = figures_along_a_walk(tab)
-  tab.click("Download contracts")
-  load(tab, tab.downloads()[0].body, closing: "2026-12")
+  load(tab, contracts_file(tab).body, closing: "2026-12")
   expect tab.texts(css(".receipt p"))
     == ["Read 365 customers, 1,052 contracts and 187 fees. No contract is replaced."]
   expect tab.texts(css(".level .amount")) == ["$99,688.26", "$156,537.86"]
@@ -144,14 +143,12 @@ test "so do the causes, the summary and the downloads" {
   expect tab.texts(css(".causes .cents")).join(" ")
     == "+$8.00 +$7.00 +$6.00 +$5.00 +$4.00 +$3.00 +$2.00 +$1.00"
 
-  tab.click("Download contracts")
+  (contracts, movements) = (contracts_file(tab), movements_file(tab))
   tab.click("Board summary")
   expect tab.texts(css(".summary section:nth-child(3) dt")) == odd_names[5..].reversed()
-  tab.click("Download movements (CSV)")
-  [contracts, movements] = tab.downloads() else panic("there were two downloads")
   expect contracts.name == "écu-&-co-contracts.csv"
   for (file, column) in [(contracts, 0), (movements, 1)] {
-    written = csv.rows(file.text(), ',')[1..].map(cells => cells[column])
+    written = rows_in(file).map(cells => cells[column])
     expect written.map(csv.unescape_formula).sorted() == (odd_names + odd_names).sorted()
     expect not written.any(cell => cell.starts_with("="))
   }

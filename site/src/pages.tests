@@ -1,6 +1,7 @@
 // Helpers for the page tests. Most of those open the seven-customer example, whose figures can be
 // worked out by hand from companies/example.stet.
-import test_tabs { BrowserTab, css, open_tab }
+import csv
+import test_tabs { BrowserTab, TestFile, css, open_tab }
 import ./companies/company { Accounts, Company }
 import ./contract_file/samples { northwind }
 import ./fixtures { acme }
@@ -44,6 +45,26 @@ pub fn open_northwind() -> BrowserTab {
 pub const northwind_bridge = "$674.50 +$60.00 +$120.00 +$458.83 $0.00 −$100.00 $1,213.33"
 
 pub fn scope(tab: BrowserTab) -> Text { tab.texts(css(".scope")).join("") }
+
+// Downloads the view's movements, from the board summary.
+pub fn movements_file(tab: BrowserTab) -> TestFile {
+  tab.click("Board summary")
+  tab.click("Download movements (CSV)")
+  tab.click("Close")
+  latest_download(tab)
+}
+
+pub fn contracts_file(tab: BrowserTab) -> TestFile {
+  tab.click("Download contracts")
+  latest_download(tab)
+}
+
+fn latest_download(tab: BrowserTab) -> TestFile {
+  tab.downloads().last() else panic("nothing was downloaded")
+}
+
+// The rows under a file's headings.
+pub fn rows_in(file: TestFile) -> List<List<Text>> { csv.rows(file.text(), ',')[1..].list() }
 
 // Gives the page one customer, Acme, in place of an invented company's.
 pub data OneCustomer { contracts: List<Contract> }

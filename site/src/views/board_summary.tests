@@ -1,7 +1,7 @@
 import csv
-import test_tabs { BrowserTab, TestFile, css, open_tab }
+import test_tabs { BrowserTab, css, open_tab }
 import ../contract_file/samples { headings }
-import ../pages { bar_for, button_for, open_example, open_file }
+import ../pages { bar_for, button_for, movements_file, open_example, open_file, rows_in }
 
 with test_tabs
 
@@ -69,9 +69,7 @@ test "the fees that are left out follow the filters" {
 
 test "the CSV has the view's opening revenue and each of its movements" {
   tab = open_example(query: "plans=business")
-  tab.click("Board summary")
-  tab.click("Download movements (CSV)")
-  file = tab.downloads()[0]
+  file = movements_file(tab)
   expect file.name == "seven-customer-example-movements-2026-01-to-2026-12-business.csv"
   expect file.body.starts_with("\u{feff}")
   expect csv.rows(file.text(), ',').map(cells => cells.join(",")) == [
@@ -88,16 +86,14 @@ test "the summary and the CSV leave out the customers that a filter does" {
   tab.click("Board summary")
   expect tab.texts(css(".summary section:first-child dd")).join(" ")
     == "$300.00 $0.00 $0.00 $0.00 $0.00 −$300.00 $0.00"
-  tab.click("Download movements (CSV)")
-  expect csv.rows(tab.downloads()[0].text(), ',').map(cells => cells[6])
+  tab.click("Close")
+  expect csv.rows(movements_file(tab).text(), ',').map(cells => cells[6])
     == ["MRR", "300.00", "-300.00"]
 }
 
 test "the CSV gives each line the plan that it's booked to" {
   tab = open_example(query: "from=2026-05&to=2026-08&plans=team")
-  tab.click("Board summary")
-  tab.click("Download movements (CSV)")
-  expect csv.rows(tab.downloads()[0].text(), ',')[1..].map(cells => cells.join(",")) == [
+  expect rows_in(movements_file(tab)).map(cells => cells.join(",")) == [
     "2026-04,Alder Bakery,Small,Team,Opening,,250.00",
     "2026-04,Cedar Tours,Small,Team,Opening,,200.00",
     "2026-04,Dune Studio,Small,Team,Opening,,300.00",
@@ -180,19 +176,13 @@ test "a paused customer is counted in the summary, but has no opening line in th
   tab = open_example(query: "from=2026-03&to=2026-03")
   tab.click("Board summary")
   expect tab.is_visible("6 of 6")
-  tab.click("Download movements (CSV)")
-  expect csv.rows(tab.downloads()[0].text(), ',')[1..].map(cells => cells[1])
+  tab.click("Close")
+  expect rows_in(movements_file(tab)).map(cells => cells[1])
     == ["Alder Bakery", "Birch Legal", "Dune Studio", "Fjord Freight", "Grove Media"]
 }
 
-fn download(tab: BrowserTab) -> TestFile {
-  tab.click("Board summary")
-  tab.click("Download movements (CSV)")
-  tab.downloads()[0]
-}
-
 test "the whole company's CSV is named for it and the period" {
-  expect download(open_tab("/")).name == "larkspur-software-movements-2026-01-to-2026-12.csv"
+  expect movements_file(open_tab("/")).name == "larkspur-software-movements-2026-01-to-2026-12.csv"
 }
 
 test "a filtered CSV names its filters, whatever order they were clicked in" {
@@ -201,16 +191,16 @@ test "a filtered CSV names its filters, whatever order they were clicked in" {
   tab.click(button_for("Team"))
   tab.click(bar_for("transferred_in"))
   tab.click(button_for("Mid-size"))
-  file = download(tab)
+  file = movements_file(tab)
   expect file.name
     == "seven-customer-example-movements-2026-01-to-2026-12-transferred-in-team-business-mid-size.csv"
-  expect csv.rows(file.text(), ',')[1..].map(cells => "{cells[1]} {cells[6]}")
+  expect rows_in(file).map(cells => "{cells[1]} {cells[6]}")
     == ["Grove Media 600.00", "Grove Media -420.00", "Grove Media 420.00", "Grove Media -180.00"]
 }
 
 test "the longest name is whole, and in the sidebar's order even if the address isn't" {
   query = "kind=transferred_out&plans=enterprise-business-team-starter&sizes=large-medium-small"
-  expect download(open_example(query: "to=2025-01&{query}")).name
+  expect movements_file(open_example(query: "to=2025-01&{query}")).name
     == "seven-customer-example-movements-2025-01-to-2025-01-transferred-out-"
       + "starter-team-business-enterprise-small-mid-size-large.csv"
 }

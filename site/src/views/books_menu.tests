@@ -1,13 +1,12 @@
 import csv
 import test_tabs
-import ../pages { open_example }
+import ../pages { contracts_file, open_example }
 
 with test_tabs
 
 test "the contracts are downloaded whole, whatever the filters" {
   tab = open_example(query: "plans=team&sizes=small&kind=canceled&from=2026-07")
-  tab.click("Download contracts")
-  file = tab.downloads()[0]
+  file = contracts_file(tab)
   expect file.name == "seven-customer-example-contracts.csv"
   expect file.body.starts_with("\u{feff}")
   expect csv.rows(file.text(), ',').map(cells => cells.join(",")) == [
