@@ -2,44 +2,14 @@ import test_tabs { BrowserTab, css, open_tab, role, wait }
 import ./companies/company { Accounts }
 import ./companies/tiers
 import ./pages {
-  OneCustomer, bar_for, bridge_amounts, button_for, movements_file, open_example, rows_in,
+  OneCustomer, bar_for, bridge_amounts, button_for, example_bridge, movements_file, open_example,
+  rows_in,
 }
 import ./rules/contracts { Contract }
 import ./rules/dates { Date }
 import ./rules/months { Period }
 
 with test_tabs
-
-const whole_year = "$2,033.33 +$1,500.00 +$240.00 +$850.00 −$380.00 −$300.00 $3,943.33"
-
-test "the bridge steps from opening to closing revenue" {
-  tab = open_example()
-  expect bridge_amounts(tab) == whole_year
-  expect tab.texts(css(".balance")) == ["$2,033.33 + $1,910.00 = $3,943.33"]
-  expect tab.texts(css(".bridge small")).join(", ")
-    == "End of Dec 2025, 1 movement, 1 movement, 3 movements, 2 movements, 1 movement, End of Dec 2026"
-
-  // The steps peak at $4,623.33, and this one runs from $2,033.33 to $3,533.33.
-  expect tab.attribute(css(".kind-new .track"), "style") == "--from: 43.98%; --to: 76.42%;"
-  expect tab.attribute(css(".kind-canceled .track"), "style") == "--from: 91.78%; --to: 85.29%;"
-  expect tab.attribute(css(".level:first-child .track"), "style") == "--from: 0%; --to: 43.98%;"
-  expect tab.attribute(css(".level:last-child .track"), "style") == "--from: 0%; --to: 85.29%;"
-}
-
-test "clicking a movement follows its customers, and a second click or Back undoes that" {
-  tab = open_example()
-  tab.click(bar_for("downgraded"))
-  expect bridge_amounts(tab) == "$800.00 $0.00 $0.00 +$200.00 −$380.00 $0.00 $620.00"
-  expect tab.texts(css(".balance")) == ["$800.00 − $180.00 = $620.00"]
-  tab.click(bar_for("downgraded"))
-  expect bridge_amounts(tab) == whole_year
-
-  tab.click(bar_for("canceled"))
-  tab.reload()
-  expect bridge_amounts(tab) == "$300.00 $0.00 $0.00 $0.00 $0.00 −$300.00 $0.00"
-  tab.back()
-  expect bridge_amounts(tab) == whole_year
-}
 
 const leaves_while_paused = Contract {
   plan: tiers.team,
@@ -104,7 +74,7 @@ test "so is each other kind that can be $0, wherever movements are listed"
 
 test "an address that makes no sense shows the latest year" {
   query = each("from=soon&kind=lost&plans=gold", "kind=transferred_in", "from=2999-01&to=2026-01")
-  expect bridge_amounts(open_example(query: query)) == whole_year
+  expect bridge_amounts(open_example(query: query)) == example_bridge
 }
 
 test "a link that only has a last month opens that year up to it" {

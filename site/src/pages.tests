@@ -42,6 +42,9 @@ pub fn open_northwind() -> BrowserTab {
   tab
 }
 
+// What `bridge_amounts` gives as the example opens, and as each of these two samples does.
+pub const example_bridge = "$2,033.33 +$1,500.00 +$240.00 +$850.00 −$380.00 −$300.00 $3,943.33"
+pub const dated_bridge = "$540.00 +$470.00 $0.00 +$150.00 $0.00 −$610.00 $550.00"
 pub const northwind_bridge = "$674.50 +$60.00 +$120.00 +$458.83 $0.00 −$100.00 $1,213.33"
 
 pub fn scope(tab: BrowserTab) -> Text { tab.texts(css(".scope")).join("") }
@@ -65,6 +68,13 @@ fn latest_download(tab: BrowserTab) -> TestFile {
 
 // The rows under a file's headings.
 pub fn rows_in(file: TestFile) -> List<List<Text>> { csv.rows(file.text(), ',')[1..].list() }
+
+// Each movement in the view, as in "2026-01 Ash New 100.00".
+pub fn movements_in_view(tab: BrowserTab) -> List<Text> {
+  rows_in(movements_file(tab))
+    .filter(cells => cells[4] != "Opening")
+    .map(cells => "{cells[0]} {cells[1]} {cells[4]} {cells[6]}")
+}
 
 // Gives the page one customer, Acme, in place of an invented company's.
 pub data OneCustomer { contracts: List<Contract> }

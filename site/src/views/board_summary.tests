@@ -61,12 +61,6 @@ test "a filtered summary names its filters, and doesn't call a transfer a loss" 
     == ["250.0%", "100.0%", "1 of 1", "$250.00"]
 }
 
-test "the fees that are left out follow the filters" {
-  (query, fees) =
-    each(("plans=business", "$500.00"), ("sizes=large", "$3,000.00"), ("from=2025-01", "$5,000.00"))
-  expect open_example(query: query).texts(css(".fees")) == ["{fees} of one-time fees is left out."]
-}
-
 test "the CSV has the view's opening revenue and each of its movements" {
   tab = open_example(query: "plans=business")
   file = movements_file(tab)

@@ -1,6 +1,9 @@
 import csv
 import test_tabs
-import ../pages { contracts_file, open_example }
+import ../contract_file/samples { dated }
+import ../pages {
+  bridge_amounts, contracts_file, dated_bridge, load, open_example, open_file, rows_in,
+}
 
 with test_tabs
 
@@ -25,4 +28,18 @@ test "the contracts are downloaded whole, whatever the filters" {
     "Grove Media,Mid-size,Business,monthly,600.00,2025-10,2026-07,12,,",
     "Grove Media,Mid-size,Team,monthly,420.00,2026-08,,12,,",
   ]
+}
+
+test "a download has each First and Last as the file had it, even after a reload" {
+  set_time_limit(120s)
+  tab = open_file(dated)
+  tab.reload()
+  expect bridge_amounts(tab) == dated_bridge
+  file = contracts_file(tab)
+  expect rows_in(file).map(cells => cells[5..7].join(","))
+    == csv.rows(dated, ',')[1..].map(cells => cells[5..7].join(","))
+
+  tab.click("Forget these books")
+  load(tab, file.body, closing: "2026-12")
+  expect bridge_amounts(tab) == dated_bridge
 }

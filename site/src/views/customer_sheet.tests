@@ -1,7 +1,7 @@
 import test_tabs { css, open_tab, role }
 import ../companies/company { Accounts }
 import ../companies/tiers
-import ../contract_file/samples { headings }
+import ../contract_file/samples { dated, headings }
 import ../pages { OneCustomer, bridge_amounts, open_example, open_file }
 import ../rules/dates { Date }
 
@@ -104,4 +104,21 @@ test "a discount or a pause outside its contract's months is on the sheet, and c
     "50% off in Jan 2027 – Mar 2027, so $50.00 a month",
     "Paused in Jan 2025 – Feb 2025",
   ]
+}
+
+test "a sheet lists each contract with its days, and says which isn't counted" {
+  set_time_limit(120s)
+  tab = open_file(dated)
+  tab.click("Dell")
+  for _ in 0..2 {
+    expect tab.texts(css(".contracts span, .contracts small")) == [
+      "Pro, 1 seat · 18 May 2026 – Dec 2026",
+      "$300.00 billed monthly",
+      "Trial, 1 seat · 4 May 2026 – 17 May 2026",
+      "$20.00 billed monthly",
+      "Not counted, since it sees no month's end",
+    ]
+    expect tab.texts(css(".events small")) == ["May 2026 · Setup", "May 2026 · Joined Pro"]
+    tab.reload()
+  }
 }

@@ -1,8 +1,9 @@
 import clock { FakeClock }
 import test_tabs { css, open_blank_tab, open_tab, role }
-import ../contract_file/samples { crowd, headings, northwind, six_mistakes }
+import ../contract_file/samples { crowd, dated, headings, northwind, six_mistakes }
 import ../pages {
-  bridge_amounts, load, northwind_bridge, open_example, open_file, open_northwind, scope,
+  bridge_amounts, dated_bridge, load, northwind_bridge, open_example, open_file, open_northwind,
+  scope,
 }
 
 with test_tabs
@@ -114,4 +115,20 @@ test "a row can have 16,384 cells, and one more has the file refused" {
     == ["Northwind.csv was refused for 1 mistake.", "Row 2, column XFE"]
   tab.click("Close")
   expect bridge_amounts(tab) == amounts
+}
+
+test "a file that has only a short contract is no mistake" {
+  set_time_limit(120s)
+  tab = open_file("{headings}\nElm,Small,Trial,monthly,20,2026-07-01,2026-07-30")
+  expect tab.texts(css("h1")) == ["Recurring revenue was zero throughout"]
+  expect tab.texts(css(".plans .name")) == ["Trial"]
+}
+
+test "a bad date leaves the books as they were" {
+  set_time_limit(120s)
+  tab = open_file(dated)
+  load(tab, dated.replace("2026-01-15", "2026-02-29"))
+  expect tab.texts(css(".refusal li b")) == ["Row 2, First"]
+  tab.click("Close")
+  expect bridge_amounts(tab) == dated_bridge
 }

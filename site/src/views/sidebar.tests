@@ -1,7 +1,7 @@
 import test_tabs { css }
 import ../companies/tiers
-import ../companies/tiers
-import ../pages { bar_for, bridge_amounts, button_for, open_example }
+import ../contract_file/samples { dated }
+import ../pages { bar_for, bridge_amounts, button_for, movements_in_view, open_example, open_file }
 import ../rules/movements { Kind }
 
 with test_tabs
@@ -110,4 +110,17 @@ test "adding a plan or a size to a view doesn't change the figures on its button
     tab.click(button)
     expect tab.texts(button) == offered
   }
+}
+
+test "a renewal in mid-month is a transfer, and a plan of short contracts has nothing" {
+  set_time_limit(120s)
+  tab = open_file(dated)
+  tab.click(button_for("Pro"))
+  expect bridge_amounts(tab)
+    == "$500.00 +$300.00 $0.00 +$150.00 +$100.00 $0.00 $0.00 −$500.00 $550.00"
+
+  tab.click("Clear filters")
+  tab.click(button_for("Trial"))
+  expect tab.texts(css(".bridge .amount")) == List.filled(9, "$0.00")
+  expect movements_in_view(tab) == [] and tab.count(css(".who button")) == 0
 }
