@@ -1,5 +1,10 @@
+import test_tabs { css, open_tab }
 import ./companies/tiers
+import ./contract_file/samples { headings, odd_file, odd_names }
 import ./fixtures { Tier, reported }
+import ./pages {
+  bridge_amounts, button_for, example_bridge, load, open_example, open_file, open_northwind,
+}
 
 fn parsed(query: Str) -> Address {
   pairs = query.split('&').list()
@@ -61,4 +66,62 @@ test "a period with no first month doesn't begin before the reported months" {
   books = Books("Acme", months.of(2027, 3), [], [])
   expect parse(books, name => if name == "to" { "2024-06" } else { "" }).filter.period.label()
     == "Apr 2024 – Jun 2024"
+}
+
+test "an address that makes no sense shows the latest year" with test_tabs {
+  query = each("from=soon&kind=lost&plans=gold", "kind=transferred_in", "from=2999-01&to=2026-01")
+  expect bridge_amounts(open_example(query: query)) == example_bridge
+}
+
+test "a link that only has a last month opens that year up to it" with test_tabs {
+  tab = open_tab(each("/?to=2025-06", "/?from=junk&to=2025-06"))
+  expect tab.texts(css(".scope")) == ["Larkspur Software · Jan 2025 – Jun 2025"]
+  expect tab.texts(css(".level .amount")) == ["$54,614.54", "$74,292.94"]
+}
+
+test "a link that only has one end stays within the reported months" with test_tabs {
+  (link, period) = each(("/?to=1999-05", "Jan 2024"), ("/?from=2025-06", "Jun 2025 – Dec 2026"))
+  expect open_tab(link).texts(css(".scope")) == ["Larkspur Software · {period}"]
+}
+
+test "a link finds its customer and its plan, however a later file spells them" with test_tabs {
+  set_time_limit(120s)
+  tab = open_file("{headings}\nIşık Ltd,Small,Pro\u{a0}Plus,monthly,100,2025-01,")
+  tab.click(css(".plans button"))
+  tab.click("Işık Ltd")
+  link = tab.address()
+  tab.click("Close")
+  load(tab, "{headings}\nIŞIK LTD,Small,Pro Plus,monthly,100,2025-01,")
+  tab.visit(link)
+  expect tab.texts(css(".choice, .customer h2")) == ["Pro Plus plan", "IŞIK LTD"]
+}
+
+test "a link that was made when fewer names matched still opens its view" with test_tabs {
+  set_time_limit(120s)
+  tab = open_file("{headings}\nIşık Ltd,Small,Pro\u{a0}Plus,monthly,100,2025-01,")
+  tab.visit("/?books=loaded&plans=49ef199c395cb58d&customer=aa5ceb23805d7038")
+  expect tab.count(css(".choice")) == 1 and tab.texts(css(".customer h2")) == ["Işık Ltd"]
+}
+
+test "an address has none of a file's names" with test_tabs {
+  tab = open_northwind()
+  tab.click(button_for("Solo"))
+  tab.click("Yew #1")
+  expect tab.address().contains("plans=") and tab.address().contains("customer=")
+  for word in ["northwind", "solo", "yew"] { expect not tab.address().lower_ascii().contains(word) }
+}
+
+test "plans, sheets and their links work whatever the names contain" with test_tabs {
+  set_time_limit(120s)
+  tab = open_example()
+  load(tab, odd_file())
+  for index, name in odd_names {
+    tab.click(css(".plans button:nth-of-type({index + 1})"))
+    tab.click(css(".who button", text: name))
+    tab.reload()
+    expect tab.texts(css(".customer h2")) == [name]
+    tab.press("escape")
+    expect tab.texts(css(".choice")) == ["{name} plan"]
+    tab.click("Clear filters")
+  }
 }

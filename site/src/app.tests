@@ -1,9 +1,9 @@
 import test_tabs { BrowserTab, css, open_tab, role, wait }
 import ./companies/company { Accounts }
 import ./companies/tiers
+import ./contract_file/samples { crowd }
 import ./pages {
-  OneCustomer, bar_for, bridge_amounts, button_for, example_bridge, movements_file, open_example,
-  rows_in,
+  OneCustomer, bar_for, button_for, load, movements_file, open_example, open_northwind, rows_in,
 }
 import ./rules/contracts { Contract }
 import ./rules/dates { Date }
@@ -70,22 +70,6 @@ test "so is each other kind that can be $0, wherever movements are listed"
 
   tab.visit("/?customer=acme")
   expect tab.texts(css(".events span")).join(" ") == "Returned $0.00 Canceled $0.00 New $0.00"
-}
-
-test "an address that makes no sense shows the latest year" {
-  query = each("from=soon&kind=lost&plans=gold", "kind=transferred_in", "from=2999-01&to=2026-01")
-  expect bridge_amounts(open_example(query: query)) == example_bridge
-}
-
-test "a link that only has a last month opens that year up to it" {
-  tab = open_tab(each("/?to=2025-06", "/?from=junk&to=2025-06"))
-  expect tab.texts(css(".scope")) == ["Larkspur Software · Jan 2025 – Jun 2025"]
-  expect tab.texts(css(".level .amount")) == ["$54,614.54", "$74,292.94"]
-}
-
-test "a link that only has one end stays within the reported months" {
-  (link, period) = each(("/?to=1999-05", "Jan 2024"), ("/?from=2025-06", "Jun 2025 – Dec 2026"))
-  expect open_tab(link).texts(css(".scope")) == ["Larkspur Software · {period}"]
 }
 
 test "the page fits a phone, where the filters unfold" {
@@ -158,4 +142,31 @@ test "the keyboard reads all that the pointer does from a chart" {
 test "random use never breaks the page" {
   set_time_limit(120s)
   open_example(query: each("", "plans=team&kind=upgraded")).run_random_steps(150)
+}
+
+test "long names, large amounts and a long history fit the page" {
+  set_time_limit(120s)
+  long = "Unbroken".repeat(20)
+  tab = open_example()
+  text = "{crowd(300, 2)}\n{long},Small,{long},monthly,10000000,2000-01,2026-12"
+  load(tab, text, name: "{long}.csv", closing: "2027-01")
+  tab.click(button_for(long))
+  tab.click(button_for("Plan 1"))
+  tab.resize(each(360, 1280), 800)
+  for detail in ["Why it moved", "Customers"] {
+    tab.click(role(:tab, name: detail))
+    parts: List<Text> = ["html", "aside", ".panel", ".amount"]
+    expect parts.filter(part => tab.overflows_horizontally(css(part))) == []
+  }
+
+  for opener in ["Board summary", css(".who button", text: long)] {
+    tab.click(opener)
+    expect not tab.overflows_horizontally(css("dialog, .life"))
+    tab.press("escape")
+  }
+}
+
+test "random use never breaks the page with loaded books" {
+  set_time_limit(120s)
+  open_northwind().run_random_steps(80)
 }

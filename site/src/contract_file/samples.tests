@@ -1,4 +1,5 @@
 // Files that several tests load.
+import csv
 
 pub const northwind = """
   Customer,Size,Plan,Billing,Price,First,Last,Seats,Discount,Pauses
@@ -42,4 +43,33 @@ pub const six_mistakes = """
 pub fn crowd(customers: Int, plans: Int) -> Text {
   rows = List.filled_by(customers, i => "Firm {i},Large,Plan {i % plans},monthly,10000000,2000-01,")
   "{headings}\n{rows.join("\n")}"
+}
+
+// Each is a customer and a plan. The changes from the first plan and from the third read the same.
+pub const odd_names: List<Text> = [
+  "A → B",
+  "C",
+  "A",
+  "B → C",
+  "=1+1",
+  `<b>"100%" & ?\/#</b>`,
+  "__proto__",
+  "東京".repeat(2000),
+]
+
+pub fn odd_file() -> Text {
+  var sheet = csv.Writer.for_programs(',')
+  for index, name in odd_names {
+    sheet.write_row([name, "Small", name, "monthly", "10", "2026-01", "2027-01"])
+    sheet.write_row([
+      name,
+      "Small",
+      odd_names[(index + 1) % 8],
+      "monthly",
+      "{11 + index}",
+      "2027-02",
+    ])
+  }
+
+  "{headings}\n{sheet.take_text()}"
 }

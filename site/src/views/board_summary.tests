@@ -1,7 +1,10 @@
 import csv
 import test_tabs { BrowserTab, css, open_tab }
-import ../contract_file/samples { headings }
-import ../pages { bar_for, button_for, movements_file, open_example, open_file, rows_in }
+import ../contract_file/samples { headings, odd_file, odd_names }
+import ../pages {
+  bar_for, button_for, contracts_file, load, movements_file, open_example, open_file, rows_in,
+  scope,
+}
 
 with test_tabs
 
@@ -197,4 +200,24 @@ test "the longest name is whole, and in the sidebar's order even if the address 
   expect movements_file(open_example(query: "to=2025-01&{query}")).name
     == "seven-customer-example-movements-2025-01-to-2025-01-transferred-out-"
       + "starter-team-business-enterprise-small-mid-size-large.csv"
+}
+
+test "so do the causes, the summary and the downloads" {
+  set_time_limit(120s)
+  tab = open_example()
+  load(tab, odd_file(), name: "ÉCU & Co.CSV")
+  expect scope(tab) == "ÉCU & Co · Jan 2027 – Mar 2027"
+  tab.click("Why it moved")
+  expect tab.texts(css(".causes .cents")).join(" ")
+    == "+$8.00 +$7.00 +$6.00 +$5.00 +$4.00 +$3.00 +$2.00 +$1.00"
+
+  (contracts, movements) = (contracts_file(tab), movements_file(tab))
+  tab.click("Board summary")
+  expect tab.texts(css(".summary section:nth-child(3) dt")) == odd_names[5..].reversed()
+  expect contracts.name == "écu-&-co-contracts.csv"
+  for (file, column) in [(contracts, 0), (movements, 1)] {
+    written = rows_in(file).map(cells => cells[column])
+    expect written.map(csv.unescape_formula).sorted() == (odd_names + odd_names).sorted()
+    expect not written.any(cell => cell.starts_with("="))
+  }
 }

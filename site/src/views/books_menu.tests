@@ -1,8 +1,9 @@
 import csv
-import test_tabs
+import test_tabs { BrowserTab, css, open_tab }
 import ../contract_file/samples { dated }
 import ../pages {
-  bridge_amounts, contracts_file, dated_bridge, load, open_example, open_file, rows_in,
+  bar_for, bridge_amounts, button_for, contracts_file, dated_bridge, example_bridge, load,
+  open_example, open_file, rows_in,
 }
 
 with test_tabs
@@ -42,4 +43,31 @@ test "a download has each First and Last as the file had it, even after a reload
   tab.click("Forget these books")
   load(tab, file.body, closing: "2026-12")
   expect bridge_amounts(tab) == dated_bridge
+}
+
+test "the example's download loads with the example's figures" {
+  tab = open_example(query: "plans=team")
+  load(tab, contracts_file(tab).body, closing: "2026-12")
+  expect bridge_amounts(tab) == example_bridge
+  expect tab.texts(css(".fees")) == ["$3,500.00 of one-time fees is left out."]
+}
+
+// The plans are sorted, since a file lists them by first appearance.
+fn figures_along_a_walk(tab: BrowserTab) -> List<Text> {
+  targets: List<Text> = ["All", button_for("Team"), bar_for("transferred_in"), button_for("Small")]
+  targets.flat_map(target => {
+    tab.click(target)
+    tab.texts(css(".segment")).sorted() + tab.texts(css("h1, .bridge, .trend, .kept, .customers"))
+  })
+}
+
+test "so does Larkspur's, under any filter" {
+  set_time_limit(120s)
+  tab = open_tab("/")
+  before = figures_along_a_walk(tab)
+  load(tab, contracts_file(tab).body, closing: "2026-12")
+  expect tab.texts(css(".receipt p"))
+    == ["Read 365 customers, 1,052 contracts and 187 fees. No contract is replaced."]
+  expect tab.texts(css(".level .amount")) == ["$99,688.26", "$156,537.86"]
+  expect figures_along_a_walk(tab) == before
 }

@@ -2,7 +2,7 @@ import test_tabs { css, open_tab, role }
 import ../companies/company { Accounts }
 import ../companies/tiers
 import ../contract_file/samples { dated, headings }
-import ../pages { OneCustomer, bridge_amounts, open_example, open_file }
+import ../pages { OneCustomer, bridge_amounts, open_example, open_file, open_northwind }
 import ../rules/dates { Date }
 
 with test_tabs
@@ -121,4 +121,24 @@ test "a sheet lists each contract with its days, and says which isn't counted" {
     expect tab.texts(css(".events small")) == ["May 2026 · Setup", "May 2026 · Joined Pro"]
     tab.reload()
   }
+}
+
+test "each customer opens their own sheet, which a reload keeps open" {
+  set_time_limit(120s)
+  tab = open_northwind()
+  latest = tab.texts(css(".who button")).map(name => {
+    tab.click(name)
+    tab.reload()
+    shown = tab.texts(css(".customer h2, .events li:first-child")).join(": ")
+    tab.click("Close")
+    shown
+  })
+
+  expect latest == [
+    "Café Noir: Upgraded Feb 2027 · Discount ended +$208.33",
+    "Ames & Co., Ltd: Upgraded Feb 2027 · Solo → Pro Plus +$150.50",
+    "Old Mill: Returned Mar 2027 · Came back to Pro +$120.00",
+    "Yew #1: New Jan 2027 · Joined Solo +$60.00",
+    "Old-Mill: Canceled Mar 2027 · Left Pro −$100.00",
+  ]
 }

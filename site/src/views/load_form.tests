@@ -132,3 +132,40 @@ test "a bad date leaves the books as they were" {
   tab.click("Close")
   expect bridge_amounts(tab) == dated_bridge
 }
+
+const three_rows = """
+  {headings}
+  Ash,Small,Pro,monthly,100,2025-01,
+  Bay,Small,Pro,monthly,200,2025-01,
+  Cob 12,Small,Pro,monthly,300,2025-01,
+  """
+
+test "a file whose stray quotes would swallow rows is refused, and the books stay" {
+  set_time_limit(120s)
+  tab = open_file(three_rows)
+  expect tab.has_text(css(".receipt"), "Read 3 customers,")
+
+  in_names = three_rows.replace("Ash", "\"Ash").replace("Cob 12", "Cob 12\"")
+  in_plans =
+    three_rows.replace("Pro,monthly,1", "\"Pro,monthly,1").replace(",monthly,3", "\",monthly,3")
+  for (text, place) in [(in_names, "Row 2, Customer"), (in_plans, "Row 2, Plan")] {
+    load(tab, text)
+    expect tab.texts(css(".refusal li b")) == [place]
+    expect tab.has_text(css(".refusal li"), "quote may be astray")
+    tab.click("Close")
+    expect bridge_amounts(tab) == "$600.00 $0.00 $0.00 $0.00 $0.00 $0.00 $600.00"
+  }
+}
+
+test "the largest file loads, and balances" {
+  set_time_limit(120s)
+  tab = open_example()
+  load(tab, crowd(10_000, 8))
+  tab.click("All")
+  expect tab.texts(css(".level .amount")) == ["$100,000,000,000.00", "$100,000,000,000.00"]
+  expect tab.texts(css(".revenue .tick")) == ["$0", "$50B", "$100B"]
+  for basis in ["Since opening", "Monthly"] {
+    tab.click(basis)
+    expect tab.texts(css(".kept dd b")) == ["100.0%", "100.0%", "100.0%"]
+  }
+}

@@ -1,7 +1,10 @@
 import test_tabs { css }
 import ../companies/tiers
 import ../contract_file/samples { dated }
-import ../pages { bar_for, bridge_amounts, button_for, movements_in_view, open_example, open_file }
+import ../pages {
+  bar_for, bridge_amounts, button_for, movements_file, movements_in_view, open_example, open_file,
+  open_northwind,
+}
 import ../rules/movements { Kind }
 
 with test_tabs
@@ -123,4 +126,17 @@ test "a renewal in mid-month is a transfer, and a plan of short contracts has no
   tab.click(button_for("Trial"))
   expect tab.texts(css(".bridge .amount")) == List.filled(9, "$0.00")
   expect movements_in_view(tab) == [] and tab.count(css(".who button")) == 0
+}
+
+test "a file's plan is chosen, kept by a reload, and named in the download" {
+  set_time_limit(120s)
+  tab = open_northwind()
+  tab.click(button_for("Pro Plus"))
+  for _ in 0..2 {
+    expect bridge_amounts(tab) == "$625.00 $0.00 $0.00 +$358.83 +$49.50 $0.00 $0.00 $0.00 $1,033.33"
+    expect tab.texts(css(".plans [aria-pressed=true] .name")) == ["Pro Plus"]
+    tab.reload()
+  }
+
+  expect movements_file(tab).name == "northwind-movements-2027-01-to-2027-03-pro-plus.csv"
 }
