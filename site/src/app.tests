@@ -45,7 +45,7 @@ const never_pays: List<Contract> = [
   Contract { plan: tiers.team, price: 0, first: Date(months.of(2026, 4)) },
 ]
 
-test "so is each other kind that can be $0, wherever movements are listed"
+test "each kind of movement that can be $0 is counted and shown wherever movements are listed"
     with Accounts = OneCustomer { contracts: never_pays } {
   tab = open_tab("/?to=2026-04&plans=starter-team")
   expect tab.texts(css(".bridge button small")).join(", ")

@@ -46,7 +46,7 @@ test "a date is a real day from 2000-01-01 to 2099-12-31, or a month" {
   }
 }
 
-test "a date in any other form is refused" {
+test "a date that isn't written as 2026-03-15 or 2026-03 is refused" {
   expect date(each("2026-1-15", "2026-01-5", "2026-01-015", "26-01-15", "2026-01-+5", "2026-01-"))
     is none
   expect date(each("01/15/2026", "15-01-2026", "20260115", "2026", "2026-01-15-01", "2026-01--5"))

@@ -93,7 +93,7 @@ const spaced = """
   AshCo,Small,Pro Plus,monthly,10,2026-05,
   """
 
-test "nor does the kind or the number of spaces split a customer or a plan" with test_tabs {
+test "the kind and the number of spaces don't split a customer or a plan" with test_tabs {
   set_time_limit(120s)
   tab = open_file(spaced)
   expect tab.has_text(css(".receipt"), "Read 2 customers,")

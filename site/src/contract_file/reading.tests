@@ -131,7 +131,7 @@ test "a line break is a mistake inside a Customer or a Plan, even a fee's, but n
   expect read(good.replace(name, "\"{gap}{name} {gap}\"")) == read(good)
 }
 
-test "its explanation shows what the quotes took in" {
+test "the mistake of a line break in a name shows what the quotes took in" {
   expect mistakes_in("{headings}\n\"{ash}\nBay\",Small,Solo,monthly,10,2026-01,").explained
       .map(it => it.problem)
     == ["“{ash}\nBay” has a line break inside it. A quote may be astray."]

@@ -35,7 +35,7 @@ test "the list, causes, ledger, retention and CSV all agree with the bridge" {
   }
 }
 
-test "they agree on contracts that the invented companies never sign" (
+test "the list, causes, ledger, retention and CSV agree with the bridge on drawn contracts" (
   signed: List<Terms>,
   run: Run,
   chosen: List<Tier>,

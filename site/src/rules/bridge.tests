@@ -7,7 +7,7 @@ fn lines(period: Period, plans: [Plan]) -> List<Int> {
   [bridge.opening] + bridge.kinds().map(kind => bridge.total(kind)) + [bridge.closing]
 }
 
-test "the example's year, worked by hand" {
+test "the example's bridge for 2026 is as worked out by hand" {
   expect lines(months.whole_year(2026), [])
     == [2033_33, 1500_00, 240_00, 850_00, -380_00, -300_00, 3943_33]
 }

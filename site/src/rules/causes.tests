@@ -27,7 +27,7 @@ test "more seats don't explain a fall" {
   expect causes_after(Contract { ..next, seats: 6, price: 1000 }) == [:changed_price]
 }
 
-test "nor does any other change explain a movement in the opposite direction" {
+test "fewer seats or a discount don't explain a movement in the opposite direction" {
   expect causes_after(Contract { ..next, seats: 4, price: 1400 }) == [:changed_price]
 
   discount = Discount { percent: 10, during: months.only(3) }

@@ -13,7 +13,11 @@ test "a kind picks the customers who had it in the period, on the chosen plans" 
   expect names(year.toggle_kind(:canceled)) == ["Dune Studio"]
 }
 
-test "a second click undoes the first" (kind: Kind, plan: Plan, size: CompanySize) {
+test "toggling a kind, a plan or a size twice leaves the filter as it was" (
+  kind: Kind,
+  plan: Plan,
+  size: CompanySize,
+) {
   expect year.toggle_kind(kind).toggle_kind(kind) == year
   expect year.toggle_plan(plan, [plan]).toggle_plan(plan, [plan]) == year
   expect year.toggle_size(size).toggle_size(size) == year

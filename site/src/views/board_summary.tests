@@ -195,14 +195,14 @@ test "a filtered CSV names its filters, whatever order they were clicked in" {
     == ["Grove Media 600.00", "Grove Media -420.00", "Grove Media 420.00", "Grove Media -180.00"]
 }
 
-test "the longest name is whole, and in the sidebar's order even if the address isn't" {
+test "the CSV's longest name is whole, and in the sidebar's order even if the address isn't" {
   query = "kind=transferred_out&plans=enterprise-business-team-starter&sizes=large-medium-small"
   expect movements_file(open_example(query: "to=2025-01&{query}")).name
     == "seven-customer-example-movements-2025-01-to-2025-01-transferred-out-"
       + "starter-team-business-enterprise-small-mid-size-large.csv"
 }
 
-test "so do the causes, the summary and the downloads" {
+test "the causes, the summary and the downloads work whatever the names contain" {
   set_time_limit(120s)
   tab = open_example()
   load(tab, odd_file(), name: "ÉCU & Co.CSV")

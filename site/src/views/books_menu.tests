@@ -61,7 +61,7 @@ fn figures_along_a_walk(tab: BrowserTab) -> List<Text> {
   })
 }
 
-test "so does Larkspur's, under any filter" {
+test "Larkspur's download loads with Larkspur's figures, under any filter" {
   set_time_limit(120s)
   tab = open_tab("/")
   before = figures_along_a_walk(tab)

@@ -36,7 +36,7 @@ test "clicking a movement follows its customers, and a second click or Back undo
   expect bridge_amounts(tab) == example_bridge
 }
 
-test "every row is read, and the figures are those of each month's end" {
+test "a file that gives days has the figures of each month's end" {
   set_time_limit(120s)
   tab = open_file(dated)
   expect tab.texts(css(".receipt p"))

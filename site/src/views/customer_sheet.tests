@@ -83,7 +83,7 @@ test "a replaced contract is still listed, with the month that it was replaced i
 
 const until_april = Contract { ..left_open, last: Date(months.of(2026, 4)) }
 
-test "so is one that never applied"
+test "a replaced contract is still listed, even if it never applied"
     with Accounts = OneCustomer { contracts: [from_april, until_april] } {
   tab = open_tab("/?customer=acme")
   expect tab.texts(css(".events span")) == ["Canceled", "−$100.00", "New", "+$100.00"]

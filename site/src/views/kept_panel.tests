@@ -38,7 +38,7 @@ test "the curves follow the opening customers, or else each month's" {
   expect tab.name_of(css(".point:last-child")) == "Apr 2026: 137.5% net, 100.0% gross"
 }
 
-test "with nothing at the opening, it goes by months, or says that there was nothing to keep" {
+test "with nothing at the opening, revenue kept goes by months, or says that there was none" {
   tab = open_example(query: "kind=new")
   expect tab.is_disabled("Since opening") and shares(tab) == "103.0% 100.0% 100.0%"
   tab.click("Show only Jan 2026")

@@ -46,7 +46,7 @@ test "the closing month starts as the one before today's" with Clock = FakeClock
   expect bridge_amounts(tab) == "$0.00 +$774.50 $0.00 +$100.00 −$200.00 $0.00 $674.50"
 }
 
-test "today is the founder's own" {
+test "the closing month that's offered goes by the founder's own time zone" {
   // A test begins at 09:00 UTC on 1 March 2027, when it's still February in Hawaii.
   (zone, offered) = each(("UTC", "2027-02"), ("Pacific/Honolulu", "2027-01"))
   tab = open_blank_tab()
