@@ -6,6 +6,7 @@ import time { YearMonth }
 import unicode
 import ./companies/company { Company }
 import ./contract_file/names
+import ./display/slugs { slug }
 import ./rules/books { Books }
 import ./rules/contracts { CompanySize, Plan }
 import ./rules/filter { Filter }
@@ -41,8 +42,6 @@ fn digest(key: Str) -> Text { codec.hex(sha256.sha256(key)[..8]) }
 
 // `customer` is the word for the one whose sheet is open, or else "".
 pub data Address { source: Source, filter: Filter, customer: Text = "" }
-
-pub fn slug(name: Str) -> Text { unicode.lower(name).replace(" ", "-") }
 
 // Anyone can edit an address, so whatever can't be read gets its usual value.
 pub fn parse(books: Books, query: fn(Str) -> Text) -> Address {

@@ -1,5 +1,5 @@
 // A chart's vertical scale, whose ends and ticks are round numbers.
-import ./waterfall { percent }
+import ./figures { percent }
 
 pub type Axis { low: Int, high: Int, step: Int } where low < high and step >= 1
 

@@ -37,6 +37,11 @@ pub fn share(part: Int, whole: Int) -> Text {
   "{(tenths / 10).with_commas()}.{tenths % 10}%"
 }
 
+// For the size of a bar or a meter, to two decimals.
+pub fn percent(part: Int, whole: Int) -> F64 {
+  if whole == 0 { 0.0 } else { (F64(part) * 10_000.0 / F64(whole)).round() / 100.0 }
+}
+
 expect exact(1_234_567_05) == "$1,234,567.05" and exact(-5) == "−$0.05"
 expect signed(150) == "+$1.50" and signed(0) == "$0.00" and signed(-150) == "−$1.50"
 expect rough(999_49) == "$999" and rough(999_50) == "$1k" and rough(-12_350_00) == "−$12.4k"

@@ -1,6 +1,5 @@
 // The current view as a CSV file. Its amounts add up to the closing revenue.
 import csv
-import ../address { slug }
 import ../rules/bridge
 import ../rules/causes
 import ../rules/contracts { Customer }
@@ -9,30 +8,6 @@ import ../rules/months
 import ../rules/phrases
 
 type Usd = Decimal(2)
-
-// It names the company and every filter, so that a part is never taken for the whole.
-pub fn file_name(company: Str, filter: Filter) -> Text {
-  (first, last) = (months.code(filter.period.first), months.code(filter.period.last))
-  var parts: List<Text> = [company, "movements", first, "to", last]
-  if filter.kind is some(kind) { parts.push(kind.label) }
-  for plan in filter.plans { parts.push(plan.label) }
-  for size in filter.sizes { parts.push(size.label) }
-  csv_name(parts.join(" "))
-}
-
-// A disk takes 255 bytes for a name, and a browser may add to it.
-const max_name_bytes = 220
-
-pub fn csv_name(words: Str) -> Text {
-  name = slug(words)
-  if name.size > max_name_bytes {
-    "{name.first_bytes(max_name_bytes)}-etc.csv"
-  } else {
-    "{name}.csv"
-  }
-}
-
-expect csv_name("É".repeat(111)) == "{"é".repeat(110)}-etc.csv"
 
 pub fn of(picked: [Customer], filter: Filter) -> Text {
   var sheet = csv.Writer.for_people(',')

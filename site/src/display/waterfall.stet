@@ -1,6 +1,7 @@
 // Lays out a bridge as bars that step from the opening revenue to the closing.
 import ../rules/bridge { Bridge }
 import ../rules/movements { Kind, line }
+import ./figures { percent }
 
 // `from` and `to` are percentages of the highest level that the steps reach.
 pub data Bar { from: F64, to: F64 }
@@ -26,8 +27,4 @@ pub fn of(bridge: Bridge) -> Waterfall {
 
 fn bar(from: Int, to: Int, peak: Int) -> Bar {
   Bar { from: percent(from, peak), to: percent(to, peak) }
-}
-
-pub fn percent(part: Int, whole: Int) -> F64 {
-  if whole == 0 { 0.0 } else { (F64(part) * 10_000.0 / F64(whole)).round() / 100.0 }
 }

@@ -2,6 +2,7 @@ import browser
 import icons { Icon }
 import widgets/dialog
 import widgets/toasts
+import ../display/file_names
 import ../display/journal
 import ../display/summary
 import ../state
@@ -58,6 +59,6 @@ action copy_text(text: Text) {
 }
 
 fn download_journal() {
-  name = journal.file_name(state.books.name, state.chosen)
+  name = file_names.of_movements(state.books.name, state.chosen)
   Files.download(File([journal.of(state.picked, state.chosen)], name))
 }

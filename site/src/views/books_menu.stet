@@ -4,7 +4,7 @@ import ../address { Source, source_named }
 import ../companies/company { Company }
 import ../contract_file/entries
 import ../contract_file/writing
-import ../display/journal
+import ../display/file_names
 import ../shelf
 import ../state
 
@@ -53,5 +53,5 @@ fn download_contracts() {
     writing.write(entries.of(state.everyone))
   }
 
-  Files.download(File([text], journal.csv_name("{state.books.name} contracts")))
+  Files.download(File([text], file_names.of_contracts(state.books.name)))
 }

@@ -1,5 +1,4 @@
-import ../display/figures { signed }
-import ../display/waterfall { percent }
+import ../display/figures { percent, signed }
 import ../rules/causes
 import ../state
 import ./phrase_text { PhraseText }

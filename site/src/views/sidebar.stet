@@ -1,6 +1,5 @@
 import icons { Icon }
-import ../display/figures
-import ../display/waterfall { percent }
+import ../display/figures { percent }
 import ../rules/contracts { CompanySize, Customer, Plan, allows }
 import ../rules/filter { Filter }
 import ../rules/months { Month, Period }
