@@ -1,11 +1,11 @@
 // The current view as a CSV file. Its amounts add up to the closing revenue.
 import csv
 import ../rules/bridge
-import ../rules/causes
 import ../rules/contracts { Customer }
 import ../rules/filter { Filter }
 import ../rules/months
-import ../rules/phrases
+import ./phrases
+import ./wording
 
 type Usd = Decimal(2)
 
@@ -36,7 +36,7 @@ fn lines_for(customer: Customer, filter: Filter) -> List<List<Text>> {
   }
 
   for it in bridge.movements {
-    cause = phrases.text(causes.describe(customer, it))
+    cause = phrases.text(wording.why_it_moved(customer, it))
     lines.push([
       months.code(it.month),
       customer.name,

@@ -8,7 +8,7 @@ import ../rules/definitions {
 import ../rules/filter { Filter }
 import ../rules/months { Period }
 import ../rules/movements { Kind, line }
-import ../rules/phrases { Phrase }
+import ./phrases { Phrase }
 
 // `chosen` is the total of the chosen kind of movement, and `moved` is that of all the others.
 pub data Row {

@@ -1,12 +1,12 @@
 // One customer's whole history, in words.
 import ../rules/bridge
-import ../rules/causes
 import ../rules/contracts { Contract, Customer }
 import ../rules/definitions { is_under_contract }
 import ../rules/months { Month, Period }
 import ../rules/movements { Kind }
-import ../rules/phrases { Phrase }
 import ./figures { exact }
+import ./phrases { Phrase }
+import ./wording
 
 // The months that a customer's sheet covers.
 pub fn span(customer: Customer, last: Month) -> Period {
@@ -26,7 +26,12 @@ pub data Event { month: Month, kind: Kind?, detail: Phrase, cents: Int }
 // The newest comes first.
 pub fn events(customer: Customer, lifetime: Period) -> List<Event> {
   moves = bridge.of_customer(customer, lifetime, []).movements.map(it => {
-    Event { month: it.month, kind: it.kind, detail: causes.describe(customer, it), cents: it.cents }
+    Event {
+      month: it.month,
+      kind: it.kind,
+      detail: wording.why_it_moved(customer, it),
+      cents: it.cents,
+    }
   })
 
   fees = customer.fees.map(it => Event {

@@ -4,9 +4,9 @@ import ../rules/causes
 import ../rules/contracts { Customer }
 import ../rules/filter { Filter }
 import ../rules/months
-import ../rules/phrases { Phrase, words }
 import ../rules/retention
 import ./figures { exact, share, signed }
+import ./phrases { Phrase, words }
 import ./wording
 
 pub data Line { key label: Text, figure: Text }

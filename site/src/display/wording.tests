@@ -1,6 +1,6 @@
 import ../companies/tiers
 import ../fixtures { acme }
-import ../rules/contracts { Contract, Customer }
+import ../rules/contracts { Contract }
 import ../rules/dates { Date }
 import ../rules/months { Period }
 

@@ -4,7 +4,6 @@ import ./contracts { Contract, Customer, Plan }
 import ./definitions { line_of }
 import ./months { Period }
 import ./movements { Kind, Movement, line }
-import ./phrases { Phrase, name, words }
 
 pub type Cause =
   | joined(Plan)
@@ -20,26 +19,9 @@ pub type Cause =
   | changed_billing
   | changed_price
 
-pub fn Cause.label(self) -> Phrase {
-  match self {
-    :joined(plan) => words("Joined ") + name(plan.label)
-    :came_back(plan) => words("Came back to ") + name(plan.label)
-    :left(plan) => words("Left ") + name(plan.label)
-    :changed_plan(from, to) => name(from.label) + words(" → ") + name(to.label)
-    :paused => words("Paused")
-    :resumed => words("Resumed after a pause")
-    :added_seats => words("Added seats")
-    :removed_seats => words("Removed seats")
-    :discount_began => words("Discount began")
-    :discount_ended => words("Discount ended")
-    :changed_billing => words("Changed billing period")
-    :changed_price => words("Price changed")
-  }
-}
-
-// As in "Discount ended + Added seats". `movement` has to be one of this customer's.
-pub fn describe(customer: Customer, movement: Movement) -> Phrase {
-  phrases.join(parts_of(customer, movement).map(part => part.cause.label()), " + ")
+// `movement` has to be one of this customer's.
+pub fn of(customer: Customer, movement: Movement) -> List<Cause> {
+  parts_of(customer, movement).map(part => part.cause)
 }
 
 // What one cause adds to a movement.

@@ -1,5 +1,7 @@
 import ../companies/company { Company }
 import ../companies/tiers
+import ../display/phrases
+import ../display/wording
 import ../fixtures { acme }
 import ./contracts { Discount, Percent }
 import ./dates { Date }
@@ -11,7 +13,7 @@ const next = Contract { ..team, first: Date(3) }
 fn causes_after(contract: Contract) -> List<Cause> {
   customer = acme([team, contract])
   bridge.of_customer(customer, Period { first: 3, last: 4 }, []).movements
-    .flat_map(it => parts_of(customer, it).map(part => part.cause))
+    .flat_map(it => of(customer, it))
 }
 
 test "each change to a contract has its own cause" {
@@ -87,5 +89,5 @@ test "each cause gets as much whether new terms come with a discount or a pause,
 
 fn tally_of(signed: List<Contract>) -> List<Tally> {
   tally([acme(signed)], Period { first: 3, last: 4 }, [])
-    .sorted_by(it => phrases.text(it.cause.label()))
+    .sorted_by(it => phrases.text(wording.of_cause(it.cause)))
 }

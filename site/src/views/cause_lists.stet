@@ -1,4 +1,5 @@
 import ../display/figures { percent, signed }
+import ../display/wording
 import ../rules/causes
 import ../state
 import ./phrase_text { PhraseText }
@@ -18,7 +19,8 @@ pub view CauseLists() {
           for index, tally in @tallies.filter(it => it.kind == kind) key index {
             <li style.--filled="{percent(tally.cents.abs(), @largest)}%">
               <span>
-                <PhraseText phrase={tally.cause.label()}/>" " <small>"×{tally.count}"</small>
+                <PhraseText phrase={wording.of_cause(tally.cause)}/>" "
+                <small>"×{tally.count}"</small>
               </span>
               <span class="cents">{signed(tally.cents)}</span>
             </li>

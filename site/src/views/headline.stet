@@ -1,6 +1,6 @@
 import icons { Icon }
+import ../display/phrases { Phrase, words }
 import ../display/wording
-import ../rules/phrases { Phrase, words }
 import ../state
 import ./board_summary { BoardSummary }
 import ./phrase_text { PhraseText }

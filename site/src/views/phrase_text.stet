@@ -1,5 +1,5 @@
 import unicode
-import ../rules/phrases { Phrase }
+import ../display/phrases { Phrase }
 
 // A phrase runs from left to right, whatever the script of its names.
 pub view PhraseText(phrase: Phrase) {
