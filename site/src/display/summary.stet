@@ -3,7 +3,7 @@ import ../rules/bridge { Bridge }
 import ../rules/causes
 import ../rules/contracts { Customer }
 import ../rules/filter { Filter }
-import ../rules/months
+import ../rules/months { Month }
 import ../rules/retention
 import ./figures { exact, share, signed }
 import ./phrases { Phrase, words }
@@ -15,13 +15,15 @@ pub data Summary { headline: Text, scope: Phrase, parts: List<Part> }
 
 pub fn of(company: Str, picked: [Customer], filter: Filter) -> Summary {
   bridge = bridge.of(picked, filter.period, filter.plans)
-  movers = picked.map(customer => mover(customer, filter)).sorted_by(it => -it.cents.abs())
+  changes = changes_of(picked, filter)
+  gains = changes.net.filter(it => it.cents > 0)
+  losses = changes.net.filter(it => it.cents < 0)
   parts: List<Part> = [
     Part { title: "Monthly recurring revenue", lines: bridge_lines(bridge) },
     Part { title: "Revenue kept", lines: kept_lines(picked, filter) },
-    Part { title: "Largest net gains", lines: top_three(movers.filter(it => it.cents > 0)) },
-    Part { title: "Largest net losses", lines: top_three(movers.filter(it => it.cents < 0)) },
-    Part { title: "Largest cancellations", lines: cancellation_lines(picked, filter) },
+    Part { title: "Largest net gains", lines: top_three(gains, who) },
+    Part { title: "Largest net losses", lines: top_three(losses, who) },
+    Part { title: "Largest cancellations", lines: top_three(changes.canceled, who_and_when) },
     Part { title: "Background", lines: background_lines(bridge, picked, filter) },
   ]
 
@@ -75,31 +77,39 @@ fn kept_lines(picked: [Customer], filter: Filter) -> List<Line> {
   lines
 }
 
-data Mover { name: Text, cents: Int }
+// One of a customer's cancellations, or their net change as of the period's last month.
+data Change { name: Text, cents: Int, month: Month }
 
-// A transfer is neither a gain nor a loss.
-fn mover(customer: Customer, filter: Filter) -> Mover {
-  moves = bridge.of_customer(customer, filter.period, filter.plans).movements
-  cents = moves.filter(it => not it.kind.is_transfer).sum(it => it.cents)
-  Mover { name: customer.name, cents }
-}
+// Both lists are in the order of the books.
+data Changes { net: List<Change> = [], canceled: List<Change> = [] }
 
-fn top_three(movers: [Mover]) -> List<Line> {
-  movers[..min(3, movers.size)].map(it => line(it.name, signed(it.cents)))
-}
-
-// A net change can hide these, as it does for someone who joined and left within the period.
-fn cancellation_lines(picked: [Customer], filter: Filter) -> List<Line> {
-  var found = picked.flat_map(customer => {
+fn changes_of(picked: [Customer], filter: Filter) -> Changes {
+  var found = Changes {}
+  for customer in picked {
     moves = bridge.of_customer(customer, filter.period, filter.plans).movements
-    moves.filter(it => it.kind == :canceled).map(it => (it.cents, it.month, copy customer.name))
-  })
 
-  // The sort is stable, so those that still tie stay in the order of the books.
-  found.sort_by(((cents, month, _)) => (cents, month))
-  found.truncate(3)
-  found.map(((cents, month, name)) => line("{name} in {months.label(month)}", signed(cents)))
+    // A transfer is neither a gain nor a loss.
+    cents = moves.filter(it => not it.kind.is_transfer).sum(it => it.cents)
+    found.net.push(Change { name: customer.name, cents, month: filter.period.last })
+
+    // A net change can hide these, as it does for someone who joined and left within the period.
+    for it in moves.filter(movement => movement.kind == :canceled) {
+      found.canceled.push(Change { name: customer.name, cents: it.cents, month: it.month })
+    }
+  }
+
+  found
 }
+
+// Ties go to the earlier month. The sort is stable, so those that still tie keep their order.
+fn top_three(changes: [Change], label: fn(Change) -> Text) -> List<Line> {
+  largest = changes.sorted_by(it => (-it.cents.abs(), it.month))
+  largest[..min(3, largest.size)].map(it => line(label(it), signed(it.cents)))
+}
+
+fn who(change: Change) -> Text { change.name }
+
+fn who_and_when(change: Change) -> Text { "{change.name} in {months.label(change.month)}" }
 
 fn background_lines(bridge: Bridge, picked: [Customer], filter: Filter) -> List<Line> {
   tallies = causes.tally(picked, filter.period, filter.plans)
