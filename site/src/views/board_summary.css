@@ -14,5 +14,6 @@ footer { display: flex; flex-wrap: wrap; justify-content: end; gap: 0.5rem }
 }
 
 @media print {
-  button { display: none }
+  /* The Close button is drawn by DialogHeader, so it takes :global. */
+  .opener, .summary :global(button) { display: none }
 }

@@ -6,6 +6,7 @@ import ../display/file_names
 import ../display/journal
 import ../display/summary
 import ../state
+import ./dialog_header { DialogHeader }
 import ./phrase_text { PhraseText }
 
 pub view BoardSummary() {
@@ -21,12 +22,9 @@ view SummaryDialog(on.close) {
   live brief = summary.of(state.books.name, state.picked, state.chosen)
 
   <dialog.Dialog class="summary" aria-label="Board summary" on.close={on.close()}>
-    <header>
-      <hgroup><h2>{@brief.headline}</h2><p><PhraseText phrase={@brief.scope}/></p></hgroup>
-      <button class="ghost icon" aria-label="Close" on.click={on.close()}>
-        <Icon name={icons.x}/>
-      </button>
-    </header>
+    <DialogHeader title={@brief.headline} on.close={on.close()}>
+      <PhraseText phrase={@brief.scope}/>
+    </DialogHeader>
     <div class="parts">
       for part in @brief.parts {
         <section>

@@ -1,4 +1,3 @@
-import icons { Icon }
 import widgets/dialog
 import ../display/axis
 import ../display/figures { exact, signed }
@@ -6,6 +5,7 @@ import ../display/story { Event }
 import ../rules/contracts { Contract, Customer }
 import ../rules/months { Month, Period }
 import ../rules/movements
+import ./dialog_header { DialogHeader }
 import ./plot { Plot }
 import ./phrase_text { Name, PhraseText }
 
@@ -13,15 +13,9 @@ pub view CustomerSheet(customer: Customer, closing: Month, on.close) {
   live lifetime = story.span(customer, closing)
 
   <dialog.Sheet side={:right} class="customer" aria-label={customer.name} on.close={on.close()}>
-    <header>
-      <hgroup>
-        <h2>{customer.name}</h2>
-        <p>"{customer.size.people}. This is their whole history, whatever the filters."</p>
-      </hgroup>
-      <button class="ghost icon" aria-label="Close" on.click={on.close()}>
-        <Icon name={icons.x}/>
-      </button>
-    </header>
+    <DialogHeader title={customer.name} on.close={on.close()}>
+      "{customer.size.people}. This is their whole history, whatever the filters."
+    </DialogHeader>
     <h3>
       "Recurring revenue in {months.label(closing)}"
       <span class="latest">{exact(customer.revenue(closing, []))}</span>

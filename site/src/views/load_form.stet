@@ -7,6 +7,7 @@ import ../contract_file/columns { Column, form_of }
 import ../contract_file/mistakes { Mistakes }
 import ../rules/months { Month }
 import ../state
+import ./dialog_header { DialogHeader }
 
 fn last_month() -> Month {
   today = locale.local_date(Clock.now()) else panic("a browser knows its own time zone")
@@ -24,12 +25,7 @@ const privacy = "The file is read in this browser, and sent nowhere."
 
 pub view LoadDialog(on.close) {
   <dialog.Dialog class="loading" aria-label="Load a file of contracts" on.close={on.close()}>
-    <header>
-      <hgroup><h2>"Load your contracts"</h2><p>{privacy}</p></hgroup>
-      <button class="ghost icon" aria-label="Close" on.click={on.close()}>
-        <Icon name={icons.x}/>
-      </button>
-    </header>
+    <DialogHeader title="Load your contracts" on.close={on.close()}>{privacy}</DialogHeader>
     <LoadForm on.load={on.close()}/>
   </dialog.Dialog>
 }
