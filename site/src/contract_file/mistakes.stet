@@ -28,8 +28,11 @@ pub fn Mistakes.add(edit self, row: Int, column: Str, problem: Str) {
 // A cell can be of any length.
 pub fn quoted(cell: Str) -> Text { "“{unicode.truncate(cell.first_bytes(400), 60)}”" }
 
-// Names a column that has no heading as a spreadsheet does, where position 0 is A and 26 is AA.
-pub fn letters(position: Int) -> Text {
+// Names a column that has no heading as a spreadsheet does, as in "column H".
+pub fn column_at(position: Int) -> Text { "column {letters(position)}" }
+
+// Position 0 is A, and 26 is AA.
+fn letters(position: Int) -> Text {
   letter = "{Char(u8(position % 26) + 'A')}"
   if position < 26 { letter } else { letters(position / 26 - 1) + letter }
 }

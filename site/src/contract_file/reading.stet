@@ -4,12 +4,10 @@ import ../rules/dates { Date }
 import ./cells
 import ./columns { Column, form_of }
 import ./entries { Entry, Sale }
-import ./mistakes { Mistakes, letters, quoted }
+import ./limits { max_entries, max_plans, spelled }
+import ./mistakes { Mistakes, column_at, quoted }
 import ./names
 import ./sheet { Damage, Row, Sheet }
-
-const max_entries = 10_000
-const max_plans = 8
 
 pub fn read(text: Str) -> List<Entry> fails Mistakes {
   // That's enough for the headings, and for one row too many.
@@ -44,7 +42,8 @@ fn read_sheet(file: Sheet) -> List<Entry> fails Mistakes {
       reader.refuse(
         row,
         :customer,
-        "A file can have 10,000 contracts and fees together, and this is one more. {unchecked}",
+        "A file can have {spelled(max_entries)} contracts and fees together, and this is one more. "
+          + unchecked,
       )
     } else if reader.entry(row) is some(entry) {
       found.push(entry)
@@ -84,7 +83,7 @@ fn Reader.refuse(edit self, row: Row, column: Column, problem: Str) {
 
 fn Reader.refuse_damage(edit self, damage: Damage) {
   column = @positions.keys().first_where(it => @positions.get(it) == damage.position)
-  heading = column?.heading else "column {letters(damage.position)}"
+  heading = column?.heading else column_at(damage.position)
   @mistakes.add(
     damage.row,
     heading,
@@ -104,8 +103,8 @@ fn Reader.read_headings(edit self, row: Row) {
       some(column) => @positions[column] = position
       none => @mistakes.add(
         row.number,
-        "column {letters(position)}",
-        "{quoted(heading)} isn't one of the ten headings.",
+        column_at(position),
+        "{quoted(heading)} isn't one of the {spelled(Column.all.size)} headings.",
       )
     }
   }
@@ -133,7 +132,7 @@ fn Reader.entry(edit self, row: Row) -> Entry? {
     if not cell.is_empty() and (@headings.get(position)?.is_empty() else true) {
       @mistakes.add(
         row.number,
-        "column {letters(position)}",
+        column_at(position),
         "{quoted(cell)} is under no heading. A cell that has a comma needs quotes around it.",
       )
     }
@@ -225,7 +224,11 @@ fn Reader.customer_named(edit self, row: Row, name: Str, size: CompanySize?) -> 
 fn Reader.plan_named(edit self, row: Row, label: Str) -> Plan {
   key = names.key(label)
   if @plans.size >= max_plans and not @plans.has(key) {
-    @refuse(row, :plan, "A file can have eight plans, and {quoted(label)} is one more.")
+    @refuse(
+      row,
+      :plan,
+      "A file can have {spelled(max_plans)} plans, and {quoted(label)} is one more.",
+    )
   }
 
   @plans.get_or_insert(key, Plan { label })

@@ -113,6 +113,17 @@ test "a file has at most 10,000 contracts and fees together" {
   expect places("{crowd(10_000, 8)}\n\nAsh,Small,Setup,once,10,2026-01,") == "Row 10003, Customer"
 }
 
+test "a mistake that's about a limit names it" {
+  set_time_limit(120s)
+  texts: List<Text> = [crowd(9, 9), crowd(10_001, 8), "{headings},Notes\n{ash}"]
+  expect texts.flat_map(text => mistakes_in(text).explained.map(it => it.problem)) == [
+    "A file can have eight plans, and “Plan 8” is one more.",
+    "A file can have 10,000 contracts and fees together, and this is one more. "
+      + "Nothing from here on was checked.",
+    "“Notes” isn't one of the ten headings.",
+  ]
+}
+
 test "the first twenty mistakes are explained, and the rest are counted" {
   found = mistakes_in(crowd(25, 1).replace("Large", "Huge"))
   expect found.count == 25 and found.explained.last()?.place == "Row 21, Size"

@@ -4,6 +4,7 @@ import uploads
 import widgets/dialog
 import ../contract_file/cells
 import ../contract_file/columns { Column, form_of }
+import ../contract_file/limits { max_entries, max_plans, spelled }
 import ../contract_file/mistakes { Mistakes }
 import ../rules/months { Month }
 import ../state
@@ -117,10 +118,10 @@ view Refusal(name: Str, found: Mistakes) {
   </div>
 }
 
-table remark(column: Column) -> Str {
+table remark(column: Column) -> Text {
   :customer            => "Rows with the same name are one customer."
   :size                => "It has to be the same in all of a customer's rows."
-  :plan                => "A file can have up to eight plans. For a fee, this is only a label."
+  :plan                => "A file can have up to {spelled(max_plans)} plans. For a fee, this is only a label."
   :billing             => "“Once” is a one-time fee, whose Last, Seats, Discount and Pauses stay empty."
   :price               => "It's for one bill, before any discount."
   :first               => "It's a contract's first day in force, and a month means its first day. A fee belongs to the month of its date."
@@ -133,9 +134,9 @@ view FileForm() {
   <section class="form" aria-label="The file's form">
     <p>
       "Row 1 names these columns, in any order, and no others. Each later row is a contract or a "
-      "fee, in the order of signing, up to 10,000 in all. Empty rows, spaces around a cell and "
-      "capitals make no difference. For a template, show the seven-customer example and click "
-      "“Download contracts”."
+      "fee, in the order of signing, up to {spelled(max_entries)} in all. Empty rows, spaces "
+      "around a cell and capitals make no difference. For a template, show the seven-customer "
+      "example and click “Download contracts”."
     </p>
     <dl>
       for column in Column.all {
